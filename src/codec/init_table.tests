@@ -16,3 +16,33 @@ test "a reserved byte is escaped wherever it's data" {
   // This table's checksum is FF.
   expect encode([:command(0x03, [])]) == [0x03, 0x00, 0xfe, 0xfd, 0xdf]
 }
+
+fn damage_in(bytes: [u8]) -> Text {
+  _ = decode(bytes) catch e { return "{e}" }
+  "none"
+}
+
+test "each kind of damage is reported with its offset" {
+  expect damage_in([]) == "at offset 0, the table stops before its end byte and checksum"
+  expect damage_in([0x01, 0x02, 0x00]).starts_with("at offset 3, the table stops")
+  expect damage_in([0xfe]).starts_with("at offset 1, the table stops")
+  expect damage_in([0x01, 0x01, 0xfd]).starts_with("at offset 2, the table stops")
+  expect damage_in([0x01, 0x01, 0xff, 0xfe, 0x01])
+    == "at offset 2, the reserved byte ff isn't escaped"
+  expect damage_in([0x01, 0x01, 0xfd, 0x10, 0xfe, 0xf3]) == "at offset 2, fd 10 isn't an escape"
+  expect damage_in([0x01, 0x00, 0xff, 0x00, 0x00, 0xfe, 0x02]) == "at offset 2, a delay is 0 ms"
+  expect damage_in([0xfe, 0x03]) == "at offset 1, the checksum is 03, but the bytes call for 02"
+  expect damage_in([0xfe, 0x02, 0xff]) == "at offset 2, there are more bytes after the checksum"
+}
+
+test "a table with any one byte changed, or cut short, is refused" {
+  table_before = encode([:command(0xff, [0x00, 0xfd]), :delay(255), :command(0x29, [])])
+  for at in 0..table_before.size {
+    expect decode(table_before[..at]) fails Damaged { .. }
+    for flipped in 1..=255 {
+      var changed = copy table_before
+      changed[at] ^= u8(flipped)
+      expect decode(changed) fails Damaged { .. }
+    }
+  }
+}
