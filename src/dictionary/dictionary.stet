@@ -1,0 +1,67 @@
+// The engineer's names for a panel's commands.
+//
+//   command 0x36 MADCTL  # a comment
+
+pub module
+
+import ./words { Mistake }
+
+data Command { name: Text }
+
+pub type Dictionary { commands: Map<u8, Command>, codes: Map<Text, u8> }
+  // A name always leads back to the code that it's shown for.
+  claim every code, command in @commands { @codes.get(command.name) == code }
+
+pub data InvalidLine { line_number: Int, message: Text }
+
+pub fn Dictionary.new() -> Dictionary { Dictionary { commands: Map(), codes: Map() } }
+
+pub fn Dictionary.name_of(self, code: u8) -> Str? {
+  claim if result is some(name) { @code_of(name) == code }
+
+  command = try @commands.get(code)
+  command.name
+}
+
+pub fn Dictionary.code_of(self, name: Str) -> u8? { @codes.get(name) }
+
+// Reads a command's code, such as 0x3a.
+pub fn parse_code(word: Str) -> u8? { u8.of(try words.parse_hex(word)) }
+
+pub fn parse(text: Str) -> Dictionary fails InvalidLine {
+  var dictionary = Dictionary.new()
+  for index, line in text.lines() {
+    line_words = line.cut('#').0.words().list()
+    {
+      match line_words {
+        [] => {}
+        ["command", code, name] => dictionary.add_command(code, name)
+        else => fail Mistake { message: "expected `command CODE NAME`" }
+      }
+    } catch mistake {
+      fail InvalidLine { line_number: index + 1, message: mistake.message }
+    }
+  }
+
+  dictionary
+}
+
+fn Dictionary.add_command(edit self, code_word: Str, name: Str) fails Mistake {
+  code = parse_code(code_word)
+    else fail Mistake { message: "`{code_word}` isn't a code from 0x00 to 0xff" }
+  words.check_name(name)
+  if name == "delay" {
+    fail Mistake { message: "`delay` can't be a command's name" }
+  }
+
+  if @codes.has(name) {
+    fail Mistake { message: "there's already a command named {name}" }
+  }
+
+  if @commands.get(code) is some(other) {
+    fail Mistake { message: "{code_word} is already named {other.name}" }
+  }
+
+  @commands[code] = Command { name }
+  @codes[name] = code
+}

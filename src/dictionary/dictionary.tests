@@ -1,0 +1,25 @@
+fn mistake_in(text: Str) -> Text {
+  _ = parse(text) catch e { return "{e.line_number}: {e.message}" }
+  "none"
+}
+
+test "names and codes lead to each other" {
+  dictionary = parse("# A panel\r\n\ncommand 0x11 SLPOUT  # wake\n\tcommand 0XFF page_1")
+  expect dictionary.name_of(0x11) == "SLPOUT" and dictionary.code_of("SLPOUT") == 0x11
+  expect dictionary.name_of(0xff) == "page_1" and dictionary.code_of("page_1") == 0xff
+  expect dictionary.name_of(0x12) is none and dictionary.code_of("slpout") is none
+}
+
+test "a command that could be taken for something else is refused" {
+  expect mistake_in("command 0x11 A\ncommand 0x12 A") == "2: there's already a command named A"
+  expect mistake_in("command 0x11 A\n\ncommand 0x11 B") == "3: 0x11 is already named A"
+  expect mistake_in("command 0x11 delay") == "1: `delay` can't be a command's name"
+  expect mistake_in("command 0x11 {each("0x12", "A[", "!!", "é")}").contains("isn't a name")
+}
+
+test "a line that can't be read is refused" {
+  expect mistake_in("command {each("0x100", "11", "0x", "0x-1")} A")
+    .ends_with("isn't a code from 0x00 to 0xff")
+  expect mistake_in(each("command 0x11", "command 0x11 A B", "0x11 A"))
+    .starts_with("1: expected `command CODE NAME`")
+}
