@@ -1,12 +1,14 @@
-// The engineer's names for a panel's commands.
+// The engineer's names for a panel's commands, and the fields in their payloads.
 //
 //   command 0x36 MADCTL  # a comment
+//     field order byte 0 bit 3 0=RGB 1=BGR
 
 pub module
 
+import ./field { Field }
 import ./words { Mistake }
 
-data Command { name: Text }
+data Command { name: Text, fields: List<Field> = [] }
 
 pub type Dictionary { commands: Map<u8, Command>, codes: Map<Text, u8> }
   // A name always leads back to the code that it's shown for.
@@ -25,18 +27,28 @@ pub fn Dictionary.name_of(self, code: u8) -> Str? {
 
 pub fn Dictionary.code_of(self, name: Str) -> u8? { @codes.get(name) }
 
+// Returns a payload's fields, as in "order=BGR flip=0", or "" if its command has none.
+pub fn Dictionary.decoded_fields(self, code: u8, payload: [u8]) -> Text {
+  command = @commands.get(code) else return ""
+  command.fields.map(known => known.describe(payload)).join(" ")
+}
+
 // Reads a command's code, such as 0x3a.
 pub fn parse_code(word: Str) -> u8? { u8.of(try words.parse_hex(word)) }
 
 pub fn parse(text: Str) -> Dictionary fails InvalidLine {
-  var dictionary = Dictionary.new()
+  var dictionary = Dictionary.new(), latest_code: u8? = none
   for index, line in text.lines() {
     line_words = line.cut('#').0.words().list()
     {
       match line_words {
         [] => {}
-        ["command", code, name] => dictionary.add_command(code, name)
-        else => fail Mistake { message: "expected `command CODE NAME`" }
+        ["command", code, name] => latest_code = dictionary.add_command(code, name)
+        ["field", ..] => {
+          code = latest_code else fail Mistake { message: "a field has to follow its command" }
+          dictionary.add_field(code, field.parse(line_words[1..]))
+        }
+        else => fail Mistake { message: "expected `command CODE NAME` or `field NAME byte N`" }
       }
     } catch mistake {
       fail InvalidLine { line_number: index + 1, message: mistake.message }
@@ -46,7 +58,8 @@ pub fn parse(text: Str) -> Dictionary fails InvalidLine {
   dictionary
 }
 
-fn Dictionary.add_command(edit self, code_word: Str, name: Str) fails Mistake {
+// Returns the command's code.
+fn Dictionary.add_command(edit self, code_word: Str, name: Str) -> u8 fails Mistake {
   code = parse_code(code_word)
     else fail Mistake { message: "`{code_word}` isn't a code from 0x00 to 0xff" }
   words.check_name(name)
@@ -64,4 +77,14 @@ fn Dictionary.add_command(edit self, code_word: Str, name: Str) fails Mistake {
 
   @commands[code] = Command { name }
   @codes[name] = code
+  code
+}
+
+fn Dictionary.add_field(edit self, code: u8, take added: Field) fails Mistake {
+  edit command = @commands.get(code) else panic("the command was added before its fields")
+  if command.fields.any(other => other.name == added.name) {
+    fail Mistake { message: "{command.name} already has a field named {added.name}" }
+  }
+
+  command.fields.push(added)
 }

@@ -23,3 +23,23 @@ test "a line that can't be read is refused" {
   expect mistake_in(each("command 0x11", "command 0x11 A B", "0x11 A"))
     .starts_with("1: expected `command CODE NAME`")
 }
+
+test "fields belong to the command above them" {
+  dictionary = parse("""
+    command 0x2a CASET
+      field start bytes 0-1
+      field end bytes 2-3  # included
+    command 0x11 SLPOUT
+    command 0x36 MADCTL
+      field order byte 0 bit 3 0=RGB 1=BGR
+    """)
+  expect dictionary.decoded_fields(0x2a, [0, 0, 0x01, 0x3f]) == "start=0 end=319"
+  expect dictionary.decoded_fields(0x36, [0x08]) == "order=BGR"
+  expect dictionary.decoded_fields(each(0x11, 0x12), [1]) == ""
+}
+
+test "a field needs a command, and a name of its own" {
+  expect mistake_in("field a byte 0") == "1: a field has to follow its command"
+  expect mistake_in("command 0x11 A\nfield a byte 0\nfield a byte 1")
+    == "3: A already has a field named a"
+}

@@ -1,0 +1,43 @@
+fn shown(line: Str, payload: [u8]) -> Text {
+  field = parse(line.words().list()) catch mistake { return mistake.message }
+  field.describe(payload)
+}
+
+test "bytes are read high byte first, and bits count from the lowest" {
+  expect shown("a byte 1", [1, 2, 3]) == "a=2"
+  expect shown("a bytes 1-2", [9, 0x01, 0x3f]) == "a=319"
+  expect shown("a byte 0 bit 3", [0x08]) == "a=1" and shown("a byte 0 bit 3", [0xf7]) == "a=0"
+  expect shown("a bytes 0-1 bits {each("11-4", "4-11")}", [0xf1, 0x2f]) == "a=18"
+  expect shown("a bytes 0-7", [0xff; 8]) == "a=18446744073709551615"
+  expect shown("a byte 254", [7; 255]) == "a=7"
+}
+
+test "a value is shown by its label if it has one, and as ? if it's missing" {
+  expect shown("a byte 0 bits 2-0 5=16-bit 0x6=18-bit", [0x55]) == "a=16-bit"
+  expect shown("a byte 0 bits 2-0 5=16-bit 0x6=18-bit", [0x66]) == "a=18-bit"
+  expect shown("a byte 0 5=five", [4]) == "a=4"
+  expect shown("a bytes 0-1", [1]) == "a=?" and shown("a byte 3", []) == "a=?"
+}
+
+test "matches a reading of one bit at a time" (payload: [u8; 8]) {
+  for high in 0..64 {
+    var expected = u64(0)
+    for low in reverse 0..high + 1 {
+      expected = expected * 2 + ((payload[7 - low / 8] >> (low % 8)) & 1)
+      expect shown("a bytes 0-7 bits {high}-{low}", payload) == "a={expected}"
+    }
+  }
+}
+
+test "a field that can't be read is refused" {
+  expect shown(each("", "a", "a byte", "a bit 3"), []).starts_with("expected `field NAME byte N`")
+  expect shown("a=b byte 0", []).contains("isn't a name")
+  expect shown("a byte {each("255", "x", "1-", "-1")}", []).ends_with("bytes from 0 to 254")
+  expect shown("a bytes 1-0", []) == "bytes are read in order, so write 0-1"
+  expect shown("a bytes 0-8", []) == "a field has at most 8 bytes"
+  expect shown("a byte 0 bit 8", []) == "`8` isn't a bit or a range of bits from 7 to 0"
+  expect shown("a byte 0 {each("bit", "1=", "x=y")}", []).starts_with("expected VALUE=LABEL")
+  expect shown("a byte 0 bit 1 2=two", []) == "2 doesn't fit in this field"
+  expect shown("a byte 0 1=x 0x1=y", []) == "0x1 already has a label"
+  expect shown("a byte 0 1=x]", []) == "a label can't have [ or ]"
+}
