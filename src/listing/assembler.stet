@@ -1,0 +1,90 @@
+// Reads the text that the disassembler writes, after the engineer has edited it.
+
+pub module
+
+import /src/codec/init_table { DelayMs, Entry, Payload, max_delay_ms, max_payload_size }
+import /src/dictionary/dictionary { Dictionary }
+
+// `line_index` counts from 0.
+pub data LineError { line_index: Int, message: Text }
+
+// Every error in a text, in the order of their lines.
+pub data InvalidText { errors: List<LineError> }
+
+pub fn assemble(text: Str, dictionary: Dictionary) -> List<Entry> fails InvalidText {
+  var entries = List<Entry>(), errors = List<LineError>()
+  for line_index, line in text.lines() {
+    var messages = List<Text>()
+    if read_line(line, dictionary, edit messages) is some(entry) { entries.push(entry) }
+    for message in take messages { errors.push(LineError { line_index, message }) }
+  }
+
+  if not errors.is_empty() { fail InvalidText { errors } }
+  entries
+}
+
+// These readers add to `errors` and carry on, so that one trip to the editor shows all of them.
+fn read_line(line: Str, dictionary: Dictionary, edit errors: List<Text>) -> Entry? {
+  (before_fields, bracketed) = line.cut('#').0.cut('[')
+  entry = match before_fields.words().list() {
+    [] => none
+    ["delay", ..] => read_delay(before_fields.trim().trim_prefix("delay").trim(), edit errors)
+    words => read_command(words[0], words[1..], dictionary, edit errors)
+  }
+
+  if bracketed is some(rest) {
+    if before_fields.is_blank() { errors.push("these fields have no command before them") }
+    match rest.cut(']').1 {
+      none => errors.push("this [ has no ]")
+      some(after) if not after.is_blank() => errors.push("only a comment can follow the ]")
+      else => {}
+    }
+  }
+
+  entry
+}
+
+fn read_delay(wait: Str, edit errors: List<Text>) -> Entry? {
+  if wait.trim_suffix("ms").trim().parse_digits(10) is some(number)
+      and DelayMs.of(number) is some(ms) {
+    return :delay(ms)
+  }
+
+  errors.push(
+    "a delay is a whole number of milliseconds from 1 to {max_delay_ms}, as in `delay 120 ms`"
+  )
+  none
+}
+
+fn read_command(
+  name: Str,
+  byte_words: [Str],
+  names: Dictionary,
+  edit errors: List<Text>,
+) -> Entry? {
+  code = names.code_of(name) else dictionary.parse_code(name)
+  if code is none {
+    errors.push("`{name}` isn't a name in the dictionary, a code from 0x00 to 0xff, or `delay`")
+  }
+
+  payload = read_payload(byte_words, edit errors)
+  :command(try code, try payload)
+}
+
+fn read_payload(words: [Str], edit errors: List<Text>) -> Payload? {
+  var bytes = List<u8>()
+  for word in words {
+    if word.size == 2 and word.parse_digits(16) is some(value) {
+      bytes.push(u8(value))
+    } else {
+      errors.push("`{word}` isn't a byte: write two hex digits, as in 0f")
+    }
+  }
+
+  if words.size > max_payload_size {
+    errors.push("the payload has {words.size} bytes, and at most {max_payload_size} fit")
+  }
+
+  if bytes.size < words.size { return none }
+  Payload.of(bytes)
+}

@@ -1,0 +1,99 @@
+import ./disassembler
+
+const panel_file: [u8] = embed "../../example/panel.dict"
+
+fn panel() -> Dictionary {
+  dictionary.parse(panel_file.utf8_lossy()) catch e { panic("{e.message}") }
+}
+
+fn errors_in(text: Str) -> List<Text> {
+  _ = assemble(text, panel()) catch e {
+    return e.errors.map(error => "{error.line_index}: {error.message}")
+  }
+
+  []
+}
+
+fn round_trips(entries: [Entry], names: Dictionary) -> Bool {
+  assemble(disassembler.disassemble(entries, names), names) == entries
+}
+
+test "assembling undoes disassembling" (entries: List<Entry>) {
+  expect round_trips(entries, panel()) and round_trips(entries, Dictionary.new())
+}
+
+test "every code, byte, length and delay survives the text" {
+  var entries = List<Entry>()
+  for n in 0..=255 {
+    entries.push(:command(u8(n), List.filled_by(n, at => u8(255 - at))))
+  }
+
+  entries.push(:command(0x36, [0x00]))
+  for ms in 1..=65_535 { entries.push(:delay(ms)) }
+  expect round_trips(entries, panel())
+}
+
+test "a name that looks like a byte or a delay is still a name" {
+  names = dictionary.parse("command 0x01 ab\ncommand 0x02 delay5\ncommand 0x03 a_rather_long_name")
+  expect round_trips([:command(1, [0xab]), :command(2, [0x12]), :command(3, [0x00])], names)
+}
+
+test "spacing, case, comments and line endings are free" {
+  text = "\u{feff}# start\r\n\r\n\tCOLMOD\t5A# [x\r\n0X3A 5a\ndelay 5\n delay 6ms # é\ndelay\t7 ms"
+  expect assemble(text, panel())
+    == [:command(0x3a, [0x5a]), :command(0x3a, [0x5a]), :delay(5), :delay(6), :delay(7)]
+}
+
+test "a delay outside the loader's range is an error" {
+  wait = each("", "0", "65536", "-1", "1.5", "1 s", "1 2", "0x10", "ms", "99999999999999999999")
+  expect errors_in("delay {wait}")
+    == ["0: a delay is a whole number of milliseconds from 1 to 65535, as in `delay 120 ms`"]
+}
+
+test "a payload that's longer than a length can say is an error" {
+  expect errors_in("0x01{" 00".repeat(256)}")
+    == ["0: the payload has 256 bytes, and at most 255 fit"]
+}
+
+test "nothing but two hex digits is a byte" {
+  word = each("5", "055", "0x55", "5g", "55,", "+5", "é", "]")
+  expect errors_in("COLMOD {word}") == ["0: `{word}` isn't a byte: write two hex digits, as in 0f"]
+}
+
+test "every error is found, and bytes after the fields aren't dropped" {
+  expect errors_in(
+    "SLPOUT\nSLEEP zz\n\n0x100\nCOLMOD 55 [pixel=16-bit] 01\nCOLMOD 55 [pixel=16-bit 01"
+  )
+    == [
+      "1: `SLEEP` isn't a name in the dictionary, a code from 0x00 to 0xff, or `delay`",
+      "1: `zz` isn't a byte: write two hex digits, as in 0f",
+      "3: `0x100` isn't a name in the dictionary, a code from 0x00 to 0xff, or `delay`",
+      "4: only a comment can follow the ]",
+      "5: this [ has no ]",
+    ]
+}
+
+table Piece | text: Str {
+  name      | "COLMOD"
+  code      | "0xff"
+  delay     | "delay"
+  number    | "12"
+  unit      | "ms"
+  space     | " "
+  open      | "["
+  close     | "]"
+  comment   | "#"
+  newline   | "\n"
+}
+
+test "a line is an entry, an error or empty, and is never skipped" (pieces: List<Piece>) {
+  text = pieces.map(piece => piece.text).join("")
+  entries = assemble(text, panel()) catch e {
+    expect not e.errors.is_empty()
+    return
+  }
+
+  expect entries.size == text.lines().count(line => not line.cut('#').0.is_blank())
+}
+
+expect errors_in("[pixel=16-bit]") == ["0: these fields have no command before them"]
