@@ -1,16 +1,18 @@
 import cli
 import io
 import system
-import ./command/storage { BadInput }
+import ./command/session
+import ./command/storage { BadInput, NotSaved }
 import ./listing/disassembler
 
-// Shows a display panel's binary init table as text.
+// Edits a display panel's binary init table as text.
 data Options {
   dictionary: cli.File?,  // the names of the panel's commands, and their fields
   command: Command,
 }
 
 type Command =
+  | edit(table_file: cli.File)  // open a table in your editor, and save it when that closes
   | show(table_file: cli.File)  // print a table as text
 
 Options is cli.Cli { dictionary as "-d --dictionary FILE", command as "COMMAND" }
@@ -18,8 +20,12 @@ Options is cli.Cli { dictionary as "-d --dictionary FILE", command as "COMMAND" 
 fn run(options: Options) {
   dictionary = storage.read_dictionary(options.dictionary?.path())
   match options.command {
+    :edit(file) => match session.edit_table(storage.open_table(file.path()), dictionary) {
+      :saved => Console.print("saved {file.path()}")
+      :unchanged => Console.print("{file.path()} is unchanged")
+    }
     :show(file) => {
-      text = disassembler.disassemble(storage.read_table(file.path()), dictionary)
+      text = disassembler.disassemble(storage.open_table(file.path()).entries, dictionary)
       io.with_stdout(add => add(text))
     }
   }
@@ -34,6 +40,7 @@ fn main() -> u8 {
   run(options) catch failure {
     return match failure {
       BadInput(bad) => report(2, bad.message)
+      NotSaved(stopped) => report(1, "not saved: {stopped.reason}")
       io.Error(e) => report(1, "the output is incomplete: {e}")
     }
   }

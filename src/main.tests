@@ -1,12 +1,71 @@
 // These tests run the real main on a simulated machine.
-import server/scenarios { CommandResult, run_command, write_file }
+import tasks
+import server/scenarios {
+  CommandResult, becomes_true, read_file, read_file_bytes, run_command, start_command, write_file,
+}
+import ./codec/init_table
 
 const example_table: [u8] = embed "../example/panel.bin"
 const example_dictionary: [u8] = embed "../example/panel.dict"
 
+// The editor notes the name of its file, and waits for the test to edit it and choose an exit code.
+fn fake_editor(_program: Str) -> u8 {
+  {
+    file = Env.get("APP_FILE") else panic("`user` passes the file in this variable")
+    io.save("editor.file", "{file}")
+    while not io.exists("editor.exit") { _ = tasks.sleep(1s) }
+    exit_code = io.read("editor.exit")[0]
+    io.remove("editor.exit")
+    exit_code
+  } catch e {
+    panic("the fake editor failed: {e}")
+  }
+}
+
 fn with_tool(scene: fn()) {
-  files: [(Str, [u8])] = [("panel.bin", example_table), ("panel.dict", example_dictionary)]
-  scenarios.run(main, autostart: false, files: files, scene)
+  files: [(Str, [u8])] = [
+    ("panel.bin", example_table),
+    ("panel.dict", example_dictionary),
+    ("drafts/keep", ""),
+  ]
+  settings: [Str] = ["EDITOR=fake", "TMPDIR=drafts"]
+  scenarios.run(
+    main,
+    autostart: false,
+    settings: settings,
+    files: files,
+    other_programs: fake_editor,
+    scene,
+  )
+}
+
+// Waits for the editor to open, and returns the name of its file.
+fn editor_file() -> Text {
+  expect becomes_true(10s, () => read_file("editor.file") is not none)
+  read_file("editor.file") else panic("it's there")
+}
+
+fn editor_text() -> Text { read_file(editor_file()) else panic("the editor has a file") }
+
+fn close_editor(text: Str, exit_code: u8 = 0) {
+  write_file(editor_file(), text)
+  scenarios.remove_file("editor.file")
+  write_file("editor.exit", [exit_code])
+}
+
+fn outcome(process: scenarios.HostProcess) -> CommandResult {
+  exit_code = process.wait_for_exit(10s) else panic("the command is still running")
+  CommandResult { exit_code, stdout: process.stdout(), stderr: process.stderr() }
+}
+
+fn start_edit() -> scenarios.HostProcess { start_command("edit panel.bin -d panel.dict") }
+
+fn table_is(bytes: [u8]) -> Bool {
+  read_file_bytes("panel.bin") is some(saved) and saved == bytes
+}
+
+fn not_saved(reason: Str) -> CommandResult {
+  CommandResult { exit_code: 1, stderr: "init-table: not saved: {reason}\n" }
 }
 
 fn refusal(message: Str) -> CommandResult {
@@ -44,5 +103,98 @@ test "a missing or damaged file is refused" with scenarios {
     expect run_command("show bad.bin") == refusal(
       "bad.bin isn't a valid table: at offset 1, the checksum is 03, but the bytes call for 02"
     )
+  })
+}
+
+test "a table whose text isn't changed keeps its bytes" (entries: List<init_table.Entry>)
+    with scenarios {
+  with_tool(() => {
+    write_file("panel.bin", init_table.encode(entries))
+    tool = start_edit()
+    close_editor(editor_text())
+    expect outcome(tool) == CommandResult { stdout: "panel.bin is unchanged\n" }
+    expect table_is(init_table.encode(entries))
+  })
+}
+
+test "entries can be added, removed and reordered" with scenarios {
+  with_tool(() => {
+    tool = start_edit()
+    expect editor_text() == disassembler.header + run_command("show panel.bin -d panel.dict").stdout
+    close_editor("DISPON\n# SWRESET\n0xb2 ff 01\ndelay 20 ms\nSLPOUT\n")
+    expect outcome(tool) == CommandResult { stdout: "saved panel.bin\n" }
+    expect table_is([0x29, 0, 0xb2, 2, 0xfd, 0xdf, 0x01, 0xff, 0, 20, 0x11, 0, 0xfe, 0x24])
+  })
+}
+
+test "errors reopen the editor, and nothing is saved until they're fixed" with scenarios {
+  with_tool(() => {
+    tool = start_edit()
+    close_editor("SLEEP  # wake\nDISPON\nCOLMOD 5\n")
+    expect editor_text() == """
+      !! Nothing is saved yet. Fix the 2 errors below.
+      SLEEP  # wake
+      !! error: `SLEEP` isn't a name in the dictionary, a code from 0x00 to 0xff, or `delay`
+      DISPON
+      COLMOD 5
+      !! error: `5` isn't a byte: write two hex digits, as in 0f
+
+      """
+    expect table_is(example_table)
+
+    close_editor(editor_text().replace("SLEEP ", "SLPOUT "))
+    expect editor_text() == """
+      !! Nothing is saved yet. Fix the 1 error below.
+      SLPOUT  # wake
+      DISPON
+      COLMOD 5
+      !! error: `5` isn't a byte: write two hex digits, as in 0f
+
+      """
+    expect table_is(example_table)
+
+    close_editor(editor_text().replace("COLMOD 5", "COLMOD 05"))
+    expect outcome(tool) == CommandResult { stdout: "saved panel.bin\n" }
+    expect table_is([0x11, 0, 0x29, 0, 0x3a, 1, 0x05, 0xfe, 0x88])
+  })
+}
+
+test "emptying the text, or quitting with a failure, leaves the table alone" with scenarios {
+  with_tool(() => {
+    emptied = start_edit()
+    close_editor(" \n")
+    expect outcome(emptied) == not_saved("the text was emptied")
+
+    failed = start_edit()
+    close_editor(editor_text(), exit_code: 3)
+    expect outcome(failed) == not_saved("the editor exited with 3")
+    expect table_is(example_table)
+  })
+}
+
+test "closing the editor without touching the errors gives up" with scenarios {
+  with_tool(() => {
+    tool = start_edit()
+    close_editor("SLEEP\n")
+    close_editor(editor_text())
+    expect outcome(tool) == not_saved("the editor closed with the errors untouched")
+    expect table_is(example_table)
+  })
+}
+
+test "a change made while the editor is open isn't overwritten" with scenarios {
+  with_tool(() => {
+    tool = start_edit()
+    _ = editor_file()
+    write_file("panel.bin", [0xfe, 0x02])
+    close_editor("DISPON\n")
+    expect outcome(tool) == not_saved("panel.bin changed while you were editing it")
+    expect table_is([0xfe, 0x02])
+  })
+}
+
+test "edit needs an editor" with scenarios {
+  scenarios.run(main, autostart: false, files: [("panel.bin", example_table)], () => {
+    expect run_command("edit panel.bin") == not_saved("no editor is set in VISUAL or EDITOR")
   })
 }

@@ -11,6 +11,14 @@ import /src/dictionary/dictionary { Dictionary }
 
 const name_width = 9
 
+// The help at the top of the editor's text.
+pub const header = """
+  # One entry to a line: a command's name or code and its payload in hex, or `delay 120 ms`.
+  # The [fields] are decoded from the hex, so edit the hex. Lengths, escapes and the
+  # checksum are worked out for you. To leave the table as it was, delete all of this text.
+
+  """
+
 pub fn disassemble(entries: [Entry], dictionary: Dictionary) -> Text {
   var text = ""
   for entry in entries { text.add("{entry_line(entry, dictionary)}\n") }

@@ -1,0 +1,75 @@
+// Edits a table in the engineer's editor, until its text is valid or they give up.
+
+pub module
+
+import exec
+import io
+import user
+import /src/codec/init_table { Entry }
+import /src/dictionary/dictionary { Dictionary }
+import /src/listing/assembler
+import /src/listing/disassembler
+import /src/listing/error_marks
+import ./storage { NotSaved, OpenTable }
+
+pub type Outcome = saved | unchanged
+
+pub fn edit_table(opened: OpenTable, dictionary: Dictionary) -> Outcome fails NotSaved {
+  var text = disassembler.header + disassembler.disassemble(opened.entries, dictionary)
+  check_round_trip(text, opened.entries, dictionary)
+
+  entries = edit_until_valid(edit text, dictionary)
+  if entries == opened.entries { return :unchanged }
+  opened.save(entries)
+  :saved
+}
+
+// The text isn't proved to stand for the table, so that's checked before the engineer sees it.
+fn check_round_trip(text: Str, entries: [Entry], dictionary: Dictionary) {
+  reassembled = assembler.assemble(text, dictionary) catch _ {
+    panic("a table's own text has errors")
+  }
+
+  if reassembled != entries { panic("a table's own text assembles to another table") }
+}
+
+// Leaves the engineer's latest text in `text`, without error marks, even if it fails.
+fn edit_until_valid(edit text: Text, dictionary: Dictionary) -> List<Entry> fails NotSaved {
+  var shown = copy text
+  loop {
+    edited = error_marks.remove(open_editor(shown))
+    if edited.is_blank() { fail NotSaved { reason: "the text was emptied" } }
+    is_untouched = edited == text
+    text = edited
+
+    return assembler.assemble(text, dictionary) catch invalid {
+      // Without this way out, an editor that returns at once would be reopened forever.
+      if is_untouched {
+        fail NotSaved { reason: "the editor closed with the errors untouched" }
+      }
+
+      shown = error_marks.add(text, invalid.errors)
+      continue
+    }
+  }
+}
+
+fn open_editor(text: Str) -> Text fails NotSaved {
+  result = user.any_editor(text, io.temp_folder(), ".txt") catch e {
+    fail NotSaved { reason: "the editor's file can't be used: {e.unquoted()}" }
+  }
+
+  match result {
+    :saved(edited) => edited
+    :no_editor => fail NotSaved { reason: "no editor is set in VISUAL or EDITOR" }
+    :failed(status) | :draft_left(_, status) => fail NotSaved { reason: editor_failure(status) }
+  }
+}
+
+fn editor_failure(status: exec.ExitStatus) -> Text {
+  match status {
+    :exited(code) => "the editor exited with {code}"
+    :killed(signal) => "the editor was killed by signal {signal}"
+    else => "the editor couldn't be run"
+  }
+}
