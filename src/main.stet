@@ -40,7 +40,10 @@ fn main() -> u8 {
   run(options) catch failure {
     return match failure {
       BadInput(bad) => report(2, bad.message)
-      NotSaved(stopped) => report(1, "not saved: {stopped.reason}")
+      NotSaved(stopped) => {
+        kept = if stopped.draft is some(draft) { ". Your text is in {draft}" } else { "" }
+        report(1, "not saved: {stopped.reason}{kept}")
+      }
       io.Error(e) => report(1, "the output is incomplete: {e}")
     }
   }

@@ -72,6 +72,15 @@ fn refusal(message: Str) -> CommandResult {
   CommandResult { exit_code: 2, stderr: "init-table: {message}\n" }
 }
 
+// Checks that the command gave up for this reason, and returns the text that it kept.
+fn draft_after(process: scenarios.HostProcess, reason: Str) -> Text? {
+  ended = outcome(process)
+  expect ended.exit_code == 1 and ended.stdout == ""
+  (message, draft) = ended.stderr.trim().cut_text(". Your text is in ")
+  expect message == "init-table: not saved: {reason}"
+  read_file(try draft)
+}
+
 test "show prints a line for each entry, with names and fields" with scenarios {
   expected = """
     SWRESET
@@ -177,7 +186,7 @@ test "closing the editor without touching the errors gives up" with scenarios {
     tool = start_edit()
     close_editor("SLEEP\n")
     close_editor(editor_text())
-    expect outcome(tool) == not_saved("the editor closed with the errors untouched")
+    expect draft_after(tool, "the editor closed with the errors untouched") == "SLEEP\n"
     expect table_is(example_table)
   })
 }
@@ -188,7 +197,7 @@ test "a change made while the editor is open isn't overwritten" with scenarios {
     _ = editor_file()
     write_file("panel.bin", [0xfe, 0x02])
     close_editor("DISPON\n")
-    expect outcome(tool) == not_saved("panel.bin changed while you were editing it")
+    expect draft_after(tool, "panel.bin changed while you were editing it") == "DISPON\n"
     expect table_is([0xfe, 0x02])
   })
 }
@@ -196,5 +205,59 @@ test "a change made while the editor is open isn't overwritten" with scenarios {
 test "edit needs an editor" with scenarios {
   scenarios.run(main, autostart: false, files: [("panel.bin", example_table)], () => {
     expect run_command("edit panel.bin") == not_saved("no editor is set in VISUAL or EDITOR")
+  })
+}
+
+test "typed text is kept when the editor fails, in that round or a later one" with scenarios {
+  with_tool(() => {
+    first = start_edit()
+    close_editor("DISPON\n", exit_code: 1)
+    expect draft_after(first, "the editor exited with 1") == "DISPON\n"
+
+    second = start_edit()
+    close_editor("SLEEP\n")
+    close_editor(editor_text(), exit_code: 1)
+    expect draft_after(second, "the editor exited with 1") == "SLEEP\n"
+    expect table_is(example_table)
+  })
+}
+
+// An editor that needs no help from the test. It adds a command, unless an earlier run has.
+fn appending_editor(_program: Str) -> u8 {
+  file = Env.get("APP_FILE") else panic("`user` passes the file in this variable")
+  {
+    text = io.read_text("{file}")
+    if not text.ends_with("0x13\n") { io.save("{file}", "{text}0x13\n", durable: false) }
+    0
+  } catch _ {
+    1
+  }
+}
+
+fn with_appending_editor(scene: fn()) {
+  files: [(Str, [u8])] = [("panel.bin", example_table), ("drafts/keep", "")]
+  settings: [Str] = ["EDITOR=fake", "TMPDIR=drafts"]
+  scenarios.run(
+    main,
+    autostart: false,
+    settings: settings,
+    files: files,
+    other_programs: appending_editor,
+    scene,
+  )
+}
+
+test "whatever fails, the table is the old one or the new one" with scenarios {
+  with_appending_editor(() => scenarios.check_all_or_nothing("edit panel.bin", reads: [
+    "show panel.bin",
+  ]))
+}
+
+test "two commands at once act as if one ran after the other" with scenarios {
+  second = each("edit panel.bin", "show panel.bin")
+  with_appending_editor(() => {
+    scenarios.check_concurrent("edit panel.bin", second, reads: ["show panel.bin"], busy: [
+      "changed while",
+    ])
   })
 }

@@ -15,13 +15,31 @@ import ./storage { NotSaved, OpenTable }
 pub type Outcome = saved | unchanged
 
 pub fn edit_table(opened: OpenTable, dictionary: Dictionary) -> Outcome fails NotSaved {
-  var text = disassembler.header + disassembler.disassemble(opened.entries, dictionary)
-  check_round_trip(text, opened.entries, dictionary)
+  opening_text = disassembler.header + disassembler.disassemble(opened.entries, dictionary)
+  check_round_trip(opening_text, opened.entries, dictionary)
 
-  entries = edit_until_valid(edit text, dictionary)
-  if entries == opened.entries { return :unchanged }
-  opened.save(entries)
-  :saved
+  var text = copy opening_text
+  {
+    entries = edit_until_valid(edit text, dictionary)
+    if entries == opened.entries {
+      opened.keep()
+      return :unchanged
+    }
+
+    opened.save(entries)
+    :saved
+  } catch stopped {
+    if stopped.draft is not none or text == opening_text { fail stopped }
+    fail NotSaved { ..stopped, draft: rescue(text) }
+  }
+}
+
+// Puts text that couldn't be used in a file, or prints it if even that fails.
+fn rescue(text: Str) -> Path? {
+  storage.save_draft(text) catch e {
+    io.print_error("Your text couldn't be kept in a file ({e.unquoted()}), so here it is:\n{text}")
+    none
+  }
 }
 
 // The text isn't proved to stand for the table, so that's checked before the engineer sees it.
@@ -62,7 +80,8 @@ fn open_editor(text: Str) -> Text fails NotSaved {
   match result {
     :saved(edited) => edited
     :no_editor => fail NotSaved { reason: "no editor is set in VISUAL or EDITOR" }
-    :failed(status) | :draft_left(_, status) => fail NotSaved { reason: editor_failure(status) }
+    :failed(status) => fail NotSaved { reason: editor_failure(status) }
+    :draft_left(draft, status) => fail NotSaved { reason: editor_failure(status), draft }
   }
 }
 

@@ -2,6 +2,7 @@
 
 pub module
 
+import codec
 import file_changes
 import io
 import /src/codec/init_table { Entry }
@@ -10,8 +11,8 @@ import /src/dictionary/dictionary { Dictionary }
 // A file is missing, unreadable or not what it should be.
 pub data BadInput { message: Text }
 
-// The table is as it was before the command.
-pub data NotSaved { reason: Text }
+// `draft` is the file that has the engineer's text, if they had changed it.
+pub data NotSaved { reason: Text, draft: Path? = none }
 
 // A table as it was when it was read.
 pub type OpenTable {
@@ -41,11 +42,37 @@ pub fn open_table(path: Path) -> OpenTable fails BadInput {
 
 // An editor can stay open for hours, so this refuses to overwrite a change made meanwhile.
 pub fn OpenTable.save(self, entries: [Entry]) fails NotSaved {
-  @snapshot.replace_if_unchanged(@path, init_table.encode(entries)) catch e {
+  bytes = init_table.encode(entries)
+  @snapshot.replace_if_unchanged(@path, bytes) catch e {
     if e.reason is :changed {
       fail NotSaved { reason: "{@path} changed while you were editing it" }
     }
 
+    // The last step of a save, which is a sync, can fail with the new file already in place.
+    is_in_place = (io.read(@path) == bytes) catch _ { false }
+    doubt = if is_in_place {
+      " (the new table is in place, but may not be on the disk)"
+    } else {
+      ""
+    }
+
+    fail NotSaved { reason: "{e.unquoted()}{doubt}" }
+  }
+}
+
+// Leaves the file alone, but syncs it, in case an earlier run failed to.
+pub fn OpenTable.keep(self) fails NotSaved {
+  {
+    io.sync(@path)
+    io.sync_parent(@path)
+  } catch e {
     fail NotSaved { reason: "{e.unquoted()}" }
   }
+}
+
+// Others may share the temporary folder, so the file is private and its name can't be guessed.
+pub fn save_draft(text: Str) -> Path fails io.Error {
+  path: Path = "{io.temp_folder()}/init-table-{codec.hex(Random.bytes(8))}.txt"
+  io.save_private(path, text)
+  path
 }
