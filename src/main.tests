@@ -168,6 +168,20 @@ test "errors reopen the editor, and nothing is saved until they're fixed" with s
   })
 }
 
+test "an edit to a field is refused until the hex agrees" with scenarios {
+  with_tool(() => {
+    tool = start_edit()
+    close_editor(editor_text().replace("pixel=16-bit", "pixel=18-bit").replace("01 3f", "00 ef"))
+    expect editor_text().starts_with("!! Nothing is saved yet. Fix the 1 error below.")
+    expect editor_text().contains("[pixel=18-bit]\n!! error: this entry decodes to [pixel=16-bit]")
+
+    close_editor(editor_text().replace("COLMOD    55", "COLMOD    66"))
+    expect outcome(tool) == CommandResult { stdout: "saved panel.bin\n" }
+    shown = run_command("show panel.bin -d panel.dict").stdout
+    expect shown.contains("66  [pixel=18-bit]") and shown.contains("00 ef  [start=0 end=239]")
+  })
+}
+
 test "emptying the text, or quitting with a failure, leaves the table alone" with scenarios {
   with_tool(() => {
     emptied = start_edit()

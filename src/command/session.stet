@@ -20,7 +20,7 @@ pub fn edit_table(opened: OpenTable, dictionary: Dictionary) -> Outcome fails No
 
   var text = copy opening_text
   {
-    entries = edit_until_valid(edit text, dictionary)
+    entries = edit_until_valid(edit text, opened.entries, dictionary)
     if entries == opened.entries {
       opened.keep()
       return :unchanged
@@ -52,7 +52,8 @@ fn check_round_trip(text: Str, entries: [Entry], dictionary: Dictionary) {
 }
 
 // Leaves the engineer's latest text in `text`, without error marks, even if it fails.
-fn edit_until_valid(edit text: Text, dictionary: Dictionary) -> List<Entry> fails NotSaved {
+fn edit_until_valid(edit text: Text, original: [Entry], dictionary: Dictionary) -> List<Entry>
+    fails NotSaved {
   var shown = copy text
   loop {
     edited = error_marks.remove(open_editor(shown))
@@ -60,7 +61,7 @@ fn edit_until_valid(edit text: Text, dictionary: Dictionary) -> List<Entry> fail
     is_untouched = edited == text
     text = edited
 
-    return assembler.assemble(text, dictionary) catch invalid {
+    return assembler.assemble(text, dictionary, original) catch invalid {
       // Without this way out, an editor that returns at once would be reopened forever.
       if is_untouched {
         fail NotSaved { reason: "the editor closed with the errors untouched" }

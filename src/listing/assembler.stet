@@ -11,11 +11,21 @@ pub data LineError { line_index: Int, message: Text }
 // Every error in a text, in the order of their lines.
 pub data InvalidText { errors: List<LineError> }
 
-pub fn assemble(text: Str, dictionary: Dictionary) -> List<Entry> fails InvalidText {
+// The entries that the text had before it was edited, and the fields that were shown for them.
+type Original { entries: Set<Entry>, fields: Set<Text> }
+
+// `original_entries` are those that the text was disassembled from.
+pub fn assemble(text: Str, dictionary: Dictionary, original_entries: [Entry] = []) -> List<Entry>
+    fails InvalidText {
+  original = Original {
+    entries: Set.of(original_entries),
+    fields: Set.of(original_entries.map(entry => fields_of(entry, dictionary))),
+  }
+
   var entries = List<Entry>(), errors = List<LineError>()
   for line_index, line in text.lines() {
     var messages = List<Text>()
-    if read_line(line, dictionary, edit messages) is some(entry) { entries.push(entry) }
+    if read_line(line, dictionary, original, edit messages) is some(entry) { entries.push(entry) }
     for message in take messages { errors.push(LineError { line_index, message }) }
   }
 
@@ -24,7 +34,12 @@ pub fn assemble(text: Str, dictionary: Dictionary) -> List<Entry> fails InvalidT
 }
 
 // These readers add to `errors` and carry on, so that one trip to the editor shows all of them.
-fn read_line(line: Str, dictionary: Dictionary, edit errors: List<Text>) -> Entry? {
+fn read_line(
+  line: Str,
+  dictionary: Dictionary,
+  original: Original,
+  edit errors: List<Text>,
+) -> Entry? {
   (before_fields, bracketed) = line.cut('#').0.cut('[')
   entry = match before_fields.words().list() {
     [] => none
@@ -34,14 +49,49 @@ fn read_line(line: Str, dictionary: Dictionary, edit errors: List<Text>) -> Entr
 
   if bracketed is some(rest) {
     if before_fields.is_blank() { errors.push("these fields have no command before them") }
-    match rest.cut(']').1 {
-      none => errors.push("this [ has no ]")
-      some(after) if not after.is_blank() => errors.push("only a comment can follow the ]")
-      else => {}
+    fields = read_fields(rest, edit errors)
+    if entry is some(found) and fields is some(written) {
+      check_fields(found, written, dictionary, original, edit errors)
     }
   }
 
   entry
+}
+
+// Reads what follows a [, and returns it with single spaces between the fields.
+fn read_fields(rest: Str, edit errors: List<Text>) -> Text? {
+  (fields, some(after)) = rest.cut(']') else {
+    errors.push("this [ has no ]")
+    return none
+  }
+
+  if not after.is_blank() { errors.push("only a comment can follow the ]") }
+  fields.words().list().join(" ")
+}
+
+// Only the hex is assembled, so an edit to the fields alone would be lost without a word. Fields
+// that were left as they were while the hex was edited do no harm.
+fn check_fields(
+  entry: Entry,
+  written: Str,
+  dictionary: Dictionary,
+  original: Original,
+  edit errors: List<Text>,
+) {
+  decoded = fields_of(entry, dictionary)
+  is_left_over = original.fields.has(written) and not original.entries.has(entry)
+  if written != decoded and not is_left_over {
+    errors.push(
+      "this entry decodes to [{decoded}]: edit the hex, or delete the fields if it's right"
+    )
+  }
+}
+
+fn fields_of(entry: Entry, dictionary: Dictionary) -> Text {
+  match entry {
+    :command(code, payload) => dictionary.decoded_fields(code, payload)
+    :delay(_) => ""
+  }
 }
 
 fn read_delay(wait: Str, edit errors: List<Text>) -> Entry? {

@@ -6,8 +6,8 @@ fn panel() -> Dictionary {
   dictionary.parse(panel_file.utf8_lossy()) catch e { panic("{e.message}") }
 }
 
-fn errors_in(text: Str) -> List<Text> {
-  _ = assemble(text, panel()) catch e {
+fn errors_in(text: Str, original: [Entry] = []) -> List<Text> {
+  _ = assemble(text, panel(), original) catch e {
     return e.errors.map(error => "{error.line_index}: {error.message}")
   }
 
@@ -97,3 +97,12 @@ test "a line is an entry, an error or empty, and is never skipped" (pieces: List
 }
 
 expect errors_in("[pixel=16-bit]") == ["0: these fields have no command before them"]
+
+test "the hex can be edited without its fields, but not the fields without the hex" {
+  original: List<Entry> = [:command(0x3a, [0x55]), :command(0x3a, [0x03])]
+  expect assemble("COLMOD 66  [pixel=16-bit]", panel(), original) == [:command(0x3a, [0x66])]
+  expect assemble("COLMOD 66  [ pixel=18-bit ]", panel(), original) == [:command(0x3a, [0x66])]
+  expect errors_in("COLMOD 55  [pixel={each("18-bit", "12-bit")}]", original)
+    == ["0: this entry decodes to [pixel=16-bit]: edit the hex, or delete the fields if it's right"]
+  expect errors_in(each("COLMOD [pixel=18-bit]", "0xb1 01 [02]", "delay 5 [s]"), original).size == 1
+}
