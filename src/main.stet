@@ -2,7 +2,8 @@ import cli
 import io
 import system
 import ./command/session
-import ./command/storage { BadInput, NotSaved }
+import ./command/storage { BadInput, NotSaved, OpenTable }
+import ./dictionary/dictionary { Dictionary }
 import ./listing/disassembler
 
 // Edits a display panel's binary init table as text.
@@ -13,6 +14,7 @@ data Options {
 
 type Command =
   | edit(table_file: cli.File)  // open a table in your editor, and save it when that closes
+  | new(table_file: cli.File)   // write a new table in your editor
   | show(table_file: cli.File)  // print a table as text
 
 Options is cli.Cli { dictionary as "-d --dictionary FILE", command as "COMMAND" }
@@ -20,14 +22,19 @@ Options is cli.Cli { dictionary as "-d --dictionary FILE", command as "COMMAND" 
 fn run(options: Options) {
   dictionary = storage.read_dictionary(options.dictionary?.path())
   match options.command {
-    :edit(file) => match session.edit_table(storage.open_table(file.path()), dictionary) {
-      :saved => Console.print("saved {file.path()}")
-      :unchanged => Console.print("{file.path()} is unchanged")
-    }
+    :edit(file) => edit_table(storage.open_table(file.path()), dictionary)
+    :new(file) => edit_table(storage.new_table(file.path()), dictionary)
     :show(file) => {
       text = disassembler.disassemble(storage.open_table(file.path()).entries, dictionary)
       io.with_stdout(add => add(text))
     }
+  }
+}
+
+fn edit_table(opened: OpenTable, dictionary: Dictionary) {
+  match session.edit_table(opened, dictionary) {
+    :saved => Console.print("saved {opened.path}")
+    :unchanged => Console.print("{opened.path} is unchanged")
   }
 }
 

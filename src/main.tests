@@ -216,6 +216,28 @@ test "a change made while the editor is open isn't overwritten" with scenarios {
   })
 }
 
+test "new creates a table once its text is valid, and never replaces one" with scenarios {
+  with_tool(() => {
+    tool = start_command("new other.bin")
+    close_editor("{editor_text()}0x11\ndelay 0\n")
+    expect editor_text().contains("delay 0\n!! error: ") and read_file_bytes("other.bin") is none
+
+    close_editor(editor_text().replace("delay 0", "delay 5"))
+    expect outcome(tool) == CommandResult { stdout: "saved other.bin\n" }
+    expect run_command("show other.bin").stdout == "0x11\ndelay     5 ms\n"
+    expect run_command("new other.bin") == refusal("other.bin already exists")
+  })
+}
+
+test "a table can have no entries" with scenarios {
+  with_tool(() => {
+    tool = start_command(each("new other.bin", "edit panel.bin"))
+    close_editor(disassembler.header)
+    saved = outcome(tool).stdout.trim().trim_prefix("saved ")
+    expect read_file_bytes(saved) is some([0xfe, 0x02])
+  })
+}
+
 test "edit needs an editor" with scenarios {
   scenarios.run(main, autostart: false, files: [("panel.bin", example_table)], () => {
     expect run_command("edit panel.bin") == not_saved("no editor is set in VISUAL or EDITOR")

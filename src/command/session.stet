@@ -21,7 +21,7 @@ pub fn edit_table(opened: OpenTable, dictionary: Dictionary) -> Outcome fails No
   var text = copy opening_text
   {
     entries = edit_until_valid(edit text, opened.entries, dictionary)
-    if entries == opened.entries {
+    if opened.holds(entries) {
       opened.keep()
       return :unchanged
     }

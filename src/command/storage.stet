@@ -16,7 +16,7 @@ pub data NotSaved { reason: Text, draft: Path? = none }
 
 // A table as it was when it was read.
 pub type OpenTable {
-  path: Path,
+  pub readonly path: Path,
   snapshot: file_changes.Snapshot,
   pub readonly entries: List<Entry>,
 }
@@ -31,13 +31,28 @@ pub fn read_dictionary(file: Path?) -> Dictionary fails BadInput {
 }
 
 pub fn open_table(path: Path) -> OpenTable fails BadInput {
-  snapshot = file_changes.snapshot(path) catch e { fail BadInput { message: "{e.unquoted()}" } }
+  snapshot = read_snapshot(path)
   bytes = snapshot.bytes else fail BadInput { message: "{path}: no such file or folder" }
   entries = init_table.decode(bytes) catch e {
     fail BadInput { message: "{path} isn't a valid table: {e}" }
   }
 
   OpenTable { path, snapshot, entries }
+}
+
+// Nothing is created until the table is saved.
+pub fn new_table(path: Path) -> OpenTable fails BadInput {
+  snapshot = read_snapshot(path)
+  if snapshot.bytes is not none { fail BadInput { message: "{path} already exists" } }
+  OpenTable { path, snapshot, entries: [] }
+}
+
+fn read_snapshot(path: Path) -> file_changes.Snapshot fails BadInput {
+  file_changes.snapshot(path) catch e { fail BadInput { message: "{e.unquoted()}" } }
+}
+
+pub fn OpenTable.holds(self, entries: [Entry]) -> Bool {
+  @snapshot.bytes is not none and @entries == entries
 }
 
 // An editor can stay open for hours, so this refuses to overwrite a change made meanwhile.
