@@ -2,13 +2,13 @@ import cli
 import io
 import system
 import ./command/session
-import ./command/storage { BadInput, NotSaved, OpenTable }
+import ./command/storage { BadInput, NotSaved, OpenComments, OpenTable }
 import ./dictionary/dictionary { Dictionary }
-import ./listing/disassembler
 
 // Edits a display panel's binary init table as text.
 data Options {
   dictionary: cli.File?,  // the names of the panel's commands, and their fields
+  comments: cli.File?,    // keep your comments in this file, since a table can't hold them
   command: Command,
 }
 
@@ -17,22 +17,30 @@ type Command =
   | new(table_file: cli.File)   // write a new table in your editor
   | show(table_file: cli.File)  // print a table as text
 
-Options is cli.Cli { dictionary as "-d --dictionary FILE", command as "COMMAND" }
+Options is cli.Cli {
+  dictionary as "-d --dictionary FILE", comments as "-c --comments FILE", command as "COMMAND"
+}
 
 fn run(options: Options) {
   dictionary = storage.read_dictionary(options.dictionary?.path())
+  kept = if options.comments is some(file) {
+    some(storage.open_comments(file.path()))
+  } else {
+    none
+  }
+
   match options.command {
-    :edit(file) => edit_table(storage.open_table(file.path()), dictionary)
-    :new(file) => edit_table(storage.new_table(file.path()), dictionary)
+    :edit(file) => edit_table(storage.open_table(file.path()), kept, dictionary)
+    :new(file) => edit_table(storage.new_table(file.path()), kept, dictionary)
     :show(file) => {
-      text = disassembler.disassemble(storage.open_table(file.path()).entries, dictionary)
+      text = session.text_of(storage.open_table(file.path()), kept, dictionary)
       io.with_stdout(add => add(text))
     }
   }
 }
 
-fn edit_table(opened: OpenTable, dictionary: Dictionary) {
-  match session.edit_table(opened, dictionary) {
+fn edit_table(opened: OpenTable, kept: OpenComments?, dictionary: Dictionary) {
+  match session.edit_table(opened, kept, dictionary) {
     :saved => Console.print("saved {opened.path}")
     :unchanged => Console.print("{opened.path} is unchanged")
   }

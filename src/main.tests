@@ -4,6 +4,7 @@ import server/scenarios {
   CommandResult, becomes_true, read_file, read_file_bytes, run_command, start_command, write_file,
 }
 import ./codec/init_table
+import ./listing/disassembler
 
 const example_table: [u8] = embed "../example/panel.bin"
 const example_dictionary: [u8] = embed "../example/panel.dict"
@@ -235,6 +236,47 @@ test "a table can have no entries" with scenarios {
     close_editor(disassembler.header)
     saved = outcome(tool).stdout.trim().trim_prefix("saved ")
     expect read_file_bytes(saved) is some([0xfe, 0x02])
+  })
+}
+
+test "comments are kept from one edit to the next, and leave the bytes alone" with scenarios {
+  with_tool(() => {
+    first = start_command("edit panel.bin -d panel.dict -c panel.txt")
+    commented = editor_text().replace("SLPOUT\n", "# INVON\nSLPOUT  # wake up\n")
+    close_editor(commented)
+    expect outcome(first) == CommandResult { stdout: "panel.bin is unchanged\n" }
+    expect table_is(example_table)
+
+    second = start_command("edit panel.bin -d panel.dict -c panel.txt")
+    expect editor_text() == commented
+    close_editor(commented.replace("# INVON", "INVON"))
+    expect outcome(second) == CommandResult { stdout: "saved panel.bin\n" }
+    expect run_command("show panel.bin -c panel.txt").stdout.contains("0x21\n0x11  # wake up\n")
+  })
+}
+
+test "a file that isn't one of comments isn't overwritten with them" with scenarios {
+  with_tool(() => {
+    expect run_command("edit panel.bin -c panel.bin")
+      == refusal("panel.bin isn't a file of comments")
+    refused = run_command("edit panel.bin -c panel.dict")
+    expect refused.exit_code == 2
+    expect refused.stderr.starts_with(
+      "init-table: panel.dict isn't a file of comments: on line 3, "
+    )
+  })
+}
+
+test "comments that can't be saved are kept in a draft" with scenarios {
+  with_tool(() => {
+    tool = start_command("edit panel.bin -c panel.txt")
+    _ = editor_file()
+    write_file("panel.txt", "# a colleague's\n")
+    close_editor("# mine\n")
+    reason =
+      "the comments, though the table is up to date (panel.txt: it has changed since it was read)"
+    expect draft_after(tool, reason) == "# mine\n"
+    expect table_is([0xfe, 0x02]) and read_file("panel.txt") == "# a colleague's\n"
   })
 }
 

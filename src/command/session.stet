@@ -8,26 +8,37 @@ import user
 import /src/codec/init_table { Entry }
 import /src/dictionary/dictionary { Dictionary }
 import /src/listing/assembler
+import /src/listing/comments
 import /src/listing/disassembler
 import /src/listing/error_marks
-import ./storage { NotSaved, OpenTable }
+import ./storage { BadInput, NotSaved, OpenComments, OpenTable }
 
 pub type Outcome = saved | unchanged
 
-pub fn edit_table(opened: OpenTable, dictionary: Dictionary) -> Outcome fails NotSaved {
-  opening_text = disassembler.header + disassembler.disassemble(opened.entries, dictionary)
+// Returns the table's text, with any comments that were kept for it.
+pub fn text_of(opened: OpenTable, kept: OpenComments?, dictionary: Dictionary) -> Text
+    fails BadInput {
+  file = kept else return disassembler.disassemble(opened.entries, dictionary)
+  comments.restore(file.text, opened.entries, dictionary) catch invalid {
+    error = invalid.errors[0]
+    fail BadInput {
+      message: "{file.path} isn't a file of comments: on line {error.line_index + 1}, {error.message}",
+    }
+  }
+}
+
+pub fn edit_table(opened: OpenTable, kept: OpenComments?, dictionary: Dictionary) -> Outcome
+    fails BadInput | NotSaved {
+  opening_text = disassembler.header + text_of(opened, kept, dictionary)
   check_round_trip(opening_text, opened.entries, dictionary)
 
   var text = copy opening_text
   {
     entries = edit_until_valid(edit text, opened.entries, dictionary)
-    if opened.holds(entries) {
-      opened.keep()
-      return :unchanged
-    }
-
-    opened.save(entries)
-    :saved
+    is_unchanged = opened.holds(entries)
+    if is_unchanged { opened.keep() } else { opened.save(entries) }
+    if kept is some(file) { file.save(comments.to_keep(text, entries)) }
+    if is_unchanged { :unchanged } else { :saved }
   } catch stopped {
     if stopped.draft is not none or text == opening_text { fail stopped }
     fail NotSaved { ..stopped, draft: rescue(text) }

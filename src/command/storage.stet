@@ -21,6 +21,13 @@ pub type OpenTable {
   pub readonly entries: List<Entry>,
 }
 
+// The file that keeps a table's comments, as it was when it was read. A missing one is empty.
+pub type OpenComments {
+  pub readonly path: Path,
+  snapshot: file_changes.Snapshot,
+  pub readonly text: Text,
+}
+
 // With no file, every command is shown by its code.
 pub fn read_dictionary(file: Path?) -> Dictionary fails BadInput {
   path = file else return Dictionary.new()
@@ -82,6 +89,20 @@ pub fn OpenTable.keep(self) fails NotSaved {
     io.sync_parent(@path)
   } catch e {
     fail NotSaved { reason: "{e.unquoted()}" }
+  }
+}
+
+pub fn open_comments(path: Path) -> OpenComments fails BadInput {
+  snapshot = read_snapshot(path)
+  bytes = snapshot.bytes else return OpenComments { path, snapshot, text: "" }
+  text = bytes.utf8() else fail BadInput { message: "{path} isn't a file of comments" }
+  OpenComments { path, text, snapshot }
+}
+
+// This comes after the table's own save.
+pub fn OpenComments.save(self, text: Str) fails NotSaved {
+  @snapshot.replace_if_unchanged(@path, text) catch e {
+    fail NotSaved { reason: "the comments, though the table is up to date ({e.unquoted()})" }
   }
 }
 

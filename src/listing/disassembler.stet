@@ -16,6 +16,7 @@ pub const header = """
   # One entry to a line: a command's name or code and its payload in hex, or `delay 120 ms`.
   # The [fields] are decoded from the hex, so edit the hex. Lengths, escapes and the
   # checksum are worked out for you. To leave the table as it was, delete all of this text.
+  # A table has no room for your comments, so they're only kept if you run with --comments FILE.
 
   """
 
@@ -25,7 +26,7 @@ pub fn disassemble(entries: [Entry], dictionary: Dictionary) -> Text {
   text
 }
 
-fn entry_line(entry: Entry, dictionary: Dictionary) -> Text {
+internal fn entry_line(entry: Entry, dictionary: Dictionary) -> Text {
   match entry {
     :command(code, payload) => command_line(code, payload, dictionary)
     :delay(ms) => "{"delay".pad_end(name_width)} {ms} ms"

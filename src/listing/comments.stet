@@ -1,0 +1,54 @@
+// A binary table has no room for comments, so they're kept in a text of the table beside it.
+
+pub module
+
+import /src/codec/init_table { Entry }
+import /src/dictionary/dictionary { Dictionary }
+import ./assembler { InvalidText }
+import ./disassembler
+
+// Returns what to keep of a text that assembles to `entries`. It has codes and not names, so that
+// it can still be read after the dictionary changes.
+pub fn to_keep(text: Str, entries: [Entry]) -> Text { relist(text, entries, Dictionary.new()) }
+
+// Returns the text of `entries`, with the comments from `kept`.
+pub fn restore(kept: Str, entries: [Entry], dictionary: Dictionary) -> Text fails InvalidText {
+  kept_entries = assembler.assemble(kept, dictionary)
+  kept_text = relist(kept, kept_entries, dictionary)
+  if kept_entries == entries { return kept_text }
+
+  // The table has changed without its comments. A guess could put one beside the wrong entry.
+  var text = disassembler.disassemble(entries, dictionary)
+  commented = kept_text.lines().filter(line => line.has('#'))
+  if not commented.is_empty() {
+    text.add("\n# These comments were written for an earlier version of the table:\n")
+  }
+
+  for line in commented {
+    text.add(if line.trim_start().starts_with("#") { "{line}\n" } else { "# {line}\n" })
+  }
+
+  text
+}
+
+// Writes each entry afresh, keeps the comments and blank lines, and leaves out the editor's help.
+// `text` has to assemble to `entries`.
+fn relist(text: Str, entries: [Entry], dictionary: Dictionary) -> Text {
+  help_lines = disassembler.header.lines()
+  var relisted = "", next = 0
+  for line in text.lines() {
+    if help_lines.has(line) { continue }
+    (before_comment, comment) = line.cut('#')
+    if before_comment.is_blank() {
+      relisted.add(line)
+    } else {
+      relisted.add(disassembler.entry_line(entries[next], dictionary))
+      if comment is some(words) { relisted.add("  #{words}") }
+      next += 1
+    }
+
+    relisted.push('\n')
+  }
+
+  relisted
+}
