@@ -1,9 +1,29 @@
 import cli
 import io
 import system
+import user
 import ./command/session
 import ./command/storage { BadInput, NotSaved, OpenComments, OpenTable }
 import ./dictionary/dictionary { Dictionary }
+import ./listing/assembler
+import ./listing/error_marks
+
+// A table is only saved with what the editor's latest text assembled to, without any error.
+claim before storage.OpenTable.save(_, entries) {
+  last user.any_editor returned :saved(edited)
+    and last assembler.assemble(text, _, _) returned assembled
+    and text == error_marks.remove(edited)
+    and assembled == entries
+}
+
+claim never uses files except [
+  files.read,
+  storage.OpenTable.save,
+  storage.OpenTable.keep,
+  storage.OpenComments.save,
+  storage.save_draft,
+  user.any_editor,
+]
 
 // Edits a display panel's binary init table as text.
 data Options {

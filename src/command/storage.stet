@@ -20,6 +20,7 @@ pub type OpenTable {
   snapshot: file_changes.Snapshot,
   pub readonly entries: List<Entry>,
 }
+  claim if @snapshot.bytes is some(bytes) { bytes == init_table.table_bytes(@entries) }
 
 // The file that keeps a table's comments, as it was when it was read. A missing one is empty.
 pub type OpenComments {
@@ -64,6 +65,10 @@ pub fn OpenTable.holds(self, entries: [Entry]) -> Bool {
 
 // An editor can stay open for hours, so this refuses to overwrite a change made meanwhile.
 pub fn OpenTable.save(self, entries: [Entry]) fails NotSaved {
+  claim before file_changes.Snapshot.replace_if_unchanged(_, _, written) {
+    written == init_table.table_bytes(entries)
+  }
+
   bytes = init_table.encode(entries)
   @snapshot.replace_if_unchanged(@path, bytes) catch e {
     if e.reason is :changed {
