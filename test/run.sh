@@ -24,6 +24,43 @@ cp "$example/panel.bin" "$example/panel.dict" .
 expect_exit 0 "$PROGRAM" show panel.bin -d panel.dict
 expect_text out 'COLMOD    55  [pixel=16-bit]'
 
+unset VISUAL
+export TMPDIR="$PWD/drafts"
+mkdir "$TMPDIR"
+
+expect_exit 0 env EDITOR=true "$PROGRAM" edit panel.bin -d panel.dict
+expect_text out 'panel.bin is unchanged'
+cmp panel.bin "$example/panel.bin"
+
+# This editor makes a mistake, and mends it when it's reopened, if the table is still the old one.
+cat > editor.sh <<'END'
+set -e
+if grep -q '^!! error: a delay is' "$1"; then
+  cmp panel.bin before.bin
+  sed 's/^delay 0$/delay 255 # settle/' "$1" > edited
+else
+  { cat "$1"; echo 'delay 0'; } > edited
+fi
+cat edited > "$1"
+END
+cp panel.bin before.bin
+expect_exit 0 env EDITOR='sh editor.sh' "$PROGRAM" edit panel.bin --dictionary panel.dict -c panel.txt
+expect_text out 'saved panel.bin'
+expect_exit 0 "$PROGRAM" show panel.bin --comments panel.txt
+expect_text out 'delay     255 ms  # settle'
+[ -z "$(ls -A "$TMPDIR")" ]
+
+# This one never mends it, so the tool gives up and keeps the text.
+echo 'grep -q OOPS "$1" || echo OOPS >> "$1"' > editor.sh
+cp panel.bin before.bin
+expect_exit 1 env EDITOR='sh editor.sh' "$PROGRAM" edit panel.bin
+cmp panel.bin before.bin
+expect_text "$(sed 's/.*Your text is in //' err)" OOPS
+
+expect_exit 1 env EDITOR=no-such-editor "$PROGRAM" new other.bin
+expect_text err 'not saved: the editor exited with 127'
+[ ! -e other.bin ]
+
 expect_exit 2 "$PROGRAM" show missing
 expect_text err 'no such file or folder'
 

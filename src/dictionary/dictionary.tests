@@ -43,3 +43,18 @@ test "a field needs a command, and a name of its own" {
   expect mistake_in("command 0x11 A\nfield a byte 0\nfield a byte 1")
     == "3: A already has a field named a"
 }
+
+test "a damaged dictionary is read or refused, and never crashes" (
+  position: u16,
+  byte: u8,
+  payload: List<u8>,
+) {
+  var bytes = copy "command 0x01 A\nfield a bytes 0-7 bits 63-1 0x1=x\nfield b byte 254 bit 7".bytes
+  bytes[Int(position) % bytes.size] = byte
+  dictionary = parse(bytes.utf8_lossy()) catch e {
+    expect 1 <= e.line_number <= 4
+    return
+  }
+
+  expect not dictionary.decoded_fields(0x01, payload).has(']')
+}
