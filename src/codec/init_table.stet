@@ -48,11 +48,7 @@ fn checksum(bytes: [u8]) -> u8 {
   claim result == checksum_of(bytes)
 
   var remainder = u8(0)
-  for at, byte in bytes {
-    invariant remainder == checksum_of(bytes[..at])
-
-    remainder = remainder -% byte
-  }
+  for byte in bytes { remainder = remainder -% byte }
 
   remainder
 }

@@ -61,7 +61,6 @@ pub proof fn loader_sees_just_the_delays_written(entries: [Entry]) {
 
   spec checksum = init_table.checksum_of(entries.flat_map(entry_bytes) + [0xfe])
   scan_entries(entries, [0xfe] + escaped(checksum))
-  scan_past([0xfe] + escaped(checksum), [])
   delays_are_in_range(entries)
 }
 
@@ -116,14 +115,10 @@ proof fn scan_entry(entry: Entry, rest: [u8]) {
 
   match entry {
     :command(_, payload) => {
+      // This is what the escapes are for: no byte of a command is a marker.
       escapes_hide_markers(payload)
-      scan_past(entry_bytes(entry), rest)
     }
-    :delay(ms) => {
-      read_value(u8(ms / 256), escaped(u8(ms % 256)) + rest)
-      read_value(u8(ms % 256), rest)
-      scan_past(escaped(u8(ms / 256)) + escaped(u8(ms % 256)), rest)
-    }
+    :delay(ms) => scan_past(escaped(u8(ms / 256)) + escaped(u8(ms % 256)), rest)
   }
 }
 
@@ -143,7 +138,6 @@ proof fn unescape_payload(payload: [u8], rest: [u8]) {
 
   if payload.last() is some(last) {
     unescape_payload(payload[..payload.size - 1], escaped(last) + rest)
-    read_value(last, rest)
   }
 }
 
@@ -156,10 +150,7 @@ proof fn unescape_entry(entry: Entry, rest: [u8]) {
       read_value(u8(payload.size), payload.flat_map(escaped) + rest)
       unescape_payload(payload, rest)
     }
-    :delay(ms) => {
-      read_value(u8(ms / 256), escaped(u8(ms % 256)) + rest)
-      read_value(u8(ms % 256), rest)
-    }
+    :delay(ms) => { read_value(u8(ms / 256), escaped(u8(ms % 256)) + rest) }
   }
 }
 
