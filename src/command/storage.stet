@@ -8,6 +8,8 @@ import io
 import /src/codec/init_table { Entry }
 import /src/dictionary/dictionary { Dictionary }
 
+const new_file_mode = 0o666  // The umask applies, as it does to any file that an editor creates.
+
 // A file is missing, unreadable or not what it should be.
 pub data BadInput { message: Text }
 
@@ -70,7 +72,7 @@ pub fn OpenTable.save(self, entries: [Entry]) fails NotSaved {
   }
 
   bytes = init_table.encode(entries)
-  @snapshot.replace_if_unchanged(@path, bytes) catch e {
+  @snapshot.replace_if_unchanged(@path, bytes, new_file_mode) catch e {
     if e.reason is :changed {
       fail NotSaved { reason: "{@path} changed while you were editing it" }
     }
@@ -106,7 +108,7 @@ pub fn open_comments(path: Path) -> OpenComments fails BadInput {
 
 // This comes after the table's own save.
 pub fn OpenComments.save(self, text: Str) fails NotSaved {
-  @snapshot.replace_if_unchanged(@path, text) catch e {
+  @snapshot.replace_if_unchanged(@path, text, new_file_mode) catch e {
     fail NotSaved { reason: "the comments, though the table is up to date ({e.unquoted()})" }
   }
 }
