@@ -15,7 +15,7 @@ const name_width = 9
 pub const header = """
   # One entry to a line: a command's name or code and its payload in hex, or `delay 120 ms`.
   # The [fields] are decoded from the hex, so edit the hex. Lengths, escapes and the
-  # checksum are worked out for you. To leave the table as it was, delete all of this text.
+  # checksum are worked out for you. To give up and leave the table alone, delete every line.
   # A table has no room for your comments, so they're only kept if you run with --comments FILE.
 
   """
