@@ -6,6 +6,11 @@
   end FE, escape FD, a length of one byte, a delay of two, and a checksum that brings the sum to 0.
   Compare them with the loader before a table goes on a device.
 - **What is the loader's longest delay?** It's taken to be 65,535 ms, which is all that two bytes hold.
+- **Where should comments go?** SPEC.md has the engineer write them, but a table can't hold them. They
+  are kept in a file if `--comments` names one, and otherwise last only for that edit.
+- **May the engineer give up?** SPEC.md reopens the editor until the text is fixed. Here, closing it
+  with the errors untouched ends the command with nothing saved, since an editor that returns at
+  once would otherwise be reopened forever.
 
 ## Rules that must always hold
 1. If I don't change a table's text, I get back exactly the bytes that I had.
@@ -16,3 +21,22 @@
 5. A saved table's checksum matches its bytes.
 6. Nothing is saved while my text has an error, and I see each error under its line.
 7. A failed save never leaves me with half a table, or costs me the text that I typed.
+
+## Other rules
+- A damaged table is refused with the offset of the damage, and is never repaired. That includes a
+  wrong checksum, a delay of 0, an escape that isn't needed, and padding after the checksum.
+- If the entries haven't changed, the table's file isn't rewritten.
+- If the table's file changes while the editor is open, the edit isn't saved over it.
+- `edit` needs a table that exists, and `new` needs a name that's free.
+- A text that has only comments is a table with no entries. A blank text gives up.
+- A payload byte is exactly two hex digits, in either case. A delay's `ms` is optional.
+- Fields that disagree with their hex are an error, unless they're left over from before the hex was
+  edited. They're an error even then if the entry now equals one that the table already had.
+- A field that the payload is too short for is shown as `?`, and isn't an error.
+- A name has letters, digits and `_`, doesn't start with a digit, and is case-sensitive. No two
+  commands share a name or a code, and none is named `delay`. A dictionary's first mistake stops the
+  command.
+- Without a dictionary, every command is shown by its code.
+- A missing comments file counts as empty, and one that isn't a table's text is refused. It's saved
+  after the table.
+- If the table has changed without its comments file, the comments are moved to the end of the text.
