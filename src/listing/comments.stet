@@ -9,7 +9,11 @@ import ./disassembler
 
 // Returns what to keep of a text that assembles to `entries`. It has codes and not names, so that
 // it can still be read after the dictionary changes.
-pub fn to_keep(text: Str, entries: [Entry]) -> Text { relist(text, entries, Dictionary.new()) }
+pub fn to_keep(text: Str, entries: [Entry]) -> Text {
+  require text.lines().count(has_entry) == entries.size
+
+  relist(text, entries, Dictionary.new())
+}
 
 // Returns the text of `entries`, with the comments from `kept`.
 pub fn restore(kept: Str, entries: [Entry], dictionary: Dictionary) -> Text fails InvalidText {
@@ -38,12 +42,11 @@ fn relist(text: Str, entries: [Entry], dictionary: Dictionary) -> Text {
   var relisted = "", next = 0
   for line in text.lines() {
     if help_lines.has(line) { continue }
-    (before_comment, comment) = line.cut('#')
-    if before_comment.is_blank() {
+    if not has_entry(line) {
       relisted.add(line)
     } else {
       relisted.add(disassembler.entry_line(entries[next], dictionary))
-      if comment is some(words) { relisted.add("  #{words}") }
+      if line.cut('#').1 is some(words) { relisted.add("  #{words}") }
       next += 1
     }
 
@@ -52,3 +55,5 @@ fn relist(text: Str, entries: [Entry], dictionary: Dictionary) -> Text {
 
   relisted
 }
+
+fn has_entry(line: Str) -> Bool { not line.cut('#').0.is_blank() }
