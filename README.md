@@ -60,22 +60,23 @@ bytes, up to and including `FE`, to a multiple of 256.
 
 Proved, for every table:
 - Decoding a table and encoding its entries gives the same bytes. Any entries that are encoded
-  decode to the same entries. No file can crash the decoder.
+  decode to the same entries. No file that fits in memory can crash the decoder.
 - A loader that takes every `FF` in the file for a delay finds just the table's delay entries, in
   order, and each is from 1 to 65,535 ms.
 - With the escapes undone, each command is its code, its payload's true length and its payload.
 - The checksum matches the bytes.
-- A table is only saved with the encoding of what the editor's latest text assembled to, and only if
-  the assembler found no error in it.
+- A table is only saved with the encoding of what the editor's latest text assembled to, once its
+  `!!` lines were taken out, and only if the assembler found no error in it.
 - A name that the dictionary gives for a code leads back to that code.
 
 The loader in those proofs is a model of the format above, in src/codec/loader.stet.
 
 Checked on every edit, before the editor opens: the table's text assembles to the same entries.
 
-Only tested: writing and reading the text, finding its errors and placing them, reading the
-dictionary, decoding fields, and keeping comments and unsaved text. So is saving: that a crash or a
-failing disk leaves the old table or the new one, and that a change made meanwhile isn't overwritten.
+Only tested: writing and reading the text, finding its errors, adding and removing the `!!` lines,
+reading the dictionary, decoding fields, and keeping comments and unsaved text. So is saving: that a
+crash or a failing disk leaves the old table or the new one, and that a change made meanwhile isn't
+overwritten.
 
 ## The code
 
