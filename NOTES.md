@@ -26,7 +26,8 @@
 - A damaged table is refused with the offset of the damage, and is never repaired. That includes a
   wrong checksum, a delay of 0, an escape that isn't needed, and padding after the checksum.
 - If the entries haven't changed, the table's file isn't rewritten.
-- If the table's file changes while the editor is open, the edit isn't saved over it.
+- If the table's file changes or is removed while the editor is open, the edit is refused, even if it
+  changed no entry. Neither the table nor its comments are saved.
 - `edit` needs a table that exists, and `new` needs a name that's free.
 - A text that has only comments is a table with no entries. A blank text gives up.
 - A payload byte is exactly two hex digits, in either case. A delay's `ms` is optional.

@@ -217,6 +217,27 @@ test "a change made while the editor is open isn't overwritten" with scenarios {
   })
 }
 
+test "a table that changed while the editor was open isn't called unchanged" with scenarios {
+  with_tool(() => {
+    tool = start_command("edit panel.bin -c panel.txt")
+    commented = "{editor_text()}# checked on the bench\n"
+    write_file("panel.bin", [0xfe, 0x02])
+    close_editor(commented)
+    expect draft_after(tool, "panel.bin changed while you were editing it") == commented
+    expect table_is([0xfe, 0x02]) and read_file("panel.txt") is none
+  })
+}
+
+test "a table that was removed while the editor was open isn't called unchanged" with scenarios {
+  with_tool(() => {
+    tool = start_edit()
+    text = editor_text()
+    scenarios.remove_file("panel.bin")
+    close_editor(text)
+    expect outcome(tool) == not_saved("panel.bin changed while you were editing it")
+  })
+}
+
 test "new creates a table once its text is valid, and never replaces one" with scenarios {
   with_tool(() => {
     tool = start_command("new other.bin")

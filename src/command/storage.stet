@@ -73,9 +73,7 @@ pub fn OpenTable.save(self, entries: [Entry]) fails NotSaved {
 
   bytes = init_table.encode(entries)
   @snapshot.replace_if_unchanged(@path, bytes, new_file_mode) catch e {
-    if e.reason is :changed {
-      fail NotSaved { reason: "{@path} changed while you were editing it" }
-    }
+    if e.reason is :changed { fail @changed_meanwhile() }
 
     // The last step of a save, which is a sync, can fail with the new file already in place.
     is_in_place = (io.read(@path) == bytes) catch _ { false }
@@ -89,14 +87,28 @@ pub fn OpenTable.save(self, entries: [Entry]) fails NotSaved {
   }
 }
 
-// Leaves the file alone, but syncs it, in case an earlier run failed to.
+// Checks that the file still holds this table, and leaves it alone. It's synced, in case an earlier
+// run failed to.
 pub fn OpenTable.keep(self) fails NotSaved {
-  {
+  claim if succeeds {
+    last io.read(path, _) returned bytes
+      and path == @path
+      and bytes == init_table.table_bytes(@entries)
+  }
+
+  is_same = {
     io.sync(@path)
     io.sync_parent(@path)
+    io.read(@path) == @snapshot.bytes
   } catch e {
-    fail NotSaved { reason: "{e.unquoted()}" }
+    if e.reason is :missing { false } else { fail NotSaved { reason: "{e.unquoted()}" } }
   }
+
+  if not is_same { fail @changed_meanwhile() }
+}
+
+fn OpenTable.changed_meanwhile(self) -> NotSaved {
+  NotSaved { reason: "{@path} changed while you were editing it" }
 }
 
 pub fn open_comments(path: Path) -> OpenComments fails BadInput {
