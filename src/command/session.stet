@@ -27,8 +27,21 @@ pub fn text_of(opened: OpenTable, kept: OpenComments?, dictionary: Dictionary) -
   }
 }
 
+spec fn was_text_changed() -> Bool {
+  any user.any_editor(shown, _, _) returned :saved(edited) { edited != shown }
+}
+
 pub fn edit_table(opened: OpenTable, kept: OpenComments?, dictionary: Dictionary) -> Outcome
     fails BadInput | NotSaved {
+  // The editor first opens on a text that, if it's left alone, assembles to the table.
+  claim before user.any_editor(shown, _, _) {
+    user.any_editor called
+      or assembler.assemble(error_marks.remove(shown), dictionary, opened.entries) == opened.entries
+  }
+
+  // A table that exists is never rewritten unless the engineer changed its text.
+  claim before storage.OpenTable.save(_, _) { opened.is_new() or was_text_changed() }
+
   opening_text = disassembler.header + text_of(opened, kept, dictionary)
   check_round_trip(opening_text, opened.entries, dictionary)
 
@@ -53,9 +66,10 @@ fn rescue(text: Str) -> Path? {
   }
 }
 
-// The text isn't proved to stand for the table, so that's checked before the engineer sees it.
+// The text isn't proved to stand for the table, so that's checked before the engineer sees it, by
+// the same steps that it takes when it comes back.
 fn check_round_trip(text: Str, entries: [Entry], dictionary: Dictionary) {
-  reassembled = assembler.assemble(text, dictionary) catch _ {
+  reassembled = assembler.assemble(error_marks.remove(text), dictionary, entries) catch _ {
     panic("a table's own text has errors")
   }
 
@@ -65,8 +79,13 @@ fn check_round_trip(text: Str, entries: [Entry], dictionary: Dictionary) {
 // Leaves the engineer's latest text in `text`, without error marks, even if it fails.
 fn edit_until_valid(edit text: Text, original: [Entry], dictionary: Dictionary) -> List<Entry>
     fails NotSaved {
+  proved require assembler.assemble(error_marks.remove(text), dictionary, original) == original
+  claim if succeeds { result == original or was_text_changed() }
+
   var shown = copy text
   loop {
+    invariant shown == old text or was_text_changed()
+
     edited = error_marks.remove(open_editor(shown))
     if edited.is_blank() { fail NotSaved { reason: "the text was emptied" } }
     is_untouched = edited == text

@@ -61,9 +61,9 @@ fn read_snapshot(path: Path) -> file_changes.Snapshot fails BadInput {
   file_changes.snapshot(path) catch e { fail BadInput { message: "{e.unquoted()}" } }
 }
 
-pub fn OpenTable.holds(self, entries: [Entry]) -> Bool {
-  @snapshot.bytes is not none and @entries == entries
-}
+pub fn OpenTable.is_new(self) -> Bool { @snapshot.bytes is none }
+
+pub fn OpenTable.holds(self, entries: [Entry]) -> Bool { not @is_new() and @entries == entries }
 
 // An editor can stay open for hours, so this refuses to overwrite a change made meanwhile.
 pub fn OpenTable.save(self, entries: [Entry]) fails NotSaved {
