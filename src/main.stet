@@ -2,19 +2,27 @@ import cli
 import io
 import system
 import user
+import ./codec/init_table { Entry }
 import ./command/session
 import ./command/storage { BadInput, NotSaved, OpenComments, OpenTable }
 import ./dictionary/dictionary { Dictionary }
 import ./listing/assembler
 import ./listing/error_marks
 
-// A table is only saved with what the editor's latest text assembled to, without any error.
-claim before storage.OpenTable.save(_, entries) {
-  last user.any_editor returned :saved(edited)
-    and last assembler.assemble(text, _, _) returned assembled
-    and text == error_marks.remove(edited)
+// The editor's latest text assembles to `entries` without any error, by the dictionary that the
+// command line names.
+spec fn is_what_was_typed(opened: OpenTable, entries: [Entry]) -> Bool {
+  last cli.read<Options>(_, _, _, _, _) returned options
+    and last storage.read_dictionary(file) returned dictionary
+    and file == options.dictionary?.path()
+    and last user.any_editor returned :saved(edited)
+    and assembler.assemble(error_marks.remove(edited), dictionary, opened.entries) returns assembled
     and assembled == entries
 }
+
+// A table is only saved with what was typed, and only left as it is if that's what it has.
+claim before storage.OpenTable.save(opened, entries) { is_what_was_typed(opened, entries) }
+claim before storage.OpenTable.keep(opened) { is_what_was_typed(opened, opened.entries) }
 
 claim never uses files except [
   files.read,
@@ -60,6 +68,12 @@ fn run(options: Options) {
 }
 
 fn edit_table(opened: OpenTable, kept: OpenComments?, dictionary: Dictionary) {
+  // The engineer is told what happened to the file, once it has happened.
+  claim before Console.print(line) {
+    (line == "saved {opened.path}" and storage.OpenTable.save(opened) returned _)
+      or (line == "{opened.path} is unchanged" and storage.OpenTable.keep(opened) returned _)
+  }
+
   match session.edit_table(opened, kept, dictionary) {
     :saved => Console.print("saved {opened.path}")
     :unchanged => Console.print("{opened.path} is unchanged")

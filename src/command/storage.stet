@@ -33,6 +33,12 @@ pub type OpenComments {
 
 // With no file, every command is shown by its code.
 pub fn read_dictionary(file: Path?) -> Dictionary fails BadInput {
+  claim if succeeds and file is some(named) {
+    last io.read_text(path, _) returned text
+      and path == named
+      and identical(result, dictionary.parse(text))
+  }
+
   path = file else return Dictionary.new()
   text = io.read_text(path) catch e { fail BadInput { message: "{e.unquoted()}" } }
   dictionary.parse(text) catch e {
@@ -67,9 +73,12 @@ pub fn OpenTable.holds(self, entries: [Entry]) -> Bool { not @is_new() and @entr
 
 // An editor can stay open for hours, so this refuses to overwrite a change made meanwhile.
 pub fn OpenTable.save(self, entries: [Entry]) fails NotSaved {
-  claim before file_changes.Snapshot.replace_if_unchanged(_, _, written) {
-    written == init_table.table_bytes(entries)
+  claim before file_changes.Snapshot.replace_if_unchanged(seen, path, written) {
+    seen == @snapshot and path == @path and written == init_table.table_bytes(entries)
   }
+
+  claim if succeeds { file_changes.Snapshot.replace_if_unchanged returned _ }
+  claim never uses files except [files.read, file_changes.Snapshot.replace_if_unchanged]
 
   bytes = init_table.encode(entries)
   @snapshot.replace_if_unchanged(@path, bytes, new_file_mode) catch e {
@@ -95,6 +104,8 @@ pub fn OpenTable.keep(self) fails NotSaved {
       and path == @path
       and bytes == init_table.table_bytes(@entries)
   }
+
+  claim never uses files except [files.read, io.sync, io.sync_parent]
 
   is_same = {
     io.sync(@path)
