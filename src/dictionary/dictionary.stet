@@ -11,8 +11,11 @@ import ./words { Mistake }
 data Command { name: Text, fields: List<Field> = [] }
 
 pub type Dictionary { commands: Map<u8, Command>, codes: Map<Text, u8> }
-  // A name always leads back to the code that it's shown for.
+  // A name always leads back to the code that it's shown for, and no other name does.
   claim every code, command in @commands { @codes.get(command.name) == code }
+  claim every name, code in @codes {
+    @commands.get(code) is some(command) and command.name == name
+  }
 
 pub data InvalidLine { line_number: Int, message: Text }
 

@@ -4,6 +4,7 @@ pub module
 
 import /src/codec/init_table { DelayMs, Entry, Payload, max_delay_ms, max_payload_size }
 import /src/dictionary/dictionary { Dictionary }
+import ./grammar { is_blank_or_comment, spells }
 
 // `line_index` counts from 0.
 pub data LineError { line_index: Int, message: Text }
@@ -17,13 +18,28 @@ type Original { entries: Set<Entry>, fields: Set<Text> }
 // `original_entries` are those that the text was disassembled from.
 pub fn assemble(text: Str, dictionary: Dictionary, original_entries: [Entry] = []) -> List<Entry>
     fails InvalidText {
+  // Each line that isn't blank or a comment gives one entry, in order, and it's what the line says.
+  spec entry_lines = text.lines().filter(line => not is_blank_or_comment(line))
+  claim if succeeds {
+    result.size == entry_lines.size
+      and every i in 0..result.size { spells(entry_lines[i], result[i], dictionary) }
+  }
+
   original = Original {
     entries: Set.of(original_entries),
     fields: Set.of(original_entries.map(entry => fields_of(entry, dictionary))),
   }
 
   var entries = List<Entry>(), errors = List<LineError>()
-  for line_index, line in text.lines() {
+  lines = text.lines()
+  for line_index, line in lines {
+    spec done = lines[..line_index].filter(each => not is_blank_or_comment(each))
+
+    invariant if errors.is_empty() {
+      entries.size == done.size
+        and every i in 0..entries.size { spells(done[i], entries[i], dictionary) }
+    }
+
     var messages = List<Text>()
     if read_line(line, dictionary, original, edit messages) is some(entry) { entries.push(entry) }
     for message in take messages { errors.push(LineError { line_index, message }) }
@@ -40,15 +56,20 @@ fn read_line(
   original: Original,
   edit errors: List<Text>,
 ) -> Entry? {
+  claim errors.size >= old errors.size
+  claim if result is some(entry) { spells(line, entry, dictionary) }
+  claim if errors.size == old errors.size { (result is none) == is_blank_or_comment(line) }
+
   (before_fields, bracketed) = line.cut('#').0.cut('[')
-  entry = match before_fields.words().list() {
+  words = before_fields.words().list()
+  entry = match words {
     [] => none
-    ["delay", ..] => read_delay(before_fields.trim().trim_prefix("delay").trim(), edit errors)
-    words => read_command(words[0], words[1..], dictionary, edit errors)
+    ["delay", ..] => read_delay(words[1..], edit errors)
+    else => read_command(words[0], words[1..], dictionary, edit errors)
   }
 
   if bracketed is some(rest) {
-    if before_fields.is_blank() { errors.push("these fields have no command before them") }
+    if words.is_empty() { errors.push("these fields have no command before them") }
     fields = read_fields(rest, edit errors)
     if entry is some(found) and fields is some(written) {
       check_fields(found, written, dictionary, original, edit errors)
@@ -94,9 +115,17 @@ fn fields_of(entry: Entry, dictionary: Dictionary) -> Text {
   }
 }
 
-fn read_delay(wait: Str, edit errors: List<Text>) -> Entry? {
-  if wait.trim_suffix("ms").trim().parse_digits(10) is some(number)
-      and DelayMs.of(number) is some(ms) {
+fn read_delay(words: [Str], edit errors: List<Text>) -> Entry? {
+  claim errors.size == old errors.size + Int(result is none)
+  claim if result is some(entry) { entry is :delay(ms) and grammar.spells_wait(words, ms) }
+
+  digits = match words {
+    [word] => word.trim_suffix("ms")
+    [word, "ms"] => word
+    else => ""
+  }
+
+  if digits.parse_digits(10) is some(number) and DelayMs.of(number) is some(ms) {
     return :delay(ms)
   }
 
@@ -112,6 +141,15 @@ fn read_command(
   names: Dictionary,
   edit errors: List<Text>,
 ) -> Entry? {
+  claim if result is some(entry) {
+    entry is :command(code, payload)
+      and grammar.spells_code(name, code, names)
+      and grammar.spells_bytes(byte_words, payload)
+      and errors.size == old errors.size
+  } else {
+    errors.size > old errors.size
+  }
+
   code = names.code_of(name) else dictionary.parse_code(name)
   if code is none {
     errors.push("`{name}` isn't a name in the dictionary, a code from 0x00 to 0xff, or `delay`")
@@ -122,8 +160,17 @@ fn read_command(
 }
 
 fn read_payload(words: [Str], edit errors: List<Text>) -> Payload? {
+  claim if result is some(payload) {
+    grammar.spells_bytes(words, payload) and errors.size == old errors.size
+  } else {
+    errors.size > old errors.size
+  }
+
   var bytes = List<u8>()
-  for word in words {
+  for at, word in words {
+    invariant errors.size == old errors.size + at - bytes.size and bytes.size <= at
+    invariant if bytes.size == at { grammar.spells_bytes(words[..at], bytes) }
+
     if word.size == 2 and word.parse_digits(16) is some(value) {
       bytes.push(u8(value))
     } else {
