@@ -16,6 +16,8 @@ pub type Dictionary { commands: Map<u8, Command>, codes: Map<Text, u8> }
   claim every name, code in @codes {
     @commands.get(code) is some(command) and command.name == name
   }
+  // A name can't be taken for anything else in a table's text.
+  claim every name, _ in @codes { words.is_name(name) and name != "delay" }
 
 pub data InvalidLine { line_number: Int, message: Text }
 

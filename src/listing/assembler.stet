@@ -4,7 +4,7 @@ pub module
 
 import /src/codec/init_table { DelayMs, Entry, Payload, max_delay_ms, max_payload_size }
 import /src/dictionary/dictionary { Dictionary }
-import ./grammar { is_blank_or_comment, spells }
+import ./grammar { has_valid_fields, is_blank_or_comment, is_valid, spells }
 
 // `line_index` counts from 0.
 pub data LineError { line_index: Int, message: Text }
@@ -13,7 +13,43 @@ pub data LineError { line_index: Int, message: Text }
 pub data InvalidText { errors: List<LineError> }
 
 // The entries that the text had before it was edited, and the fields that were shown for them.
-type Original { entries: Set<Entry>, fields: Set<Text> }
+type Original { entries: Set<Entry>, fields: Set<Text>, listed: ProofOnly<List<Entry>> }
+  claim every entry: Entry { @entries.has(entry) == @listed.has(entry) }
+
+fn Original.new(entries: [Entry], dictionary: Dictionary) -> Original {
+  claim result.listed == entries and result.was_shown_by(dictionary)
+
+  Original {
+    entries: Set.of(entries),
+    fields: Set.of(entries.map(entry => fields_of(entry, dictionary))),
+    listed: proof_only(entries),
+  }
+}
+
+spec fn Original.was_shown_by(self, dictionary: Dictionary) -> Bool {
+  every written: Text {
+    @fields.has(written) == grammar.were_shown(written, @listed, dictionary)
+  }
+}
+
+pub spec fn are_in_order(errors: [LineError], line_count: Int) -> Bool {
+  every j, error in errors {
+    0 <= error.line_index < line_count
+      and every i in 0..j { errors[i].line_index <= error.line_index }
+  }
+}
+
+// The lines that have errors are just those that aren't valid.
+pub spec fn are_errors_of(
+  lines: [Str],
+  errors: [LineError],
+  names: Dictionary,
+  original: [Entry],
+) -> Bool {
+  are_in_order(errors, lines.size) and every at, line in lines {
+    is_valid(line, names, original) != errors.any(error => error.line_index == at)
+  }
+}
 
 // `original_entries` are those that the text was disassembled from.
 pub fn assemble(text: Str, dictionary: Dictionary, original_entries: [Entry] = []) -> List<Entry>
@@ -25,11 +61,13 @@ pub fn assemble(text: Str, dictionary: Dictionary, original_entries: [Entry] = [
       and every i in 0..result.size { spells(entry_lines[i], result[i], dictionary) }
   }
 
-  original = Original {
-    entries: Set.of(original_entries),
-    fields: Set.of(original_entries.map(entry => fields_of(entry, dictionary))),
+  // A text is accepted if all its lines are valid. Otherwise, no wrong line goes unreported.
+  claim succeeds == every line in text.lines() { is_valid(line, dictionary, original_entries) }
+  claim if fails invalid {
+    are_errors_of(text.lines(), invalid.errors, dictionary, original_entries)
   }
 
+  original = Original(original_entries, dictionary)
   var entries = List<Entry>(), errors = List<LineError>()
   lines = text.lines()
   for line_index, line in lines {
@@ -40,11 +78,17 @@ pub fn assemble(text: Str, dictionary: Dictionary, original_entries: [Entry] = [
         and every i in 0..entries.size { spells(done[i], entries[i], dictionary) }
     }
 
+    invariant are_errors_of(lines[..line_index], errors, dictionary, original_entries)
+
     var messages = List<Text>()
     if read_line(line, dictionary, original, edit messages) is some(entry) { entries.push(entry) }
-    for message in take messages { errors.push(LineError { line_index, message }) }
+    found = messages.map(message => LineError { line_index, message })
+    proof one_more_line(lines, line_index, errors, found, dictionary, original_entries)
+    errors.append(found)
   }
 
+  prove lines[..lines.size] == lines
+  prove errors.is_empty() or not is_valid(lines[errors[0].line_index], dictionary, original_entries)
   if not errors.is_empty() { fail InvalidText { errors } }
   entries
 }
@@ -56,7 +100,9 @@ fn read_line(
   original: Original,
   edit errors: List<Text>,
 ) -> Entry? {
+  proved require original.was_shown_by(dictionary)
   claim errors.size >= old errors.size
+  claim (errors.size == old errors.size) == is_valid(line, dictionary, original.listed)
   claim if result is some(entry) { spells(line, entry, dictionary) }
   claim if errors.size == old errors.size { (result is none) == is_blank_or_comment(line) }
 
@@ -66,6 +112,10 @@ fn read_line(
     [] => none
     ["delay", ..] => read_delay(words[1..], edit errors)
     else => read_command(words[0], words[1..], dictionary, edit errors)
+  }
+
+  prove every meant: Entry {
+    if spells(line, meant, dictionary) { entry == meant }
   }
 
   if bracketed is some(rest) {
@@ -109,6 +159,8 @@ fn check_fields(
 }
 
 fn fields_of(entry: Entry, dictionary: Dictionary) -> Text {
+  claim result == grammar.fields_shown(entry, dictionary)
+
   match entry {
     :command(code, payload) => dictionary.decoded_fields(code, payload)
     :delay(_) => ""
@@ -118,6 +170,9 @@ fn fields_of(entry: Entry, dictionary: Dictionary) -> Text {
 fn read_delay(words: [Str], edit errors: List<Text>) -> Entry? {
   claim errors.size == old errors.size + Int(result is none)
   claim if result is some(entry) { entry is :delay(ms) and grammar.spells_wait(words, ms) }
+  claim every ms: DelayMs {
+    if grammar.spells_wait(words, ms) { result is some(:delay(found)) and found == ms }
+  }
 
   digits = match words {
     [word] => word.trim_suffix("ms")
@@ -150,6 +205,14 @@ fn read_command(
     errors.size > old errors.size
   }
 
+  claim every meant: Entry {
+    if meant is :command(code, payload)
+        and grammar.spells_code(name, code, names)
+        and grammar.spells_bytes(byte_words, payload) {
+      result == meant
+    }
+  }
+
   code = names.code_of(name) else dictionary.parse_code(name)
   if code is none {
     errors.push("`{name}` isn't a name in the dictionary, a code from 0x00 to 0xff, or `delay`")
@@ -166,10 +229,17 @@ fn read_payload(words: [Str], edit errors: List<Text>) -> Payload? {
     errors.size > old errors.size
   }
 
+  claim every payload: Payload {
+    if grammar.spells_bytes(words, payload) { result == payload }
+  }
+
   var bytes = List<u8>()
   for at, word in words {
     invariant errors.size == old errors.size + at - bytes.size and bytes.size <= at
     invariant if bytes.size == at { grammar.spells_bytes(words[..at], bytes) }
+    invariant every payload: Payload {
+      if grammar.spells_bytes(words, payload) { bytes == payload[..at] }
+    }
 
     if word.size == 2 and word.parse_digits(16) is some(value) {
       bytes.push(u8(value))
@@ -184,4 +254,21 @@ fn read_payload(words: [Str], edit errors: List<Text>) -> Payload? {
 
   if bytes.size < words.size { return none }
   Payload.of(bytes)
+}
+
+// ## Lemmas
+
+proof fn one_more_line(
+  lines: [Str],
+  at: Int,
+  errors: [LineError],
+  found: [LineError],
+  names: Dictionary,
+  original: [Entry],
+) {
+  require 0 <= at < lines.size and are_errors_of(lines[..at], errors, names, original)
+  require every error in found { error.line_index == at }
+  require found.is_empty() == is_valid(lines[at], names, original)
+
+  claim are_errors_of(lines[..at + 1], errors + found, names, original)
 }

@@ -1,5 +1,5 @@
 // What a line of a table's text means, as README.md describes it. The assembler is proved to agree
-// with this, which has its own numbers and shares no code with it.
+// with this, so the two have to be kept apart, or one slip would change both.
 
 pub module
 
@@ -38,5 +38,43 @@ pub spec fn spells_code(word: [u8], code: u8, names: Dictionary) -> Bool {
 pub spec fn spells_bytes(words: [[u8]], bytes: [u8]) -> Bool {
   words.size == bytes.size and every i in 0..words.size {
     words[i].size == 2 and words[i].parse_digits(16) == Int(bytes[i])
+  }
+}
+
+// ## Which lines are errors
+
+// `original` has the entries that the text was disassembled from.
+pub spec fn is_valid(line: [u8], names: Dictionary, original: [Entry]) -> Bool {
+  opaque
+
+  is_blank_or_comment(line) or any entry: Entry {
+    spells(line, entry, names) and has_valid_fields(line, entry, names, original)
+  }
+}
+
+// Fields are optional, and only a comment can follow them. They agree with the hex, or are left
+// over from before it was edited.
+pub spec fn has_valid_fields(
+  line: [u8],
+  entry: Entry,
+  names: Dictionary,
+  original: [Entry],
+) -> Bool {
+  bracketed = line.cut('#').0.cut('[').1 else return true
+  (fields, some(after)) = bracketed.cut(']') else return false
+  written = fields.word_list().join(" ")
+  is_left_over = were_shown(written, original, names) and not original.has(entry)
+  (every char in utf8_chars(after) { is_blank_char(char) })
+    and (fields_shown(entry, names) == written or is_left_over)
+}
+
+pub spec fn were_shown(fields: [u8], entries: [Entry], names: Dictionary) -> Bool {
+  any entry in entries { fields_shown(entry, names) == fields }
+}
+
+pub spec fn fields_shown(entry: Entry, names: Dictionary) -> [u8] {
+  match entry {
+    :command(code, payload) => names.decoded_fields(code, payload)
+    :delay(_) => ""
   }
 }
