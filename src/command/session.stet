@@ -39,6 +39,14 @@ pub fn edit_table(opened: OpenTable, kept: OpenComments?, dictionary: Dictionary
       or assembler.assemble(error_marks.remove(shown), dictionary, opened.entries) == opened.entries
   }
 
+  // After that, it opens on the engineer's latest text with that text's errors written in.
+  claim before user.any_editor(shown, _, _) {
+    not user.any_editor called
+      or (last user.any_editor returned :saved(edited)
+        and assembler.assemble(error_marks.remove(edited), dictionary, opened.entries) fails invalid
+        and shown == error_marks.add(error_marks.remove(edited), invalid.errors))
+  }
+
   // A table that exists is never rewritten unless the engineer changed its text.
   claim before storage.OpenTable.save(_, _) { opened.is_new() or was_text_changed() }
 

@@ -6,27 +6,80 @@ import ./assembler { LineError }
 
 const mark = "!!"
 
+spec fn heading(error_count: Int) -> [u8] {
+  "!! Nothing is saved yet. Fix the "
+    + decimal_with_commas(error_count)
+    + (if error_count == 1 { " error" } else { " errors" })
+    + " below.\n"
+}
+
+spec fn error_line(error: LineError) -> [u8] { "!! error: " + error.message }
+
+// Each line, and then the errors that are its own.
+spec fn with_errors(lines: [[u8]], errors: [LineError]) -> [[u8]] {
+  last = lines.last() else return []
+  at = lines.size - 1
+  own = errors.filter(error => error.line_index == at)
+  with_errors(lines[..at], errors) + [last] + own.map(error_line)
+}
+
+pub spec fn as_text(lines: [[u8]]) -> [u8] { lines.flat_map(line => line + "\n") }
+
+pub spec fn is_mark(line: [u8]) -> Bool { line.trim_start().starts_with("!!") }
+
 // Puts each error under its line, and their number at the top, where the editor opens.
 pub fn add(text: Str, errors: [LineError]) -> Text {
+  proved require assembler.are_in_order(errors, text.lines().size)
+  claim result == heading(errors.size) + as_text(with_errors(text.lines(), errors))
+
   var marked =
     "{mark} Nothing is saved yet. Fix the {errors.size.with_noun("error", "errors")} below.\n"
-  var unwritten = errors
-  for line_index, line in text.lines() {
+  var next = 0
+  lines = text.lines()
+  for line_index, line in lines {
+    invariant marked == heading(errors.size) + as_text(with_errors(lines[..line_index], errors))
+    invariant 0 <= next <= errors.size
+    invariant every at, error in errors { (at < next) == (error.line_index < line_index) }
+
     marked.add("{line}\n")
-    while unwritten.first() is some(error) and error.line_index == line_index {
+    spec first = next
+    spec above = marked
+    while errors.get(next) is some(error) and error.line_index == line_index {
+      invariant first <= next <= errors.size
+      invariant every at in first..next { errors[at].line_index == line_index }
+      invariant marked == above + as_text(errors[first..next].map(error_line))
+
       marked.add("{mark} error: {error.message}\n")
-      unwritten = unwritten[1..]
+      next += 1
     }
+
+    proof errors_of_a_line(errors, line_index, first, next)
   }
 
   marked
 }
 
 pub fn remove(text: Str) -> Text {
+  claim result == as_text(text.lines().filter(line => not is_mark(line)))
+
   var unmarked = ""
   for line in text.lines() {
     if not line.trim_start().starts_with(mark) { unmarked.add("{line}\n") }
   }
 
   unmarked
+}
+
+// ## Lemmas
+
+proof fn errors_of_a_line(errors: [LineError], line_index: Int, first: Int, end: Int) {
+  require 0 <= first <= end <= errors.size
+  require every at, error in errors { (error.line_index == line_index) == (first <= at < end) }
+
+  claim errors.filter(error => error.line_index == line_index) == errors[first..end]
+
+  prove errors == errors[..first] + errors[first..end] + errors[end..]
+  prove errors[..first].filter(error => error.line_index == line_index).size == 0
+  prove errors[end..].filter(error => error.line_index == line_index).size == 0
+  prove errors[first..end].filter(error => error.line_index == line_index) == errors[first..end]
 }

@@ -1,3 +1,5 @@
+import /src/dictionary/dictionary
+
 test "each error goes under its line" {
   errors = [
     LineError { line_index: 0, message: "first" },
@@ -26,3 +28,39 @@ test "removing the marks gives the text back" (are_wrong: List<Bool>) {
 
   expect remove(add(text, errors)) == text
 }
+
+table Line | text: Str             | is_wrong: Bool {
+  command  | "LIGHT 0a [level=10]" | false
+  comment  | "  # LIGHT !! zz"     | false
+  blank    | ""                    | false
+  bad_name | "DARK 0a"             | true
+  two_bad  | "LIGHT ! \r é"        | true
+  field    | "LIGHT 0a [level=1]"  | true
+  unclosed | "LIGHT 0a [!! # ]"    | true
+  no_wait  | "delay 0"             | true
+}
+
+test "real errors are under just the wrong lines, and all come out again" (lines: List<Line>) {
+  names = dictionary.parse("command 0x51 LIGHT\nfield level byte 0")
+  ending = each("\n", "\r\n")
+  text = lines.map(line => "{line.text}{ending}").join("")
+  _ = assembler.assemble(text, names) catch invalid {
+    marked = add(text, invalid.errors)
+    var seen = List<(Str, Bool)>()
+    for line in marked.lines()[1..] {
+      if line.starts_with("!! error: ") {
+        seen[seen.size - 1].1 = true
+      } else {
+        seen.push((line, false))
+      }
+    }
+
+    expect seen == lines.map(line => (line.text, line.is_wrong))
+    expect remove(marked) == text.replace("\r\n", "\n")
+    return
+  }
+
+  expect lines.all(line => not line.is_wrong)
+}
+
+expect remove("a\n \t!! indented\n! b\nc !!") == "a\n! b\nc !!\n"
