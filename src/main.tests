@@ -333,7 +333,7 @@ fn appending_editor(_program: Str) -> u8 {
   }
 }
 
-fn with_appending_editor(scene: fn()) {
+fn with_editor(editor: concurrent fn(Str) -> u8, scene: fn()) {
   files: [(Str, [u8])] = [("panel.bin", example_table), ("drafts/keep", "")]
   settings: [Str] = ["EDITOR=fake", "TMPDIR=drafts"]
   scenarios.run(
@@ -341,20 +341,99 @@ fn with_appending_editor(scene: fn()) {
     autostart: false,
     settings: settings,
     files: files,
-    other_programs: appending_editor,
+    other_programs: editor,
     scene,
   )
 }
 
 test "whatever fails, the table is the old one or the new one" with scenarios {
-  with_appending_editor(() => scenarios.check_all_or_nothing("edit panel.bin", reads: [
+  with_editor(appending_editor, () => scenarios.check_all_or_nothing("edit panel.bin", reads: [
     "show panel.bin",
   ]))
 }
 
+const typed_line = "0x13  # typed\n"
+
+// Adds a line, and says so if it could.
+fn typing_editor(_program: Str) -> u8 {
+  file = Env.get("APP_FILE") else panic("`user` passes the file in this variable")
+  io.save("{file}", "{io.read_text("{file}")}{typed_line}", durable: false) catch _ { return 1 }
+  io.print_error("the editor saved")
+  0
+}
+
+// True if the message has the typed line, or names a file that does.
+fn leads_to_typed_line(message: Str) -> Bool {
+  message.contains(typed_line) or message.words().any(word => {
+    word.contains("drafts/")
+      and read_file(word.trim_suffix(":")) is some(draft)
+      and draft.ends_with(typed_line)
+  })
+}
+
+const most_disk_calls = 130
+
+fn fail_disk_calls(gaps: [Int]) {
+  scenarios.main_host().edit_disk((edit disk) => disk.failing_calls = gaps)
+}
+
+test "wherever the disk fails, typed text is saved or the engineer is told where it is"
+    with scenarios {
+  command = each("edit panel.bin", "new other.bin")
+  working_calls = each(0..=most_disk_calls)
+  later_failures = each(0, most_disk_calls)  // The disk fails once, or from then on.
+  with_editor(typing_editor, () => {
+    // `simulate` would also break standard error, and then the text has nowhere left to go.
+    fail_disk_calls([working_calls] + List.filled(later_failures, 0))
+    ended = run_command("{command} -c panel.txt")
+    fail_disk_calls([])
+
+    if working_calls == most_disk_calls { expect ended.exit_code == 0 }  // So no call was left out.
+    if ended.exit_code == 0 {
+      expect run_command("show {command.cut(' ').1 else ""} -c panel.txt").stdout
+        .ends_with(typed_line)
+    } else if ended.stderr.contains("the editor saved") {
+      expect ended.exit_code == 1 and leads_to_typed_line(ended.stderr)
+    } else {
+      expect table_is(example_table) and read_file_bytes("other.bin") is none
+    }
+  })
+}
+
+test "typed text is printed if the disk has no room for it either" with scenarios {
+  with_tool(() => {
+    tool = start_edit()
+    close_editor("DISPON  # typed\n")
+    scenarios.set_disk_fault(:full)
+    ended = outcome(tool)
+    expect ended.exit_code == 1 and ended.stderr.contains("so here it is:\nDISPON  # typed\n")
+    expect table_is(example_table)
+  })
+}
+
+test "a draft outlasts a power cut" with scenarios {
+  with_tool(() => {
+    tool = start_edit()
+    close_editor("SLEEP\n")
+    close_editor(editor_text())
+    draft = outcome(tool).stderr.trim().cut_text(". Your text is in ").1 else ""
+    scenarios.power_loss()
+    expect read_file(draft) == "SLEEP\n"
+  })
+}
+
+test "emptying the text in a later round keeps what was typed before" with scenarios {
+  with_tool(() => {
+    tool = start_edit()
+    close_editor("SLEEP\n")
+    close_editor("!! only a mark is left\n")
+    expect draft_after(tool, "the text was emptied") == "SLEEP\n"
+  })
+}
+
 test "two commands at once act as if one ran after the other" with scenarios {
   second = each("edit panel.bin", "show panel.bin")
-  with_appending_editor(() => {
+  with_editor(appending_editor, () => {
     scenarios.check_concurrent("edit panel.bin", second, reads: ["show panel.bin"], busy: [
       "changed while",
     ])

@@ -27,10 +27,6 @@ pub fn text_of(opened: OpenTable, kept: OpenComments?, dictionary: Dictionary) -
   }
 }
 
-spec fn was_text_changed() -> Bool {
-  any user.any_editor(shown, _, _) returned :saved(edited) { edited != shown }
-}
-
 pub fn edit_table(opened: OpenTable, kept: OpenComments?, dictionary: Dictionary) -> Outcome
     fails BadInput | NotSaved {
   // The editor first opens on a text that, if it's left alone, assembles to the table.
@@ -49,6 +45,21 @@ pub fn edit_table(opened: OpenTable, kept: OpenComments?, dictionary: Dictionary
 
   // A table that exists is never rewritten unless the engineer changed its text.
   claim before storage.OpenTable.save(_, _) { opened.is_new() or was_text_changed() }
+
+  // However the edit fails, the engineer is left with the last text that they saved in the editor,
+  // unless it's blank or is the one that they started with.
+  claim if fails BadInput(_) { user.any_editor never called }
+  claim if fails NotSaved(stopped) {
+    after user.any_editor(_, _, _) returned :saved(edited) {
+      text = error_marks.remove(edited)
+      is_rescued(text, stopped)
+        or was_more_typed()
+        or text.is_blank()
+        or text == disassembler.header + text_of(opened, kept, dictionary)
+    }
+  }
+
+  claim if fails NotSaved(stopped) { names_editors_draft(stopped) }
 
   opening_text = disassembler.header + text_of(opened, kept, dictionary)
   check_round_trip(opening_text, opened.entries, dictionary)
@@ -89,10 +100,18 @@ fn edit_until_valid(edit text: Text, original: [Entry], dictionary: Dictionary) 
     fails NotSaved {
   proved require assembler.assemble(error_marks.remove(text), dictionary, original) == original
   claim if succeeds { result == original or was_text_changed() }
+  claim is_last_typed(text)
+  claim if succeeds { user.any_editor never returned :draft_left(_, _) }
+  claim if fails stopped { names_editors_draft(stopped) }
+  claim if fails stopped and stopped.draft is not none {
+    after user.any_editor(_, _, _) returned :saved(_) { was_more_typed() }
+  }
 
   var shown = copy text
   loop {
     invariant shown == old text or was_text_changed()
+    invariant is_last_typed(text)
+    invariant user.any_editor never returned :draft_left(_, _)
 
     edited = error_marks.remove(open_editor(shown))
     if edited.is_blank() { fail NotSaved { reason: "the text was emptied" } }
@@ -130,4 +149,38 @@ fn editor_failure(status: exec.ExitStatus) -> Text {
     :killed(signal) => "the editor was killed by signal {signal}"
     else => "the editor couldn't be run"
   }
+}
+
+// ## Terms for the claims
+
+spec fn was_text_changed() -> Bool {
+  any user.any_editor(shown, _, _) returned :saved(edited) { edited != shown }
+}
+
+// The editor saved a text that isn't blank. Inside an `after`, that's a later text.
+spec fn was_more_typed() -> Bool {
+  user.any_editor returned :draft_left(_, _)
+    or any user.any_editor(_, _, _) returned :saved(edited) {
+      not error_marks.remove(edited).is_blank()
+    }
+}
+
+// No text that the editor saved is newer than this one, unless it's blank or in the editor's draft.
+spec fn is_last_typed(text: Str) -> Bool {
+  after user.any_editor(_, _, _) returned :saved(edited) {
+    error_marks.remove(edited) == text or error_marks.remove(edited).is_blank() or was_more_typed()
+  }
+}
+
+// An editor that fails after it has saved a change leaves that in a file of its own.
+spec fn names_editors_draft(stopped: NotSaved) -> Bool {
+  every user.any_editor(_, _, _) returned ending {
+    if ending is :draft_left(path, _) { stopped.draft == path }
+  }
+}
+
+// The text is in the file that the failure names, or that couldn't be written and it was printed.
+spec fn is_rescued(text: Str, stopped: NotSaved) -> Bool {
+  (any storage.save_draft(drafted) returned path { drafted == text and stopped.draft == path })
+    or any io.print_error(printed) returned _ { printed.ends_with(text) }
 }

@@ -138,6 +138,9 @@ pub fn OpenComments.save(self, text: Str) fails NotSaved {
 
 // Others may share the temporary folder, so the file is private and its name can't be guessed.
 pub fn save_draft(text: Str) -> Path fails io.Error {
+  claim if succeeds { io.save_private(result, text) returned _ }
+  claim never uses files except [io.save_private]
+
   path: Path = "{io.temp_folder()}/init-table-{codec.hex(Random.bytes(8))}.txt"
   io.save_private(path, text)
   path
