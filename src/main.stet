@@ -1,3 +1,6 @@
+// A panic after the editor has closed would lose the engineer's text.
+must only panic explicitly
+
 import cli
 import io
 import system

@@ -100,6 +100,12 @@ fn edit_until_valid(edit text: Text, original: [Entry], dictionary: Dictionary) 
     fails NotSaved {
   proved require assembler.assemble(error_marks.remove(text), dictionary, original) == original
   claim if succeeds { result == original or was_text_changed() }
+  claim if succeeds {
+    last user.any_editor returned :saved(edited)
+      and text == error_marks.remove(edited)
+      and assembler.assemble(text, dictionary, original) == result
+  }
+
   claim is_last_typed(text)
   claim if succeeds { user.any_editor never returned :draft_left(_, _) }
   claim if fails stopped { names_editors_draft(stopped) }

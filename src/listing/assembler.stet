@@ -55,10 +55,10 @@ pub spec fn are_errors_of(
 pub fn assemble(text: Str, dictionary: Dictionary, original_entries: [Entry] = []) -> List<Entry>
     fails InvalidText {
   // Each line that isn't blank or a comment gives one entry, in order, and it's what the line says.
-  spec entry_lines = text.lines().filter(line => not is_blank_or_comment(line))
+  spec written = grammar.entry_lines(text.lines())
   claim if succeeds {
-    result.size == entry_lines.size
-      and every i in 0..result.size { spells(entry_lines[i], result[i], dictionary) }
+    result.size == written.size
+      and every i in 0..result.size { spells(written[i], result[i], dictionary) }
   }
 
   // A text is accepted if all its lines are valid. Otherwise, no wrong line goes unreported.
@@ -71,7 +71,7 @@ pub fn assemble(text: Str, dictionary: Dictionary, original_entries: [Entry] = [
   var entries = List<Entry>(), errors = List<LineError>()
   lines = text.lines()
   for line_index, line in lines {
-    spec done = lines[..line_index].filter(each => not is_blank_or_comment(each))
+    spec done = grammar.entry_lines(lines[..line_index])
 
     invariant if errors.is_empty() {
       entries.size == done.size

@@ -6,11 +6,12 @@ import /src/codec/init_table { Entry }
 import /src/dictionary/dictionary { Dictionary }
 import ./assembler { InvalidText }
 import ./disassembler
+import ./grammar { entry_lines, is_blank_or_comment }
 
 // Returns what to keep of a text that assembles to `entries`. It has codes and not names, so that
 // it can still be read after the dictionary changes.
 pub fn to_keep(text: Str, entries: [Entry]) -> Text {
-  require text.lines().count(has_entry) == entries.size
+  proved require entry_lines(text.lines()).size == entries.size
 
   relist(text, entries, Dictionary.new())
 }
@@ -36,11 +37,15 @@ pub fn restore(kept: Str, entries: [Entry], dictionary: Dictionary) -> Text fail
 }
 
 // Writes each entry afresh, keeps the comments and blank lines, and leaves out the editor's help.
-// `text` has to assemble to `entries`.
 fn relist(text: Str, entries: [Entry], dictionary: Dictionary) -> Text {
+  proved require entry_lines(text.lines()).size == entries.size
+
   help_lines = disassembler.header.lines()
   var relisted = "", next = 0
-  for line in text.lines() {
+  lines = text.lines()
+  for at, line in lines {
+    invariant 0 <= next <= entry_lines(lines[..at]).size
+
     if help_lines.has(line) { continue }
     if not has_entry(line) {
       relisted.add(line)
@@ -56,4 +61,8 @@ fn relist(text: Str, entries: [Entry], dictionary: Dictionary) -> Text {
   relisted
 }
 
-fn has_entry(line: Str) -> Bool { not line.cut('#').0.is_blank() }
+fn has_entry(line: Str) -> Bool {
+  claim result != is_blank_or_comment(line)
+
+  not line.cut('#').0.words().list().is_empty()
+}

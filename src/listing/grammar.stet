@@ -8,6 +8,10 @@ import /src/dictionary/dictionary { Dictionary }
 
 pub spec fn is_blank_or_comment(line: [u8]) -> Bool { line.cut('#').0.word_list().size == 0 }
 
+pub spec fn entry_lines(lines: [[u8]]) -> [[u8]] {
+  lines.filter(line => not is_blank_or_comment(line))
+}
+
 // True if `entry` is what the line says, before any fields and comment.
 pub spec fn spells(line: [u8], entry: Entry, names: Dictionary) -> Bool {
   words = line.cut('#').0.cut('[').0.word_list()
