@@ -6,6 +6,7 @@
 pub module
 
 import ./field { Field }
+import ./word_lists
 import ./words { Mistake }
 
 data Command { name: Text, fields: List<Field> = [] }
@@ -34,8 +35,13 @@ pub fn Dictionary.code_of(self, name: Str) -> u8? { @codes.get(name) }
 
 // Returns a payload's fields, as in "order=BGR flip=0", or "" if its command has none.
 pub fn Dictionary.decoded_fields(self, code: u8, payload: [u8]) -> Text {
+  // The fields can be put between brackets and read back.
+  claim word_lists.is_plain(result) and result.word_list().join(" ") == result
+
   command = @commands.get(code) else return ""
-  command.fields.map(known => known.describe(payload)).join(" ")
+  described = command.fields.map(known => known.describe(payload))
+  proof word_lists.words_of_joined(described)
+  described.join(" ")
 }
 
 // Reads a command's code, such as 0x3a.
@@ -45,6 +51,7 @@ pub fn parse(text: Str) -> Dictionary fails InvalidLine {
   var dictionary = Dictionary.new(), latest_code: u8? = none
   for index, line in text.lines() {
     line_words = line.cut('#').0.words().list()
+    proof word_lists.words_lack(line.cut('#').0, '#')
     {
       match line_words {
         [] => {}

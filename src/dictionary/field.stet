@@ -4,6 +4,7 @@
 //
 // The bytes are read as one number, high byte first. The bits and the labels are optional.
 import /src/codec/init_table { max_payload_size }
+import ./word_lists { is_space, is_word }
 import ./words { Mistake }
 
 const max_bytes = 8  // A field's bytes are read into a u64.
@@ -13,11 +14,14 @@ data Span { low: u8, high: u8 } where low <= high
 
 pub type Field { pub readonly name: Text, bytes: Span, bits: Span, labels: Map<u64, Text> }
   where bytes.size() <= max_bytes and bits.high < 64
+  claim is_word(@name) and every _, label in @labels { is_word(label) }
 
 fn Span.size(self) -> Int { Int(@high) - @low + 1 }
 
 // Returns NAME=VALUE, where the value is ? if the payload stops short of the field.
 pub fn Field.describe(self, payload: [u8]) -> Text {
+  claim is_word(result)
+
   value = @value_in(payload) else return "{@name}=?"
   if @labels.get(value) is some(label) { "{@name}={label}" } else { "{@name}={value}" }
 }
@@ -35,8 +39,17 @@ fn largest_value(bits: Span) -> u64 {
   u64.max_value() >> (64 - bits.size())
 }
 
+// The words come from a line that was cut at its comment and split at its spaces.
+pub spec fn are_split(line: [Str]) -> Bool {
+  every word in line {
+    every byte in word.bytes { not is_space(byte) and byte != '#' }
+  }
+}
+
 // Reads the words that follow `field`.
 pub fn parse(line: [Str]) -> Field fails Mistake {
+  proved require are_split(line)
+
   [name, "byte" | "bytes", bytes_word, ..] = line
     else fail Mistake { message: "expected `field NAME byte N` or `field NAME bytes FIRST-LAST`" }
 
@@ -81,6 +94,11 @@ fn parse_span(word: Str, limit: u8) -> Span? {
 }
 
 fn parse_labels(label_words: [Str], largest: u64) -> Map<u64, Text> fails Mistake {
+  proved require are_split(label_words)
+  claim if succeeds {
+    every _, label in result { is_word(label) }
+  }
+
   var labels = Map<u64, Text>()
   for word in label_words {
     (digits, after) = word.cut('=')

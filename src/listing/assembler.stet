@@ -118,6 +118,16 @@ fn read_line(
     if spells(line, meant, dictionary) { entry == meant }
   }
 
+  // Without this step, the proof takes a long search.
+  prove is_valid(line, dictionary, original.listed)
+      == if entry is some(found) {
+        has_valid_fields(line, found, dictionary, original.listed)
+      } else {
+        is_blank_or_comment(line)
+      } by {
+    unfold is_valid(line, dictionary, original.listed)
+  }
+
   if bracketed is some(rest) {
     if words.is_empty() { errors.push("these fields have no command before them") }
     fields = read_fields(rest, edit errors)
@@ -131,6 +141,14 @@ fn read_line(
 
 // Reads what follows a [, and returns it with single spaces between the fields.
 fn read_fields(rest: Str, edit errors: List<Text>) -> Text? {
+  claim if rest.cut(']').1 is some(after) {
+    result is some(written)
+      and written == rest.cut(']').0.word_list().join(" ")
+      and errors.size == old errors.size + Int(not grammar.is_blank(after))
+  } else {
+    result is none and errors.size > old errors.size
+  }
+
   (fields, some(after)) = rest.cut(']') else {
     errors.push("this [ has no ]")
     return none
@@ -149,6 +167,10 @@ fn check_fields(
   original: Original,
   edit errors: List<Text>,
 ) {
+  proved require original.was_shown_by(dictionary)
+  claim errors.size
+    == old errors.size + Int(not grammar.are_fields_of(written, entry, dictionary, original.listed))
+
   decoded = fields_of(entry, dictionary)
   is_left_over = original.fields.has(written) and not original.entries.has(entry)
   if written != decoded and not is_left_over {

@@ -56,8 +56,7 @@ pub spec fn is_valid(line: [u8], names: Dictionary, original: [Entry]) -> Bool {
   }
 }
 
-// Fields are optional, and only a comment can follow them. They agree with the hex, or are left
-// over from before it was edited.
+// Fields are optional, and only a comment can follow them.
 pub spec fn has_valid_fields(
   line: [u8],
   entry: Entry,
@@ -66,10 +65,22 @@ pub spec fn has_valid_fields(
 ) -> Bool {
   bracketed = line.cut('#').0.cut('[').1 else return true
   (fields, some(after)) = bracketed.cut(']') else return false
-  written = fields.word_list().join(" ")
-  is_left_over = were_shown(written, original, names) and not original.has(entry)
-  (every char in utf8_chars(after) { is_blank_char(char) })
-    and (fields_shown(entry, names) == written or is_left_over)
+  is_blank(after) and are_fields_of(fields.word_list().join(" "), entry, names, original)
+}
+
+pub spec fn is_blank(text: [u8]) -> Bool {
+  every char in utf8_chars(text) { is_blank_char(char) }
+}
+
+// They agree with the hex, or are left over from before it was edited.
+pub spec fn are_fields_of(
+  fields: [u8],
+  entry: Entry,
+  names: Dictionary,
+  original: [Entry],
+) -> Bool {
+  fields_shown(entry, names) == fields
+    or (were_shown(fields, original, names) and not original.has(entry))
 }
 
 pub spec fn were_shown(fields: [u8], entries: [Entry], names: Dictionary) -> Bool {
