@@ -76,3 +76,23 @@ pub proof fn words_lack(text: [u8], byte: u8) {
   start = text.word_start(0)
   if start < text.size { words_lack(text[text.word_end(start + 1)..], byte) }
 }
+
+pub proof fn add_word(text: [u8], word: [u8]) {
+  require is_word(word)
+
+  claim (text + " " + word).word_list() == text.word_list() + [word]
+
+  words_of_word(word)
+  words_around_space(text, word)
+}
+
+pub proof fn add_spaces(text: [u8], spaces: [u8]) {
+  require every byte in spaces { byte == ' ' }
+
+  claim (text + spaces).word_list() == text.word_list()
+
+  if spaces.size > 0 {
+    prove text + spaces == text + " " + spaces[1..]
+    words_around_space(text, spaces[1..])
+  }
+}

@@ -6,8 +6,11 @@
 
 pub module
 
-import /src/codec/init_table { Entry }
+import codec
+import /src/codec/init_table { DelayMs, Entry, Payload }
 import /src/dictionary/dictionary { Dictionary }
+import /src/dictionary/word_lists { is_plain, is_word }
+import ./grammar
 
 const name_width = 9
 
@@ -20,6 +23,18 @@ pub const header = """
 
   """
 
+// The line reads back as `entry`, with no error.
+pub spec fn is_line_for(line: [u8], entry: Entry, dictionary: Dictionary) -> Bool {
+  grammar.spells(line, entry, dictionary)
+    and grammar.has_valid_fields(line, entry, dictionary, [])
+    and is_whole_line(line)
+}
+
+// It has no line break, and doesn't start as an error's mark or a byte order mark does.
+pub spec fn is_whole_line(line: [u8]) -> Bool {
+  line.size > 0 and '!' < line[0] < 0x80 and every byte in line { byte is not '\n' | '\r' }
+}
+
 pub fn disassemble(entries: [Entry], dictionary: Dictionary) -> Text {
   var text = ""
   for entry in entries { text.add("{entry_line(entry, dictionary)}\n") }
@@ -27,18 +42,90 @@ pub fn disassemble(entries: [Entry], dictionary: Dictionary) -> Text {
 }
 
 internal fn entry_line(entry: Entry, dictionary: Dictionary) -> Text {
+  claim is_line_for(result, entry, dictionary)
+
   match entry {
     :command(code, payload) => command_line(code, payload, dictionary)
-    :delay(ms) => "{"delay".pad_end(name_width)} {ms} ms"
+    :delay(ms) => {
+      proof number_reads_back(ms, 0)
+      delay_line(ms)
+    }
   }
 }
 
-fn command_line(code: u8, payload: [u8], dictionary: Dictionary) -> Text {
-  var line: Text = dictionary.name_of(code) else "0x{code.hex(2)}"
-  if not payload.is_empty() { line = line.pad_end(name_width) }
-  for byte in payload { line.add(" {byte.hex(2)}") }
+fn delay_line(ms: DelayMs) -> Text {
+  claim is_plain(result)
+    and is_whole_line(result)
+    and result.word_list() == ["delay", decimal(ms), "ms"]
 
+  name = padded("delay")
+  proof {
+    number_reads_back(ms, 0)
+    word_lists.add_word(name, decimal(ms))
+    word_lists.add_word(name + " " + decimal(ms), "ms")
+  }
+
+  "{name} {ms} ms"
+}
+
+fn command_line(code: u8, payload: Payload, dictionary: Dictionary) -> Text {
+  claim is_line_for(result, :command(code, payload), dictionary)
+
+  line = hex_line(name_for(code, dictionary), payload)
   fields = dictionary.decoded_fields(code, payload)
-  if not fields.is_empty() { line.add("  [{fields}]") }
+  proof {
+    cut_join(line, '#', [])
+    cut_join(line, '[', [])
+    cut_join(line + "  [" + fields + "]", '#', [])
+    cut_join(line + "  ", '[', fields + "]")
+    prove line + "  [" + fields + "]" == line + "  " + ['['] + (fields + "]")
+    cut_join(fields, ']', [])
+    word_lists.add_spaces(line, "  ")
+  }
+
+  if fields.is_empty() { line } else { "{line}  [{fields}]" }
+}
+
+fn name_for(code: u8, dictionary: Dictionary) -> Text {
+  claim is_word(result) and is_whole_line(result) and result != "delay"
+  claim grammar.spells_code(result, code, dictionary)
+
+  dictionary.name_of(code) else "0x{hex(code)}"
+}
+
+fn hex_line(name: Str, payload: [u8]) -> Text {
+  proved require is_word(name)
+  claim is_plain(result) and result.starts_with(name)
+  claim result.word_list().first() == name
+    and grammar.spells_bytes(result.word_list()[1..], payload)
+
+  proof word_lists.words_of_word(name)
+  var line: Text = if payload.is_empty() { name } else { padded(name) }
+  for at, byte in payload {
+    invariant is_plain(line) and line.starts_with(name)
+    invariant line.word_list().first() == name
+      and grammar.spells_bytes(line.word_list()[1..], payload[..at])
+
+    digits = hex(byte)
+    proof word_lists.add_word(line, digits)
+    line.add(" {digits}")
+  }
+
   line
+}
+
+fn padded(name: Str) -> Text {
+  proved require is_word(name)
+  claim is_plain(result) and result.starts_with(name) and result.word_list() == [name]
+
+  proof word_lists.words_of_word(name)
+  proof word_lists.add_spaces(name, repeated_byte(' ', name_width - name.char_count()))
+  name.pad_end(name_width)
+}
+
+fn hex(byte: u8) -> Text {
+  claim is_word(result) and result.size == 2 and result.parse_digits(16) == Int(byte)
+
+  proof codec.hex_digits_match_bytes([byte])
+  codec.hex([byte])
 }
