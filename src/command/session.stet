@@ -11,6 +11,7 @@ import /src/listing/assembler
 import /src/listing/comments
 import /src/listing/disassembler
 import /src/listing/error_marks
+import /src/listing/grammar
 import ./storage { BadInput, NotSaved, OpenComments, OpenTable }
 
 pub type Outcome = saved | unchanged
@@ -55,16 +56,14 @@ pub fn edit_table(opened: OpenTable, kept: OpenComments?, dictionary: Dictionary
       is_rescued(text, stopped)
         or was_more_typed()
         or text.is_blank()
-        or text == disassembler.header + text_of(opened, kept, dictionary)
+        or text == opening_text(opened, kept, dictionary)
     }
   }
 
   claim if fails NotSaved(stopped) { names_editors_draft(stopped) }
 
-  opening_text = disassembler.header + text_of(opened, kept, dictionary)
-  check_round_trip(opening_text, opened.entries, dictionary)
-
-  var text = copy opening_text
+  opening = opening_text(opened, kept, dictionary)
+  var text = copy opening
   {
     entries = edit_until_valid(edit text, opened.entries, dictionary)
     is_unchanged = opened.holds(entries)
@@ -72,7 +71,7 @@ pub fn edit_table(opened: OpenTable, kept: OpenComments?, dictionary: Dictionary
     if kept is some(file) { file.save(comments.to_keep(text, entries)) }
     if is_unchanged { :unchanged } else { :saved }
   } catch stopped {
-    if stopped.draft is not none or text == opening_text { fail stopped }
+    if stopped.draft is not none or text == opening { fail stopped }
     fail NotSaved { ..stopped, draft: rescue(text) }
   }
 }
@@ -85,14 +84,26 @@ fn rescue(text: Str) -> Path? {
   }
 }
 
-// The text isn't proved to stand for the table, so that's checked before the engineer sees it, by
-// the same steps that it takes when it comes back.
-fn check_round_trip(text: Str, entries: [Entry], dictionary: Dictionary) {
-  reassembled = assembler.assemble(error_marks.remove(text), dictionary, entries) catch _ {
+// A table's own text is proved to stand for it, but not once comments have been put back in. So the
+// text is checked before the engineer sees it, by the same steps that it takes when it comes back.
+fn opening_text(opened: OpenTable, kept: OpenComments?, dictionary: Dictionary) -> Text
+    fails BadInput {
+  claim if succeeds {
+    assembler.assemble(error_marks.remove(result), dictionary, opened.entries) == opened.entries
+  }
+
+  claim if kept is none {
+    succeeds
+      and result == disassembler.header + disassembler.disassemble(opened.entries, dictionary)
+  }
+
+  text = disassembler.header + text_of(opened, kept, dictionary)
+  reassembled = assembler.assemble(error_marks.remove(text), dictionary, opened.entries) catch _ {
     panic("a table's own text has errors")
   }
 
-  if reassembled != entries { panic("a table's own text assembles to another table") }
+  if reassembled != opened.entries { panic("a table's own text assembles to another table") }
+  text
 }
 
 // Leaves the engineer's latest text in `text`, without error marks, even if it fails.
@@ -104,6 +115,7 @@ fn edit_until_valid(edit text: Text, original: [Entry], dictionary: Dictionary) 
     last user.any_editor returned :saved(edited)
       and text == error_marks.remove(edited)
       and assembler.assemble(text, dictionary, original) == result
+      and grammar.entry_lines(text.lines()).size == result.size
   }
 
   claim is_last_typed(text)

@@ -14,8 +14,11 @@ import ./grammar
 
 const name_width = 9
 
+pub type CommentLines = Text
+  where it.lines().all(line => line.starts_with("#") and not line.has('\r'))
+
 // The help at the top of the editor's text.
-pub const header = """
+pub const header: CommentLines = """
   # One entry to a line: a command's name or code and its payload in hex, or `delay 120 ms`.
   # The [fields] are decoded from the hex, so edit the hex. Lengths, escapes and the
   # checksum are worked out for you. To give up and leave the table alone, delete every line.
@@ -36,8 +39,21 @@ pub spec fn is_whole_line(line: [u8]) -> Bool {
 }
 
 pub fn disassemble(entries: [Entry], dictionary: Dictionary) -> Text {
+  claim result == grammar.as_text(result.line_list()) and result.line_list().size == entries.size
+  claim every at, line in result.line_list() { is_line_for(line, entries[at], dictionary) }
+
   var text = ""
-  for entry in entries { text.add("{entry_line(entry, dictionary)}\n") }
+  spec var lines: [[u8]] = []
+  for done, entry in entries {
+    invariant text == grammar.as_text(lines) and lines.size == done
+    invariant every at, line in lines { is_line_for(line, entries[at], dictionary) }
+
+    line = entry_line(entry, dictionary)
+    text.add("{line}\n")
+    spec lines = lines + [line.bytes]
+  }
+
+  proof lines_of_text(lines)
   text
 }
 
@@ -128,4 +144,21 @@ fn hex(byte: u8) -> Text {
 
   proof codec.hex_digits_match_bytes([byte])
   codec.hex([byte])
+}
+
+// ## Lemmas
+
+internal proof fn lines_of_text(lines: [[u8]]) {
+  require every line in lines { is_whole_line(line) }
+
+  claim grammar.as_text(lines).line_list() == lines
+
+  if lines.first() is some(line) {
+    rest = grammar.as_text(lines[1..])
+    prove lines == [line] + lines[1..]
+    prove grammar.as_text(lines) == line + "\n" + rest
+    prove (line + "\n" + rest).find_or_end('\n') == line.size
+    prove (line + "\n" + rest)[line.size + 1..] == rest
+    lines_of_text(lines[1..])
+  }
 }

@@ -3,6 +3,7 @@
 pub module
 
 import ./assembler { LineError }
+import ./grammar { as_text }
 
 const mark = "!!"
 
@@ -22,8 +23,6 @@ spec fn with_errors(lines: [[u8]], errors: [LineError]) -> [[u8]] {
   own = errors.filter(error => error.line_index == at)
   with_errors(lines[..at], errors) + [last] + own.map(error_line)
 }
-
-pub spec fn as_text(lines: [[u8]]) -> [u8] { lines.flat_map(line => line + "\n") }
 
 pub spec fn is_mark(line: [u8]) -> Bool { line.trim_start().starts_with("!!") }
 

@@ -6,6 +6,8 @@ pub module
 import /src/codec/init_table { Entry }
 import /src/dictionary/dictionary { Dictionary }
 
+pub spec fn as_text(lines: [[u8]]) -> [u8] { lines.flat_map(line => line + "\n") }
+
 pub spec fn is_blank_or_comment(line: [u8]) -> Bool { line.cut('#').0.word_list().size == 0 }
 
 pub spec fn entry_lines(lines: [[u8]]) -> [[u8]] {

@@ -1,0 +1,87 @@
+// Whatever the table and the dictionary, a table's text assembles to that table.
+import /src/codec/init_table { Entry }
+import /src/dictionary/dictionary { Dictionary }
+import ./assembler { assemble }
+import ./disassembler { disassemble, header, is_line_for, is_whole_line }
+import ./error_marks
+import ./grammar { as_text, entry_lines, is_blank_or_comment, is_valid, spells }
+
+// This is the path that the text takes through an editor that leaves it alone.
+pub proof fn unchanged_text_gives_the_same_entries(text: Str, entries: [Entry], names: Dictionary) {
+  claim if disassemble(entries, names) returns listed and text == header + listed {
+    assemble(error_marks.remove(text), names, entries) == entries
+  }
+
+  if disassemble(entries, names) returns listed and text == header + listed {
+    help = header.line_list()
+    lines = help + listed.line_list()
+    header_is_comments()
+    prove text == as_text(lines)
+    prove every line in lines { is_whole_line(line) }
+    nothing_is_removed(text, lines)
+    lines_assemble(text, help, listed.line_list(), entries, names)
+  }
+}
+
+proof fn header_is_comments() {
+  claim header == as_text(header.line_list())
+  claim every line in header.line_list() { is_whole_line(line) and line[0] == '#' }
+
+  prove header.lines() == header.line_list()
+  prove every line in header.lines() { line.starts_with("#") and not line.has('\r') }
+}
+
+proof fn nothing_is_removed(text: Str, lines: [[u8]]) {
+  require text == as_text(lines) and every line in lines { is_whole_line(line) }
+
+  claim text.lines() == lines and error_marks.remove(text) == text
+
+  disassembler.lines_of_text(lines)
+  prove every line in lines { not error_marks.is_mark(line) }
+}
+
+proof fn lines_assemble(
+  text: Str,
+  help: [[u8]],
+  listed: [[u8]],
+  entries: [Entry],
+  names: Dictionary,
+) {
+  require text.lines() == help + listed and listed.size == entries.size
+  require every line in help { line.first() == '#' }
+  require every at, line in listed { is_line_for(line, entries[at], names) }
+
+  claim assemble(text, names, entries) == entries
+
+  prove every line in help { is_blank_or_comment(line) }
+  prove every at, line in listed {
+    not is_blank_or_comment(line) and is_valid(line, names, entries)
+  } by {
+    line_is_valid(line, entries[at], names, entries)
+  }
+
+  prove entry_lines(help + listed) == listed
+  prove every line in help + listed { is_valid(line, names, entries) }
+
+  if assemble(text, names, entries) returns found {
+    prove every at, line in listed { found[at] == entries[at] } by {
+      line_spells_one_entry(line, found[at], entries[at], names)
+    }
+  }
+}
+
+proof fn line_is_valid(line: [u8], entry: Entry, names: Dictionary, original: [Entry]) {
+  require is_line_for(line, entry, names)
+
+  claim is_valid(line, names, original) and not is_blank_or_comment(line)
+
+  prove grammar.has_valid_fields(line, entry, names, original)
+  prove if is_blank_or_comment(line) { not spells(line, entry, names) }
+}
+
+// No line can be read in two ways.
+pub proof fn line_spells_one_entry(line: [u8], one: Entry, other: Entry, names: Dictionary) {
+  require spells(line, one, names) and spells(line, other, names)
+
+  claim one == other
+}
