@@ -1,3 +1,5 @@
+import ./error_marks
+
 fn panel() -> Dictionary {
   dictionary.parse("command 0x51 LIGHT\nfield level byte 0") catch e { panic("{e.message}") }
 }
@@ -39,4 +41,45 @@ test "kept comments are never lost, and never change the table" (
   restored = restore(to_keep(text, earlier), entries, panel())
   expect assembler.assemble(restored, panel()) == entries
   for at in 0..earlier.size { expect restored.count("# note {at}.") == 1 }
+}
+
+table Start | text: Str {
+  nothing   | ""
+  indent    | " \t\u{c}"
+  named     | "LIGHT 0A [level=10] "
+  reserved  | "\t0XFF ff fe"
+  wait      | "delay 5ms"
+}
+
+// Inside a comment, these mustn't be taken for what they look like.
+table Remark | text: Str {
+  entry      | "0x11 22"
+  mark       | "!!"
+  hash       | "#"
+  brackets   | "]["
+  old_break  | "\r"
+  byte_mark  | "\u{feff}"
+  new_break  | "\u{2028}"
+}
+
+test "no comment, however odd, changes the table that the editor opens on" (
+  lines: List<(Start, List<Remark>?)>,
+  later: List<Entry>?,
+) {
+  var text = "", notes = List<Text>()
+  for at, (start, remarks) in lines {
+    text.add(start.text)
+    if remarks is some(written) {
+      notes.push("#{written.map(remark => remark.text).join("")} note {at}.")
+      text.add(notes[notes.size - 1])
+    }
+
+    text.push('\n')
+  }
+
+  earlier = assembler.assemble(text, panel())
+  entries = later else earlier
+  opening = disassembler.header + restore(to_keep(text, earlier), entries, panel())
+  expect assembler.assemble(error_marks.remove(opening), panel(), entries) == entries
+  for note in notes { expect error_marks.remove(opening).count(note) == 1 }
 }
