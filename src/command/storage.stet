@@ -131,6 +131,13 @@ pub fn open_comments(path: Path) -> OpenComments fails BadInput {
 
 // This comes after the table's own save.
 pub fn OpenComments.save(self, text: Str) fails NotSaved {
+  claim before file_changes.Snapshot.replace_if_unchanged(seen, path, written) {
+    seen == @snapshot and path == @path and written == text
+  }
+
+  claim if succeeds { file_changes.Snapshot.replace_if_unchanged returned _ }
+  claim never uses files except [file_changes.Snapshot.replace_if_unchanged]
+
   @snapshot.replace_if_unchanged(@path, text, new_file_mode) catch e {
     fail NotSaved { reason: "the comments, though the table is up to date ({e.unquoted()})" }
   }
