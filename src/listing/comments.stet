@@ -11,6 +11,7 @@ import ./grammar { entry_lines, is_blank_or_comment }
 // Returns what to keep of a text that assembles to `entries`. It has codes and not names, so that
 // it can still be read after the dictionary changes.
 pub fn to_keep(text: Str, entries: [Entry]) -> Text {
+  require text.lines().count(has_entry) == entries.size
   proved require entry_lines(text.lines()).size == entries.size
 
   relist(text, entries, Dictionary.new())
