@@ -53,7 +53,7 @@ pub fn edit_table(opened: OpenTable, kept: OpenComments?, dictionary: Dictionary
   claim if fails NotSaved(stopped) {
     after user.any_editor(_, _, _) returned :saved(edited) {
       text = error_marks.remove(edited)
-      is_rescued(text, stopped)
+      is_rescued(text, stopped.draft)
         or was_more_typed()
         or text.is_blank()
         or text == opening_text(opened, kept, dictionary)
@@ -78,6 +78,8 @@ pub fn edit_table(opened: OpenTable, kept: OpenComments?, dictionary: Dictionary
 
 // Puts text that couldn't be used in a file, or prints it if even that fails.
 fn rescue(text: Str) -> Path? {
+  claim is_rescued(text, result)
+
   storage.save_draft(text) catch e {
     io.print_error("Your text couldn't be kept in a file ({e.unquoted()}), so here it is:\n{text}")
     none
@@ -121,9 +123,7 @@ fn edit_until_valid(edit text: Text, original: [Entry], dictionary: Dictionary) 
   claim is_last_typed(text)
   claim if succeeds { user.any_editor never returned :draft_left(_, _) }
   claim if fails stopped { names_editors_draft(stopped) }
-  claim if fails stopped and stopped.draft is not none {
-    after user.any_editor(_, _, _) returned :saved(_) { was_more_typed() }
-  }
+  claim if fails stopped and stopped.draft is not none { is_superseded() }
 
   var shown = copy text
   loop {
@@ -190,6 +190,11 @@ spec fn is_last_typed(text: Str) -> Bool {
   }
 }
 
+// Every text that the editor returned was followed by a newer one.
+spec fn is_superseded() -> Bool {
+  after user.any_editor(_, _, _) returned :saved(_) { was_more_typed() }
+}
+
 // An editor that fails after it has saved a change leaves that in a file of its own.
 spec fn names_editors_draft(stopped: NotSaved) -> Bool {
   every user.any_editor(_, _, _) returned ending {
@@ -197,8 +202,8 @@ spec fn names_editors_draft(stopped: NotSaved) -> Bool {
   }
 }
 
-// The text is in the file that the failure names, or that couldn't be written and it was printed.
-spec fn is_rescued(text: Str, stopped: NotSaved) -> Bool {
-  (any storage.save_draft(drafted) returned path { drafted == text and stopped.draft == path })
+// The text is in the file `draft`, or that couldn't be written and it was printed.
+spec fn is_rescued(text: Str, draft: Path?) -> Bool {
+  (any storage.save_draft(drafted) returned path { drafted == text and draft == path })
     or any io.print_error(printed) returned _ { printed.ends_with(text) }
 }

@@ -78,6 +78,7 @@ pub fn OpenTable.save(self, entries: [Entry]) fails NotSaved {
   }
 
   claim if succeeds { file_changes.Snapshot.replace_if_unchanged returned _ }
+  claim if fails stopped { stopped.draft is none }
   claim never uses files except [files.read, file_changes.Snapshot.replace_if_unchanged]
 
   bytes = init_table.encode(entries)
@@ -105,6 +106,7 @@ pub fn OpenTable.keep(self) fails NotSaved {
       and bytes == init_table.table_bytes(@entries)
   }
 
+  claim if fails stopped { stopped.draft is none }
   claim never uses files except [files.read, io.sync, io.sync_parent]
 
   is_same = {
@@ -136,6 +138,7 @@ pub fn OpenComments.save(self, text: Str) fails NotSaved {
   }
 
   claim if succeeds { file_changes.Snapshot.replace_if_unchanged returned _ }
+  claim if fails stopped { stopped.draft is none }
   claim never uses files except [file_changes.Snapshot.replace_if_unchanged]
 
   @snapshot.replace_if_unchanged(@path, text, new_file_mode) catch e {
