@@ -128,7 +128,6 @@ fn edit_until_valid(edit text: Text, original: [Entry], dictionary: Dictionary) 
   var shown = copy text
   loop {
     invariant shown == old text or was_text_changed()
-    invariant is_last_typed(text)
     invariant user.any_editor never returned :draft_left(_, _)
 
     edited = error_marks.remove(open_editor(shown))

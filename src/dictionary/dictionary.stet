@@ -40,7 +40,6 @@ pub fn Dictionary.decoded_fields(self, code: u8, payload: [u8]) -> Text {
 
   command = @commands.get(code) else return ""
   described = command.fields.map(known => known.describe(payload))
-  proof word_lists.words_of_joined(described)
   described.join(" ")
 }
 

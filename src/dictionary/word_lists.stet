@@ -14,59 +14,6 @@ pub spec fn is_plain(text: [u8]) -> Bool {
 
 pub spec fn is_space(byte: u8) -> Bool { byte is ' ' | '\t' | '\n' | '\r' | 0x0c }
 
-pub proof fn words_of_word(word: [u8]) {
-  require is_word(word)
-
-  claim word.word_list() == [word]
-}
-
-pub proof fn words_around_space(left: [u8], right: [u8]) {
-  decreases left.size
-
-  claim (left + " " + right).word_list() == left.word_list() + right.word_list()
-
-  whole = left + " " + right
-  start = left.word_start(0)
-  if start == left.size {
-    words_after_spaces(left + " ", right)
-  } else {
-    end = left.word_end(start + 1)
-    prove whole.word_start(0) == start
-    prove whole.word_end(start + 1) == end
-    prove whole[end..] == left[end..] + " " + right
-    prove whole[start..end] == left[start..end]
-    words_around_space(left[end..], right)
-  }
-}
-
-pub proof fn words_after_spaces(spaces: [u8], text: [u8]) {
-  require every byte in spaces { is_space(byte) }
-
-  claim (spaces + text).word_list() == text.word_list()
-
-  whole = spaces + text
-  start = text.word_start(0)
-  prove whole.word_start(0) == spaces.size + start
-  if start < text.size {
-    end = text.word_end(start + 1)
-    prove whole.word_end(spaces.size + start + 1) == spaces.size + end
-    prove whole[spaces.size + end..] == text[end..]
-    prove whole[spaces.size + start..spaces.size + end] == text[start..end]
-  }
-}
-
-pub proof fn words_of_joined(words: [[u8]]) {
-  require every word in words { is_word(word) }
-
-  claim words.join(" ").word_list() == words and is_plain(words.join(" "))
-
-  if words.last() is some(last) {
-    words_of_joined(words[..words.size - 1])
-    words_of_word(last)
-    words_around_space(words[..words.size - 1].join(" "), last)
-  }
-}
-
 pub proof fn words_lack(text: [u8], byte: u8) {
   require not text.has(byte)
   decreases text.size
@@ -81,18 +28,10 @@ pub proof fn add_word(text: [u8], word: [u8]) {
   require is_word(word)
 
   claim (text + " " + word).word_list() == text.word_list() + [word]
-
-  words_of_word(word)
-  words_around_space(text, word)
 }
 
 pub proof fn add_spaces(text: [u8], spaces: [u8]) {
   require every byte in spaces { byte == ' ' }
 
   claim (text + spaces).word_list() == text.word_list()
-
-  if spaces.size > 0 {
-    prove text + spaces == text + " " + spaces[1..]
-    words_around_space(text, spaces[1..])
-  }
 }

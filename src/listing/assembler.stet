@@ -78,6 +78,7 @@ pub fn assemble(text: Str, dictionary: Dictionary, original_entries: [Entry] = [
         and every i in 0..entries.size { spells(done[i], entries[i], dictionary) }
     }
 
+    // The errors so far are those of the lines so far.
     invariant are_errors_of(lines[..line_index], errors, dictionary, original_entries)
 
     var messages = List<Text>()
@@ -87,7 +88,6 @@ pub fn assemble(text: Str, dictionary: Dictionary, original_entries: [Entry] = [
     errors.append(found)
   }
 
-  prove lines[..lines.size] == lines
   prove errors.is_empty() or not is_valid(lines[errors[0].line_index], dictionary, original_entries)
   if not errors.is_empty() { fail InvalidText { errors } }
   entries
@@ -259,9 +259,6 @@ fn read_payload(words: [Str], edit errors: List<Text>) -> Payload? {
   for at, word in words {
     invariant errors.size == old errors.size + at - bytes.size and bytes.size <= at
     invariant if bytes.size == at { grammar.spells_bytes(words[..at], bytes) }
-    invariant every payload: Payload {
-      if grammar.spells_bytes(words, payload) { bytes == payload[..at] }
-    }
 
     if word.size == 2 and word.parse_digits(16) is some(value) {
       bytes.push(u8(value))

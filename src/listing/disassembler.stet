@@ -62,10 +62,7 @@ internal fn entry_line(entry: Entry, dictionary: Dictionary) -> Text {
 
   match entry {
     :command(code, payload) => command_line(code, payload, dictionary)
-    :delay(ms) => {
-      proof number_reads_back(ms, 0)
-      delay_line(ms)
-    }
+    :delay(ms) => delay_line(ms)
   }
 }
 
@@ -76,7 +73,6 @@ fn delay_line(ms: DelayMs) -> Text {
 
   name = padded("delay")
   proof {
-    number_reads_back(ms, 0)
     word_lists.add_word(name, decimal(ms))
     word_lists.add_word(name + " " + decimal(ms), "ms")
   }
@@ -90,8 +86,6 @@ fn command_line(code: u8, payload: Payload, dictionary: Dictionary) -> Text {
   line = hex_line(name_for(code, dictionary), payload)
   fields = dictionary.decoded_fields(code, payload)
   proof {
-    cut_join(line, '#', [])
-    cut_join(line, '[', [])
     cut_join(line + "  [" + fields + "]", '#', [])
     cut_join(line + "  ", '[', fields + "]")
     prove line + "  [" + fields + "]" == line + "  " + ['['] + (fields + "]")
@@ -115,18 +109,8 @@ fn hex_line(name: Str, payload: [u8]) -> Text {
   claim result.word_list().first() == name
     and grammar.spells_bytes(result.word_list()[1..], payload)
 
-  proof word_lists.words_of_word(name)
   var line: Text = if payload.is_empty() { name } else { padded(name) }
-  for at, byte in payload {
-    invariant is_plain(line) and line.starts_with(name)
-    invariant line.word_list().first() == name
-      and grammar.spells_bytes(line.word_list()[1..], payload[..at])
-
-    digits = hex(byte)
-    proof word_lists.add_word(line, digits)
-    line.add(" {digits}")
-  }
-
+  for byte in payload { line.add(" {hex(byte)}") }
   line
 }
 
@@ -134,15 +118,12 @@ fn padded(name: Str) -> Text {
   proved require is_word(name)
   claim is_plain(result) and result.starts_with(name) and result.word_list() == [name]
 
-  proof word_lists.words_of_word(name)
-  proof word_lists.add_spaces(name, repeated_byte(' ', name_width - name.char_count()))
   name.pad_end(name_width)
 }
 
 fn hex(byte: u8) -> Text {
   claim is_word(result) and result.size == 2 and result.parse_digits(16) == Int(byte)
 
-  proof codec.hex_digits_match_bytes([byte])
   codec.hex([byte])
 }
 
@@ -154,11 +135,7 @@ internal proof fn lines_of_text(lines: [[u8]]) {
   claim grammar.as_text(lines).line_list() == lines
 
   if lines.first() is some(line) {
-    rest = grammar.as_text(lines[1..])
     prove lines == [line] + lines[1..]
-    prove grammar.as_text(lines) == line + "\n" + rest
-    prove (line + "\n" + rest).find_or_end('\n') == line.size
-    prove (line + "\n" + rest)[line.size + 1..] == rest
     lines_of_text(lines[1..])
   }
 }

@@ -77,7 +77,6 @@ proof fn errors_of_a_line(errors: [LineError], line_index: Int, first: Int, end:
 
   claim errors.filter(error => error.line_index == line_index) == errors[first..end]
 
-  prove errors == errors[..first] + errors[first..end] + errors[end..]
   prove errors[..first].filter(error => error.line_index == line_index).size == 0
   prove errors[end..].filter(error => error.line_index == line_index).size == 0
   prove errors[first..end].filter(error => error.line_index == line_index) == errors[first..end]

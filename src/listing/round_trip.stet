@@ -16,8 +16,6 @@ pub proof fn unchanged_text_gives_the_same_entries(text: Str, entries: [Entry], 
     help = header.line_list()
     lines = help + listed.line_list()
     header_is_comments()
-    prove text == as_text(lines)
-    prove every line in lines { is_whole_line(line) }
     nothing_is_removed(text, lines)
     lines_assemble(text, help, listed.line_list(), entries, names)
   }
@@ -28,7 +26,6 @@ proof fn header_is_comments() {
   claim every line in header.line_list() { is_whole_line(line) and line[0] == '#' }
 
   prove header.lines() == header.line_list()
-  prove every line in header.lines() { line.starts_with("#") and not line.has('\r') }
 }
 
 proof fn nothing_is_removed(text: Str, lines: [[u8]]) {
@@ -61,7 +58,6 @@ proof fn lines_assemble(
   }
 
   prove entry_lines(help + listed) == listed
-  prove every line in help + listed { is_valid(line, names, entries) }
 
   if assemble(text, names, entries) returns found {
     prove every at, line in listed { found[at] == entries[at] } by {
@@ -74,9 +70,6 @@ proof fn line_is_valid(line: [u8], entry: Entry, names: Dictionary, original: [E
   require is_line_for(line, entry, names)
 
   claim is_valid(line, names, original) and not is_blank_or_comment(line)
-
-  prove grammar.has_valid_fields(line, entry, names, original)
-  prove if is_blank_or_comment(line) { not spells(line, entry, names) }
 }
 
 // No line can be read in two ways.
