@@ -11,6 +11,9 @@
 - **May the engineer give up?** SPEC.md reopens the editor until the text is fixed. Here, closing it
   with the errors untouched ends the command with nothing saved, since an editor that returns at
   once would otherwise be reopened forever.
+- **Must typed text outlast a kill or a power cut?** Rule 7 is taken to be about a save that fails.
+  The editor's file is removed as the editor closes, so a kill in the moment between that and the
+  save loses the text, though it never harms the table.
 
 ## Rules that must always hold
 1. If I don't change a table's text, I get back exactly the bytes that I had.
@@ -21,6 +24,7 @@
 5. A saved table's checksum matches its bytes.
 6. Nothing is saved while my text has an error, and I see each error under its line.
 7. A failed save never leaves me with half a table, or costs me the text that I typed.
+8. I'm only told that a table is unchanged if its file holds what my text assembles to.
 
 ## Other rules
 - A damaged table is refused with the offset of the damage, and is never repaired. That includes a
@@ -28,6 +32,7 @@
 - If the entries haven't changed, the table's file isn't rewritten.
 - If the table's file changes or is removed while the editor is open, the edit is refused, even if it
   changed no entry. Neither the table nor its comments are saved.
+- Text that can't be saved or put in a temporary file is printed on standard error.
 - `edit` needs a table that exists, and `new` needs a name that's free.
 - A text that has only comments is a table with no entries. A blank text gives up.
 - A payload byte is exactly two hex digits, in either case. A delay's `ms` is optional.

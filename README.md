@@ -58,25 +58,51 @@ bytes, up to and including `FE`, to a multiple of 256.
 
 ## What's proved, and what's tested
 
-Proved, for every table:
+Proved of the bytes, for every table:
 - Decoding a table and encoding its entries gives the same bytes. Any entries that are encoded
   decode to the same entries. No file that fits in memory can crash the decoder.
 - A loader that takes every `FF` in the file for a delay finds just the table's delay entries, in
   order, and each is from 1 to 65,535 ms.
 - With the escapes undone, each command is its code, its payload's true length and its payload.
 - The checksum matches the bytes.
-- A table is only saved with the encoding of what the editor's latest text assembled to, once its
-  `!!` lines were taken out, and only if the assembler found no error in it.
-- A name that the dictionary gives for a code leads back to that code.
 
-The loader in those proofs is a model of the format above, in src/codec/loader.stet.
+Proved of the text, for every dictionary:
+- A text is accepted just when all its lines are valid. Then each line that isn't blank or a comment
+  gives one entry, in order, with the code, payload or delay that's written on it.
+- Otherwise every line that isn't valid gets an error, and no other line does.
+- A table's own text, under the editor's help and with no comments put back, assembles to that table.
+- A name leads to the code that it's shown for, and can't be taken for a code or a delay.
 
-Checked on every edit, before the editor opens: the table's text assembles to the same entries.
+Proved of an edit:
+- A table is only saved with what your latest text assembled to, without any error, by the
+  dictionary that `-d` names. Only the `!!` lines are taken out first. Comments are only saved after
+  the table has been saved or found unchanged.
+- "saved" is only said once that save has succeeded. "is unchanged" is only said once the file has
+  been read again, and held just the bytes that your text assembles to.
+- If the editor reopens, it's on your latest text, with each error under its line.
+- If the command fails after you've saved a text in the editor, the last such text has been put in
+  a file, or sent to standard error if that failed too. That leaves out its `!!` lines, and a text
+  that's blank or that you hadn't changed.
+- No index or conversion in this project's code can crash it, and so lose your text.
 
-Only tested: writing and reading the text, finding its errors, adding and removing the `!!` lines,
-reading the dictionary, decoding fields, and keeping comments and unsaved text. So is saving: that a
-crash or a failing disk leaves the old table or the new one, and that a change made meanwhile isn't
-overwritten.
+Checked on every edit, before the editor opens: the text, with any comments put back, assembles to
+the table by the same steps as a text that you've edited. It's proved that this check isn't skipped,
+and so that a table is never rewritten unless you changed its text.
+
+Where the proofs stop:
+- The loader is a model of the format above, in src/codec/loader.stet. What a line means, and which
+  lines are valid, is defined in src/listing/grammar.stet.
+- They don't cover a kill, a power cut or running out of memory. One of those between the editor's
+  closing and the save loses your text. So does a failing disk, if standard error fails as well.
+
+Only tested:
+- Reading the dictionary's file, and the values that are shown for fields.
+- The wording of errors, and that every `!!` line that was added comes out again.
+- Keeping comments, and putting them back in their places.
+- That the table and comments files are the ones on the command line, and that a failure's message
+  names the file with your text. That includes the editor's own file, if it can't be read back.
+- That a crash or a failing disk leaves the old table or the new one, and that a change made
+  meanwhile isn't overwritten.
 
 ## The code
 
