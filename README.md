@@ -70,7 +70,7 @@ Proved of the text, for every dictionary:
 - A text is accepted just when all its lines are valid. Then each line that isn't blank or a comment
   gives one entry, in order, with the code, payload or delay that's written on it.
 - Otherwise every line that isn't valid gets an error, and no other line does.
-- A table's own text, under the editor's help and with no comments put back, assembles to that table.
+- A table's own text, with the editor's help but no comments put back, assembles to that table.
 - A name leads to the code that it's shown for, and can't be taken for a code or a delay.
 
 Proved of an edit:
