@@ -431,6 +431,17 @@ test "emptying the text in a later round keeps what was typed before" with scena
   })
 }
 
+test "an editor that fails as it writes doesn't cost the text of the round before" with scenarios {
+  written = each("", "SLE")
+  with_tool(() => {
+    tool = start_edit()
+    close_editor("SLEEP\n{typed_line}")
+    close_editor(written, exit_code: 1)
+    expect leads_to_typed_line(outcome(tool).stderr)
+    expect table_is(example_table)
+  })
+}
+
 test "two commands at once act as if one ran after the other" with scenarios {
   second = each("edit panel.bin", "show panel.bin")
   with_editor(appending_editor, () => {
