@@ -174,15 +174,13 @@ spec fn was_text_changed() -> Bool {
   any user.any_editor(shown, _, _) returned :saved(edited) { edited != shown }
 }
 
-// The editor saved a text that isn't blank. Inside an `after`, that's a later text.
+// The editor saved a text that isn't blank. Inside an `after`, that's a later text. What a failed
+// editor left doesn't count, since it may have been cut short.
 spec fn was_more_typed() -> Bool {
-  user.any_editor returned :draft_left(_, _)
-    or any user.any_editor(_, _, _) returned :saved(edited) {
-      not error_marks.remove(edited).is_blank()
-    }
+  any user.any_editor(_, _, _) returned :saved(edited) { not error_marks.remove(edited).is_blank() }
 }
 
-// No text that the editor saved is newer than this one, unless it's blank or in the editor's draft.
+// No text that the editor saved is newer than this one, unless it's blank.
 spec fn is_last_typed(text: Str) -> Bool {
   after user.any_editor(_, _, _) returned :saved(edited) {
     error_marks.remove(edited) == text or error_marks.remove(edited).is_blank() or was_more_typed()
