@@ -32,6 +32,8 @@
 - If the entries haven't changed, the table's file isn't rewritten.
 - If the table's file changes or is removed while the editor is open, the edit is refused, even if it
   changed no entry. Neither the table nor its comments are saved.
+- An editor that fails after writing its file may have cut it short, so the text from the round
+  before is kept too, and both files are named.
 - Text that can't be saved or put in a temporary file is printed on standard error.
 - `edit` needs a table that exists, and `new` needs a name that's free.
 - A text that has only comments is a table with no entries. A blank text gives up.

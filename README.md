@@ -82,7 +82,7 @@ Proved of an edit:
 - If the editor reopens, it's on your latest text, with each error under its line.
 - If the command fails after you've saved a text in the editor, the last such text has been put in
   a file, or sent to standard error if that failed too. That leaves out its `!!` lines, and a text
-  that's blank or that you hadn't changed.
+  that's blank or that you hadn't changed. What an editor wrote before it failed is kept as well.
 - No index or conversion in this project's code can crash it, and so lose your text.
 
 Checked on every edit, before the editor opens: the text, with any comments put back, assembles to

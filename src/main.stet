@@ -88,6 +88,14 @@ fn edit_table(opened: OpenTable, kept: OpenComments?, dictionary: Dictionary) {
   }
 }
 
+fn where_text_is(stopped: NotSaved) -> Text {
+  match (stopped.editors_draft, stopped.draft) {
+    (some(newer), some(older)) => ". Your text is in {newer}, and the version before it in {older}"
+    (some(draft), none) | (none, some(draft)) => ". Your text is in {draft}"
+    (none, none) => ""
+  }
+}
+
 fn report(exit_code: u8, message: Str) -> u8 {
   io.report(exit_code, "init-table: {system.unquoted_line(message)}")
 }
@@ -97,10 +105,7 @@ fn main() -> u8 {
   run(options) catch failure {
     return match failure {
       BadInput(bad) => report(2, bad.message)
-      NotSaved(stopped) => {
-        kept = if stopped.draft is some(draft) { ". Your text is in {draft}" } else { "" }
-        report(1, "not saved: {stopped.reason}{kept}")
-      }
+      NotSaved(stopped) => report(1, "not saved: {stopped.reason}{where_text_is(stopped)}")
       io.Error(e) => report(1, "the output is incomplete: {e}")
     }
   }

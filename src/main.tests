@@ -437,7 +437,10 @@ test "an editor that fails as it writes doesn't cost the text of the round befor
     tool = start_edit()
     close_editor("SLEEP\n{typed_line}")
     close_editor(written, exit_code: 1)
-    expect leads_to_typed_line(outcome(tool).stderr)
+    ended = outcome(tool)
+    expect ended.exit_code == 1 and leads_to_typed_line(ended.stderr)
+    named = ended.stderr.cut_text(". Your text is in ").1 else ""
+    expect read_file(named.cut_text(", and the version before it in ").0) == written
     expect table_is(example_table)
   })
 }

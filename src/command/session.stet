@@ -71,7 +71,7 @@ pub fn edit_table(opened: OpenTable, kept: OpenComments?, dictionary: Dictionary
     if kept is some(file) { file.save(comments.to_keep(text, entries)) }
     if is_unchanged { :unchanged } else { :saved }
   } catch stopped {
-    if stopped.draft is not none or text == opening { fail stopped }
+    if text == opening { fail stopped }
     fail NotSaved { ..stopped, draft: rescue(text) }
   }
 }
@@ -123,7 +123,6 @@ fn edit_until_valid(edit text: Text, original: [Entry], dictionary: Dictionary) 
   claim is_last_typed(text)
   claim if succeeds { user.any_editor never returned :draft_left(_, _) }
   claim if fails stopped { names_editors_draft(stopped) }
-  claim if fails stopped and stopped.draft is not none { is_superseded() }
 
   var shown = copy text
   loop {
@@ -156,7 +155,10 @@ fn open_editor(text: Str) -> Text fails NotSaved {
     :saved(edited) => edited
     :no_editor => fail NotSaved { reason: "no editor is set in VISUAL or EDITOR" }
     :failed(status) => fail NotSaved { reason: editor_failure(status) }
-    :draft_left(draft, status) => fail NotSaved { reason: editor_failure(status), draft }
+    :draft_left(path, status) => fail NotSaved {
+      reason: editor_failure(status),
+      editors_draft: path,
+    }
   }
 }
 
@@ -187,15 +189,10 @@ spec fn is_last_typed(text: Str) -> Bool {
   }
 }
 
-// Every text that the editor returned was followed by a newer one.
-spec fn is_superseded() -> Bool {
-  after user.any_editor(_, _, _) returned :saved(_) { was_more_typed() }
-}
-
 // An editor that fails after it has saved a change leaves that in a file of its own.
 spec fn names_editors_draft(stopped: NotSaved) -> Bool {
   every user.any_editor(_, _, _) returned ending {
-    if ending is :draft_left(path, _) { stopped.draft == path }
+    if ending is :draft_left(path, _) { stopped.editors_draft == path }
   }
 }
 

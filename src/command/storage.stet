@@ -13,8 +13,9 @@ const new_file_mode = 0o666  // The umask applies, as it does to any file that a
 // A file is missing, unreadable or not what it should be.
 pub data BadInput { message: Text }
 
-// `draft` is the file that has the engineer's text, if they had changed it.
-pub data NotSaved { reason: Text, draft: Path? = none }
+// `draft` is the file that has the engineer's text, if they had changed it. `editors_draft` has
+// what an editor wrote before it failed, which is newer but may be cut short.
+pub data NotSaved { reason: Text, draft: Path? = none, editors_draft: Path? = none }
 
 // A table as it was when it was read.
 pub type OpenTable {
@@ -78,7 +79,6 @@ pub fn OpenTable.save(self, entries: [Entry]) fails NotSaved {
   }
 
   claim if succeeds { file_changes.Snapshot.replace_if_unchanged returned _ }
-  claim if fails stopped { stopped.draft is none }
   claim never uses files except [files.read, file_changes.Snapshot.replace_if_unchanged]
 
   bytes = init_table.encode(entries)
@@ -106,7 +106,6 @@ pub fn OpenTable.keep(self) fails NotSaved {
       and bytes == init_table.table_bytes(@entries)
   }
 
-  claim if fails stopped { stopped.draft is none }
   claim never uses files except [files.read, io.sync, io.sync_parent]
 
   is_same = {
@@ -138,7 +137,6 @@ pub fn OpenComments.save(self, text: Str) fails NotSaved {
   }
 
   claim if succeeds { file_changes.Snapshot.replace_if_unchanged returned _ }
-  claim if fails stopped { stopped.draft is none }
   claim never uses files except [file_changes.Snapshot.replace_if_unchanged]
 
   @snapshot.replace_if_unchanged(@path, text, new_file_mode) catch e {
