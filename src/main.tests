@@ -137,6 +137,15 @@ test "entries can be added, removed and reordered" with scenarios {
   })
 }
 
+test "an editor that ends its lines with CR doesn't empty the table" with scenarios {
+  with_tool(() => {
+    tool = start_edit()
+    close_editor(editor_text().replace("\n", "\r"))
+    expect outcome(tool) == CommandResult { stdout: "panel.bin is unchanged\n" }
+    expect table_is(example_table)
+  })
+}
+
 test "errors reopen the editor, and nothing is saved until they're fixed" with scenarios {
   with_tool(() => {
     tool = start_edit()
