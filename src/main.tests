@@ -146,6 +146,42 @@ test "an editor that ends its lines with CR doesn't empty the table" with scenar
   })
 }
 
+// The ways in which editors save the same lines.
+fn as_saved(text: Str, ending: Str, has_byte_mark: Bool, has_last_ending: Bool) -> Text {
+  start = if has_byte_mark { "\u{feff}" } else { "" }
+  end = if has_last_ending { ending } else { "" }
+  "{start}{text.lines().join(ending)}{end}"
+}
+
+test "however an editor saves its lines, the text, dictionary and comments mean the same" (
+  entries: List<init_table.Entry>,
+  has_byte_mark: Bool,
+  has_last_ending: Bool,
+) with scenarios {
+  ending = each("\n", "\r\n", "\r")
+  names = dictionary.parse(example_dictionary.utf8_lossy())
+  listed = disassembler.disassemble([:command(0x11, [])] + entries, names)
+  wanted = "# mine\n{listed.replace("\n", "  # note\n")}"
+  with_tool(() => {
+    write_file(
+      "panel.dict",
+      as_saved(example_dictionary.utf8_lossy(), ending, has_byte_mark, has_last_ending),
+    )
+    tool = start_command("edit panel.bin -d panel.dict -c panel.txt")
+    close_editor(as_saved("{wanted}OOPS\n", ending, has_byte_mark, has_last_ending))
+    expect editor_text().contains("{wanted}OOPS\n!! error: ")
+
+    mended = editor_text().replace("\nOOPS\n", "\n")
+    close_editor(as_saved(mended, ending, has_byte_mark, has_last_ending))
+    expect outcome(tool) == CommandResult { stdout: "saved panel.bin\n" }
+    expect table_is(init_table.encode([:command(0x11, [])] + entries))
+
+    kept = read_file("panel.txt") else panic("the comments were saved")
+    write_file("panel.txt", as_saved(kept, ending, has_byte_mark, has_last_ending))
+    expect run_command("show panel.bin -d panel.dict -c panel.txt").stdout == wanted
+  })
+}
+
 test "errors reopen the editor, and nothing is saved until they're fixed" with scenarios {
   with_tool(() => {
     tool = start_edit()
