@@ -37,6 +37,8 @@
 - Text that can't be saved or put in a temporary file is printed on standard error.
 - `edit` needs a table that exists, and `new` needs a name that's free.
 - A text that has only comments is a table with no entries. A blank text gives up.
+- Lines end with LF or CR LF, in a text, a dictionary or a comments file. In one that has no LF at
+  all, they end with CR. Otherwise a lone CR is a space, and doesn't end a comment.
 - A payload byte is exactly two hex digits, in either case. A delay's `ms` is optional.
 - Fields that disagree with their hex are an error, unless they're left over from before the hex was
   edited. They're an error even then if the entry now equals one that the table already had.

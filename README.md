@@ -75,8 +75,8 @@ Proved of the text, for every dictionary:
 
 Proved of an edit:
 - A table is only saved with what your latest text assembled to, without any error, by the
-  dictionary that `-d` names. Only the `!!` lines are taken out first. Comments are only saved after
-  the table has been saved or found unchanged.
+  dictionary that `-d` names. Only its line endings are made LF and its `!!` lines taken out first.
+  Comments are only saved after the table has been saved or found unchanged.
 - "saved" is only said once that save has succeeded. "is unchanged" is only said once the file has
   been read again, and held just the bytes that your text assembles to.
 - If the editor reopens, it's on your latest text, with each error under its line.

@@ -7,6 +7,7 @@ import file_changes
 import io
 import /src/codec/init_table { Entry }
 import /src/dictionary/dictionary { Dictionary }
+import /src/dictionary/line_endings { with_line_feeds }
 
 const new_file_mode = 0o666  // The umask applies, as it does to any file that an editor creates.
 
@@ -127,7 +128,7 @@ pub fn open_comments(path: Path) -> OpenComments fails BadInput {
   snapshot = read_snapshot(path)
   bytes = snapshot.bytes else return OpenComments { path, snapshot, text: "" }
   text = bytes.utf8() else fail BadInput { message: "{path} isn't a file of comments" }
-  OpenComments { path, text, snapshot }
+  OpenComments { path, text: with_line_feeds(text), snapshot }
 }
 
 // This comes after the table's own save.

@@ -6,6 +6,7 @@
 pub module
 
 import ./field { Field }
+import ./line_endings { with_line_feeds }
 import ./word_lists
 import ./words { Mistake }
 
@@ -48,7 +49,7 @@ pub fn parse_code(word: Str) -> u8? { u8.of(try words.parse_hex(word)) }
 
 pub fn parse(text: Str) -> Dictionary fails InvalidLine {
   var dictionary = Dictionary.new(), latest_code: u8? = none
-  for index, line in text.lines() {
+  for index, line in with_line_feeds(text).lines() {
     line_words = line.cut('#').0.words().list()
     proof word_lists.words_lack(line.cut('#').0, '#')
     {

@@ -2,6 +2,7 @@
 
 pub module
 
+import /src/dictionary/line_endings { with_line_feeds }
 import ./assembler { LineError }
 import ./grammar { as_text }
 
@@ -58,11 +59,12 @@ pub fn add(text: Str, errors: [LineError]) -> Text {
   marked
 }
 
+// Every line of the result ends with LF, whatever the editor ended it with.
 pub fn remove(text: Str) -> Text {
-  claim result == as_text(text.lines().filter(line => not is_mark(line)))
+  claim result == as_text(with_line_feeds(text).lines().filter(line => not is_mark(line)))
 
   var unmarked = ""
-  for line in text.lines() {
+  for line in with_line_feeds(text).lines() {
     if not line.trim_start().starts_with(mark) { unmarked.add("{line}\n") }
   }
 

@@ -34,6 +34,7 @@ proof fn nothing_is_removed(text: Str, lines: [[u8]]) {
   claim text.lines() == lines and error_marks.remove(text) == text
 
   disassembler.lines_of_text(lines)
+  prove text.is_empty() or text.has('\n')
   prove every line in lines { not error_marks.is_mark(line) }
 }
 
