@@ -106,3 +106,11 @@ test "the hex can be edited without its fields, but not the fields without the h
     == ["0: this entry decodes to [pixel=16-bit]: edit the hex, or delete the fields if it's right"]
   expect errors_in(each("COLMOD [pixel=18-bit]", "0xb1 01 [02]", "delay 5 [s]"), original).size == 1
 }
+
+test "fields that only another command showed aren't taken for left over" {
+  // The panel is turned on its side, and one byte of the new width is forgotten.
+  original: List<Entry> = [:command(0x2a, [0, 0, 0, 0xef]), :command(0x2b, [0, 0, 1, 0x3f])]
+  expect errors_in("CASET 00 00 01 ef  [start=0 end=319]", original) == [
+    "0: this entry decodes to [start=0 end=495]: edit the hex, or delete the fields if it's right",
+  ]
+}
