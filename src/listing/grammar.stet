@@ -74,7 +74,7 @@ pub spec fn is_blank(text: [u8]) -> Bool {
   every char in utf8_chars(text) { is_blank_char(char) }
 }
 
-// They agree with the hex, or are left over from before it was edited.
+// They agree with the hex, or are left over from before that command's hex was edited.
 pub spec fn are_fields_of(
   fields: [u8],
   entry: Entry,
@@ -82,7 +82,15 @@ pub spec fn are_fields_of(
   original: [Entry],
 ) -> Bool {
   fields_shown(entry, names) == fields
-    or (were_shown(fields, original, names) and not original.has(entry))
+    or (entry is :command(code, _)
+      and were_shown_for(code, fields, original, names)
+      and not original.has(entry))
+}
+
+pub spec fn were_shown_for(code: u8, fields: [u8], entries: [Entry], names: Dictionary) -> Bool {
+  any entry in entries {
+    entry is :command(shown_code, _) and shown_code == code and fields_shown(entry, names) == fields
+  }
 }
 
 pub spec fn were_shown(fields: [u8], entries: [Entry], names: Dictionary) -> Bool {
