@@ -41,7 +41,8 @@
   all, they end with CR. Otherwise a lone CR is a space, and doesn't end a comment.
 - A payload byte is exactly two hex digits, in either case. A delay's `ms` is optional.
 - Fields that disagree with their hex are an error, unless they're left over from before the hex was
-  edited. They're an error even then if the entry now equals one that the table already had.
+  edited. They count as left over if some entry with the same code showed them when the editor first
+  opened. They're an error even then if the entry now equals one that the table already had.
 - A field that the payload is too short for is shown as `?`, and isn't an error.
 - A name has letters, digits and `_`, doesn't start with a digit, and is case-sensitive. No two
   commands share a name or a code, and none is named `delay`. A dictionary's first mistake stops the

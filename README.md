@@ -24,8 +24,8 @@ input file is wrong.
     COLMOD    55  [pixel=16-bit]      # a payload in hex, and its decoded fields
     0xb1      01 2c 2d                # any command, by its code
 
-Add, remove and reorder lines as you like. To change a field, edit the hex. You can leave the old
-fields beside it, or delete them.
+Add, remove and reorder lines as you like. To change a field, edit the hex. You can delete the old
+fields beside it, or leave them, unless the entry now equals one that the table already had.
 
 If the text has errors, nothing is saved, and the editor reopens with each error under its line, on
 a line that starts with `!!`. You needn't delete those. To give up, delete every line, close the

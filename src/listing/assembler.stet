@@ -12,23 +12,29 @@ pub data LineError { line_index: Int, message: Text }
 // Every error in a text, in the order of their lines.
 pub data InvalidText { errors: List<LineError> }
 
-// The entries that the text had before it was edited, and the fields that were shown for them.
-type Original { entries: Set<Entry>, fields: Set<Text>, listed: ProofOnly<List<Entry>> }
+// The entries that the text had before it was edited, and the fields shown for each command's code.
+type Original { entries: Set<Entry>, fields: Set<(u8, Text)>, listed: ProofOnly<List<Entry>> }
   claim every entry: Entry { @entries.has(entry) == @listed.has(entry) }
 
 fn Original.new(entries: [Entry], dictionary: Dictionary) -> Original {
   claim result.listed == entries and result.was_shown_by(dictionary)
 
-  Original {
-    entries: Set.of(entries),
-    fields: Set.of(entries.map(entry => fields_of(entry, dictionary))),
-    listed: proof_only(entries),
+  var fields = Set<(u8, Text)>()
+  for at, entry in entries {
+    invariant every code: u8, written: Text {
+      fields.has((code, written))
+        == grammar.were_shown_for(code, written, entries[..at], dictionary)
+    }
+
+    if entry is :command(code, _) { fields.add((code, fields_of(entry, dictionary))) }
   }
+
+  Original { entries: Set.of(entries), fields, listed: proof_only(entries) }
 }
 
 spec fn Original.was_shown_by(self, dictionary: Dictionary) -> Bool {
-  every written: Text {
-    @fields.has(written) == grammar.were_shown(written, @listed, dictionary)
+  every code: u8, written: Text {
+    @fields.has((code, written)) == grammar.were_shown_for(code, written, @listed, dictionary)
   }
 }
 
@@ -172,7 +178,9 @@ fn check_fields(
     == old errors.size + Int(not grammar.are_fields_of(written, entry, dictionary, original.listed))
 
   decoded = fields_of(entry, dictionary)
-  is_left_over = original.fields.has(written) and not original.entries.has(entry)
+  is_left_over = entry is :command(code, _)
+    and original.fields.has((code, written))
+    and not original.entries.has(entry)
   if written != decoded and not is_left_over {
     errors.push(
       "this entry decodes to [{decoded}]: edit the hex, or delete the fields if it's right"

@@ -93,10 +93,6 @@ pub spec fn were_shown_for(code: u8, fields: [u8], entries: [Entry], names: Dict
   }
 }
 
-pub spec fn were_shown(fields: [u8], entries: [Entry], names: Dictionary) -> Bool {
-  any entry in entries { fields_shown(entry, names) == fields }
-}
-
 pub spec fn fields_shown(entry: Entry, names: Dictionary) -> [u8] {
   match entry {
     :command(code, payload) => names.decoded_fields(code, payload)
