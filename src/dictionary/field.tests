@@ -41,3 +41,8 @@ test "a field that can't be read is refused" {
   expect shown("a byte 0 1=x 0x1=y", []) == "0x1 already has a label"
   expect shown("a byte 0 1=x]", []) == "a label can't have [ or ]"
 }
+
+test "the largest value of the widest field can have a label" {
+  value = each("0xffffffffffffffff", "18446744073709551615")
+  expect shown("a bytes 0-7 {value}=erased", [0xff; 8]) == "a=erased"
+}
