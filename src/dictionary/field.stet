@@ -103,12 +103,11 @@ fn parse_labels(label_words: [Str], largest: u64) -> Map<u64, Text> fails Mistak
   for word in label_words {
     (digits, after) = word.cut('=')
     label = after else ""
-    number = words.parse_hex(digits) else digits.parse_digits(10)
-    if number is not some(n) or label.is_empty() {
+    number = words.parse_hex(digits) else digits.to_u64()
+    if number is not some(value) or label.is_empty() {
       fail Mistake { message: "expected VALUE=LABEL, but found `{word}`" }
     }
 
-    value = u64(n)
     if value > largest {
       fail Mistake { message: "{digits} doesn't fit in this field" }
     }

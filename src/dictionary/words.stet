@@ -4,9 +4,9 @@
 pub data Mistake { message: Text }
 
 // Reads a number that starts with 0x.
-pub fn parse_hex(word: Str) -> Int? {
+pub fn parse_hex(word: Str) -> u64? {
   digits = try (word.strip_prefix("0x") else word.strip_prefix("0X"))
-  digits.parse_digits(16)
+  digits.parse_digits_u64(16)
 }
 
 // A name has to be one word in a table's text, and can't look like a code.
