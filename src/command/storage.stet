@@ -49,6 +49,9 @@ pub fn read_dictionary(file: Path?) -> Dictionary fails BadInput {
 }
 
 pub fn open_table(path: Path) -> OpenTable fails BadInput {
+  // Only a new table may be saved with its text unchanged.
+  claim if succeeds { not result.is_new() }
+
   snapshot = read_snapshot(path)
   bytes = snapshot.bytes else fail BadInput { message: "{path}: no such file or folder" }
   entries = init_table.decode(bytes) catch e {
