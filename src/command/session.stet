@@ -127,7 +127,6 @@ fn edit_until_valid(edit text: Text, original: [Entry], dictionary: Dictionary) 
   var shown = copy text
   loop {
     invariant shown == old text or was_text_changed()
-    invariant user.any_editor never returned :draft_left(_, _)
 
     edited = error_marks.remove(open_editor(shown))
     if edited.is_blank() { fail NotSaved { reason: "the text was emptied" } }

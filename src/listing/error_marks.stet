@@ -81,5 +81,7 @@ proof fn errors_of_a_line(errors: [LineError], line_index: Int, first: Int, end:
 
   prove errors[..first].filter(error => error.line_index == line_index).size == 0
   prove errors[end..].filter(error => error.line_index == line_index).size == 0
+
+  // The filter drops those before and after the line's own, and keeps all that are between.
   prove errors[first..end].filter(error => error.line_index == line_index) == errors[first..end]
 }
