@@ -13,7 +13,14 @@
   once would otherwise be reopened forever.
 - **Must typed text outlast a kill or a power cut?** Rule 7 is taken to be about a save that fails.
   The editor's file is removed as the editor closes, so a kill in the moment between that and the
-  save loses the text, though it never harms the table.
+  save loses the text, though it never harms the table. That moment is a few milliseconds for a
+  panel's table. To close it, the command would have to run the editor on a file of its own.
+- **Should an edit be resumable from its draft?** Today the text has to be pasted back by hand. A
+  draft that's given to `--comments` is taken for an earlier table's comments, as another table's
+  comments file is. It's rewritten even if nothing is edited, and only its lines with comments stay.
+  The alternatives are an option that opens a draft, and refusing a file that doesn't match.
+- **Should `new` save a table with no entries?** It does, so an editor that returns at once, as
+  `code` does without `--wait`, leaves an empty table. It could give up instead.
 
 ## Rules that must always hold
 1. If I don't change a table's text, I get back exactly the bytes that I had.
@@ -39,6 +46,7 @@
 - A text that has only comments is a table with no entries. A blank text gives up.
 - Lines end with LF or CR LF, in a text, a dictionary or a comments file. In one that has no LF at
   all, they end with CR. Otherwise a lone CR is a space, and doesn't end a comment.
+- Bytes that the editor saves and that aren't UTF-8 become U+FFFD, even in a comment.
 - A payload byte is exactly two hex digits, in either case. A delay's `ms` is optional.
 - Fields that disagree with their hex are an error, unless they're left over from before the hex was
   edited. They count as left over if some entry with the same code showed them when the editor first

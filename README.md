@@ -14,8 +14,9 @@ The editor is the one in `VISUAL`, or else `EDITOR`, and has to wait until you c
 `code --wait` does. `-d` names your dictionary. A table has no room for comments, so `-c` names a
 file that keeps them from one edit to the next.
 
-The exit code is 0 if all went well, 1 if something wasn't saved, and 2 if the command line or an
-input file is wrong.
+The exit code is 0 if all went well, 1 if something wasn't saved or `show` couldn't print, and 2 if
+the command line or an input file is wrong. It's 141 if the output is a closed pipe, and 101 if an
+edit's last message can't be printed. In both cases the edit itself has been saved.
 
 ## The text
 
@@ -28,9 +29,10 @@ Add, remove and reorder lines as you like. To change a field, edit the hex. You 
 fields beside it, or leave them, unless the entry now equals one that the table already had.
 
 If the text has errors, nothing is saved, and the editor reopens with each error under its line, on
-a line that starts with `!!`. You needn't delete those. To give up, delete every line, close the
-editor without touching the errors, or make it exit with a failure, as vim's `:cq` does. If text
-that you typed can't be saved, it's put in a temporary file, and you're told where.
+a line that starts with `!!`. You needn't delete those, and anything that you put on one is dropped
+with it. To give up, delete every line, close the editor without touching the errors, or make it
+exit with a failure, as vim's `:cq` does. If text that you typed can't be saved, it's put in a
+temporary file, and you're told where.
 
 ## The dictionary
 
@@ -96,6 +98,9 @@ Where the proofs stop:
   closing and the save loses your text. So does a failing disk, if standard error fails as well.
 
 Only tested:
+- That an edit doesn't give up without cause: a valid text is saved, and one with errors reopens the
+  editor. The proofs would also hold of a command that refused every edit.
+- That lines which end with CR are read as lines.
 - Reading the dictionary's file, and the values that are shown for fields.
 - The wording of errors, and that every `!!` line that was added comes out again.
 - Keeping comments, and putting them back in their places.
