@@ -1,27 +1,5 @@
 # Notes
 
-## Open questions about the spec
-- **What are the loader's real numbers?** SPEC.md doesn't give the marker, the end byte, the checksum
-  or the sizes of a length and a delay, so they were chosen here, along with the escapes: marker FF,
-  end FE, escape FD, a length of one byte, a delay of two, and a checksum that brings the sum to 0.
-  Compare them with the loader before a table goes on a device.
-- **What is the loader's longest delay?** It's taken to be 65,535 ms, which is all that two bytes hold.
-- **Where should comments go?** SPEC.md has the engineer write them, but a table can't hold them. They
-  are kept in a file if `--comments` names one, and otherwise last only for that edit.
-- **May the engineer give up?** SPEC.md reopens the editor until the text is fixed. Here, closing it
-  with the errors untouched ends the command with nothing saved, since an editor that returns at
-  once would otherwise be reopened forever.
-- **Must typed text outlast a kill or a power cut?** Rule 7 is taken to be about a save that fails.
-  The editor's file is removed as the editor closes, so a kill in the moment between that and the
-  save loses the text, though it never harms the table. That moment is a few milliseconds for a
-  panel's table. To close it, the command would have to run the editor on a file of its own.
-- **Should an edit be resumable from its draft?** Today the text has to be pasted back by hand. A
-  draft that's given to `--comments` is taken for an earlier table's comments, as another table's
-  comments file is. It's rewritten even if nothing is edited, and only its lines with comments stay.
-  The alternatives are an option that opens a draft, and refusing a file that doesn't match.
-- **Should `new` save a table with no entries?** It does, so an editor that returns at once, as
-  `code` does without `--wait`, leaves an empty table. It could give up instead.
-
 ## Rules that must always hold
 1. If I don't change a table's text, I get back exactly the bytes that I had.
 2. The loader never takes anything in my payloads for a delay. It sees the delays that I wrote, and
@@ -30,7 +8,8 @@
 4. The length written for a command is the length of its payload.
 5. A saved table's checksum matches its bytes.
 6. Nothing is saved while my text has an error, and I see each error under its line.
-7. A failed save never leaves me with half a table, or costs me the text that I typed.
+7. A failed save never leaves me with half a table, or costs me the text that I typed. A kill or a
+   power cut may cost me the text, but leaves the table whole.
 8. I'm only told that a table is unchanged if its file holds what my text assembles to.
 
 ## Other rules

@@ -26,7 +26,8 @@ edit's last message can't be printed. In both cases the edit itself has been sav
     0xb1      01 2c 2d                # any command, by its code
 
 Add, remove and reorder lines as you like. To change a field, edit the hex. You can delete the old
-fields beside it, or leave them, unless the entry now equals one that the table already had.
+fields beside it, or leave them, unless the entry now equals one that the table already had. Two
+entries of one command can pass each other's fields as left over, so check the hex that you edit.
 
 If the text has errors, nothing is saved, and the editor reopens with each error under its line, on
 a line that starts with `!!`. You needn't delete those, and anything that you put on one is dropped
