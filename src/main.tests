@@ -498,3 +498,21 @@ test "two commands at once act as if one ran after the other" with scenarios {
     ])
   })
 }
+
+test "an entry that's joined onto an error's line isn't dropped with it" with scenarios {
+  with_tool(() => {
+    tool = start_edit()
+    close_editor(editor_text().replace("SLPOUT", "SLPOUTX"))
+    close_editor(editor_text().replace("\nSLPOUTX", "\nSLPOUT").replace("`\ndelay", "` delay"))
+    expect tool.wait_for_exit(5s) is none and table_is(example_table)
+    expect editor_text().contains("""
+      SLPOUT
+      !! error: `SLPOUTX` isn't a name in the dictionary, a code from 0x00 to 0xff, or `delay` delay     120 ms
+      !! error: this `!!` line was changed, or isn't from this run: move any entry off it, and delete it
+      COLMOD
+      """)
+
+    close_editor(editor_text().replace("` delay", "`\ndelay"))
+    expect outcome(tool) == CommandResult { stdout: "panel.bin is unchanged\n" }
+  })
+}
