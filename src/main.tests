@@ -516,3 +516,57 @@ test "an entry that's joined onto an error's line isn't dropped with it" with sc
     expect outcome(tool) == CommandResult { stdout: "panel.bin is unchanged\n" }
   })
 }
+
+// What an engineer might do to a line that starts with `!!`.
+type Slip =
+  | left
+  | spaces_added
+  | doubled
+  | indented
+  | joined(init_table.Entry)
+  | cut(u8)
+  | mistyped(u8)
+
+fn lines_after(slip: Slip, line: Str) -> List<Text> {
+  match slip {
+    :left => [line]
+    :spaces_added => ["{line}  "]
+    :doubled => [line, line]
+    :indented => [" {line}"]
+    :joined(entry) => ["{line} {disassembler.disassemble([entry], Dictionary.new()).trim()}"]
+    :cut(size) => [line.first_bytes(2 + Int(size) % (line.size - 2))]
+    :mistyped(n) => {
+      at = 2 + Int(n) % (line.size - 2)
+      ["{line[..at]}~{line[at + 1..]}"]
+    }
+  }
+}
+
+test "every line is kept with its error, unless the program wrote it so in this run" (
+  rounds: [[Slip; 3]; 2],
+) with scenarios {
+  with_tool(() => {
+    tool = start_edit()
+    close_editor("SLEEP\nCOLMOD 5\n")
+    var written = Set<Text>(), typed: List<Text> = ["SLEEP", "COLMOD 5"]
+    first_marks = editor_text().lines().filter(line => line.starts_with("!!")).map(line => "{line}")
+    for round, slips in rounds {
+      for line in editor_text().lines() {
+        if not typed.has(line) { written.add(line) }
+      }
+
+      // The first round's lines are pasted back in a later one too, as an editor's undo might.
+      var saved = typed + ["OOPS{round}"]
+      for at, slip in slips { saved.append(lines_after(slip, first_marks[at])) }
+      close_editor(saved.join("\n"))
+
+      typed = saved.filter(line => not written.has(line.trim_end()))
+      for line in typed { expect editor_text().contains("\n{line}\n!! error: ") }
+    }
+
+    close_editor(editor_text())
+    expect draft_after(tool, "the editor closed with the errors untouched")
+      == "{typed.join("\n")}\n"
+    expect table_is(example_table)
+  })
+}
