@@ -11,6 +11,8 @@
 7. A failed save never leaves me with half a table, or costs me the text that I typed. A kill or a
    power cut may cost me the text, but leaves the table whole.
 8. I'm only told that a table is unchanged if its file holds what my text assembles to.
+9. Every line of my text is saved as an entry, is blank or a comment, or is shown to me as an error.
+   Only the program's own error lines are dropped.
 
 ## Other rules
 - A damaged table is refused with the offset of the damage, and is never repaired. That includes a
@@ -26,6 +28,8 @@
 - Lines end with LF or CR LF, in a text, a dictionary or a comments file. In one that has no LF at
   all, they end with CR. Otherwise a lone CR is a space, and doesn't end a comment.
 - Bytes that the editor saves and that aren't UTF-8 become U+FFFD, even in a comment.
+- A `!!` line is the program's own if it wrote that line in any round of this run. Spaces and tabs at
+  its end don't matter, but an indent does. Any other gets one error, however many words it has.
 - A payload byte is exactly two hex digits, in either case. A delay's `ms` is optional.
 - Fields that disagree with their hex are an error, unless they're left over from before the hex was
   edited. They count as left over if some entry with the same code showed them when the editor first

@@ -30,10 +30,10 @@ fields beside it, or leave them, unless the entry now equals one that the table 
 entries of one command can pass each other's fields as left over, so check the hex that you edit.
 
 If the text has errors, nothing is saved, and the editor reopens with each error under its line, on
-a line that starts with `!!`. You needn't delete those, and anything that you put on one is dropped
-with it. To give up, delete every line, close the editor without touching the errors, or make it
-exit with a failure, as vim's `:cq` does. If text that you typed can't be saved, it's put in a
-temporary file, and you're told where.
+a line that starts with `!!`. You needn't delete those. But one that you've changed, or that's from
+another run, is an error until you fix or delete it. To give up, delete every line, close the editor
+without touching the errors, or make it exit with a failure, as vim's `:cq` does. If text that you
+typed can't be saved, it's put in a temporary file, and you're told where.
 
 ## The dictionary
 

@@ -10,7 +10,6 @@ import ./command/session
 import ./command/storage { BadInput, NotSaved, OpenComments, OpenTable }
 import ./dictionary/dictionary { Dictionary }
 import ./listing/assembler
-import ./listing/error_marks
 
 // The editor's latest text assembles to `entries` without any error, by the dictionary that the
 // command line names.
@@ -18,8 +17,8 @@ spec fn is_what_was_typed(opened: OpenTable, entries: [Entry]) -> Bool {
   last cli.read<Options>(_, _, _, _, _) returned options
     and last storage.read_dictionary(file) returned dictionary
     and file == options.dictionary?.path()
-    and last user.any_editor returned :saved(edited)
-    and assembler.assemble(error_marks.remove(edited), dictionary, opened.entries) returns assembled
+    and last session.open_editor returned typed
+    and assembler.assemble(typed, dictionary, opened.entries) returns assembled
     and assembled == entries
 }
 
@@ -40,6 +39,8 @@ claim never uses files except [
   storage.save_draft,
   user.any_editor,
 ]
+
+claim never uses user.any_editor except [session.open_editor]
 
 // Edits a display panel's binary init table as text.
 data Options {

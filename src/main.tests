@@ -471,7 +471,7 @@ test "emptying the text in a later round keeps what was typed before" with scena
   with_tool(() => {
     tool = start_edit()
     close_editor("SLEEP\n")
-    close_editor("!! only a mark is left\n")
+    close_editor(editor_text().replace("\nSLEEP\n", "\n"))  // Only the marks are left.
     expect draft_after(tool, "the text was emptied") == "SLEEP\n"
   })
 }
@@ -568,5 +568,23 @@ test "every line is kept with its error, unless the program wrote it so in this 
     expect draft_after(tool, "the editor closed with the errors untouched")
       == "{typed.join("\n")}\n"
     expect table_is(example_table)
+  })
+}
+
+test "a mark from another run is an error, even if this run goes on to write the same"
+    with scenarios {
+  stale = "!! Nothing is saved yet. Fix the 1 error below.\n"
+  with_tool(() => {
+    left = start_edit()
+    close_editor("{stale}DISPON\n")
+    expect editor_text().starts_with("{stale}{stale}!! error: ")
+    close_editor(editor_text())
+    expect draft_after(left, "the editor closed with the errors untouched") == "{stale}DISPON\n"
+    expect table_is(example_table)
+
+    deleted = start_edit()
+    close_editor("{stale}DISPON\n")
+    close_editor(editor_text().trim_prefix(stale))
+    expect outcome(deleted) == CommandResult { stdout: "saved panel.bin\n" }
   })
 }

@@ -10,9 +10,11 @@ import /src/dictionary/dictionary { Dictionary }
 import /src/listing/assembler
 import /src/listing/comments
 import /src/listing/disassembler
-import /src/listing/error_marks
+import /src/listing/error_marks { Marks }
 import /src/listing/grammar
 import ./storage { BadInput, NotSaved, OpenComments, OpenTable }
+
+const errors_untouched = "the editor closed with the errors untouched"
 
 pub type Outcome = saved | unchanged
 
@@ -31,17 +33,21 @@ pub fn text_of(opened: OpenTable, kept: OpenComments?, dictionary: Dictionary) -
 pub fn edit_table(opened: OpenTable, kept: OpenComments?, dictionary: Dictionary) -> Outcome
     fails BadInput | NotSaved {
   // The editor first opens on a text that, if it's left alone, assembles to the table.
-  claim before user.any_editor(shown, _, _) {
-    user.any_editor called
-      or assembler.assemble(error_marks.remove(shown), dictionary, opened.entries) == opened.entries
+  claim before open_editor(shown, marks) {
+    open_editor called
+      or assembler.assemble(error_marks.remove(shown, marks), dictionary, opened.entries)
+        == opened.entries
   }
 
   // After that, it opens on the engineer's latest text with that text's errors written in.
-  claim before user.any_editor(shown, _, _) {
-    not user.any_editor called
-      or (last user.any_editor returned :saved(edited)
-        and assembler.assemble(error_marks.remove(edited), dictionary, opened.entries) fails invalid
-        and shown == error_marks.add(error_marks.remove(edited), invalid.errors))
+  claim before open_editor(shown, _) {
+    not open_editor called
+      or (last open_editor returned typed
+        and assembler.assemble(typed, dictionary, opened.entries) fails invalid
+        and last error_marks.add(text, errors, _) returned marked
+        and text == typed
+        and errors == invalid.errors
+        and shown == marked)
   }
 
   // A table that exists is never rewritten unless the engineer changed its text.
@@ -51,8 +57,7 @@ pub fn edit_table(opened: OpenTable, kept: OpenComments?, dictionary: Dictionary
   // unless it's blank or is the one that they started with.
   claim if fails BadInput(_) { user.any_editor never called }
   claim if fails NotSaved(stopped) {
-    after user.any_editor(_, _, _) returned :saved(edited) {
-      text = error_marks.remove(edited)
+    after open_editor(_, _) returned text {
       is_rescued(text, stopped.draft)
         or was_more_typed()
         or text.is_blank()
@@ -91,7 +96,8 @@ fn rescue(text: Str) -> Path? {
 fn opening_text(opened: OpenTable, kept: OpenComments?, dictionary: Dictionary) -> Text
     fails BadInput {
   claim if succeeds {
-    assembler.assemble(error_marks.remove(result), dictionary, opened.entries) == opened.entries
+    assembler.assemble(error_marks.remove(result, Marks()), dictionary, opened.entries)
+      == opened.entries
   }
 
   claim if kept is none {
@@ -100,7 +106,8 @@ fn opening_text(opened: OpenTable, kept: OpenComments?, dictionary: Dictionary) 
   }
 
   text = disassembler.header + text_of(opened, kept, dictionary)
-  reassembled = assembler.assemble(error_marks.remove(text), dictionary, opened.entries) catch _ {
+  unedited = error_marks.remove(text, Marks())
+  reassembled = assembler.assemble(unedited, dictionary, opened.entries) catch _ {
     panic("a table's own text has errors")
   }
 
@@ -111,11 +118,12 @@ fn opening_text(opened: OpenTable, kept: OpenComments?, dictionary: Dictionary) 
 // Leaves the engineer's latest text in `text`, without error marks, even if it fails.
 fn edit_until_valid(edit text: Text, original: [Entry], dictionary: Dictionary) -> List<Entry>
     fails NotSaved {
-  proved require assembler.assemble(error_marks.remove(text), dictionary, original) == original
+  proved require assembler.assemble(error_marks.remove(text, Marks()), dictionary, original)
+    == original
   claim if succeeds { result == original or was_text_changed() }
   claim if succeeds {
-    last user.any_editor returned :saved(edited)
-      and text == error_marks.remove(edited)
+    last open_editor returned typed
+      and text == typed
       and assembler.assemble(text, dictionary, original) == result
       and grammar.entry_lines(text.lines()).size == result.size
   }
@@ -124,34 +132,46 @@ fn edit_until_valid(edit text: Text, original: [Entry], dictionary: Dictionary) 
   claim if succeeds { user.any_editor never returned :draft_left(_, _) }
   claim if fails stopped { names_editors_draft(stopped) }
 
-  var shown = copy text
+  var shown = copy text, marks = Marks()
   loop {
-    invariant shown == old text or was_text_changed()
+    invariant (shown == old text and marks.written.is_empty()) or was_text_changed()
 
-    edited = error_marks.remove(open_editor(shown))
+    edited = open_editor(shown, marks)
     if edited.is_blank() { fail NotSaved { reason: "the text was emptied" } }
     is_untouched = edited == text
     text = edited
 
     return assembler.assemble(text, dictionary, original) catch invalid {
       // Without this way out, an editor that returns at once would be reopened forever.
-      if is_untouched {
-        fail NotSaved { reason: "the editor closed with the errors untouched" }
-      }
+      if is_untouched { fail NotSaved { reason: errors_untouched } }
 
-      shown = error_marks.add(text, invalid.errors)
+      shown = error_marks.add(text, invalid.errors, edit marks)
       continue
     }
   }
 }
 
-fn open_editor(text: Str) -> Text fails NotSaved {
-  result = user.any_editor(text, io.temp_folder(), ".txt") catch e {
+// Returns the text that the editor saved, without this run's error marks.
+fn open_editor(shown: Str, marks: Marks) -> Text fails NotSaved {
+  claim before user.any_editor(text, _, _) { text == shown and not user.any_editor called }
+  claim if succeeds {
+    last user.any_editor returned :saved(edited) and result == error_marks.remove(edited, marks)
+  }
+
+  // A text that the engineer changed is always passed on.
+  claim if fails { not was_text_changed() }
+
+  ending = user.any_editor(shown, io.temp_folder(), ".txt") catch e {
     fail NotSaved { reason: "the editor's file can't be used: {e.unquoted()}" }
   }
 
-  match result {
-    :saved(edited) => edited
+  match ending {
+    // A `!!` line that was the only error may read just like one of the marks that it was given.
+    // Dropping it mustn't turn giving up into a save.
+    :saved(edited) if edited == shown and not marks.written.is_empty() => fail NotSaved {
+      reason: errors_untouched,
+    }
+    :saved(edited) => error_marks.remove(edited, marks)
     :no_editor => fail NotSaved { reason: "no editor is set in VISUAL or EDITOR" }
     :failed(status) => fail NotSaved { reason: editor_failure(status) }
     :draft_left(path, status) => fail NotSaved {
@@ -178,14 +198,12 @@ spec fn was_text_changed() -> Bool {
 // The editor saved a text that isn't blank. Inside an `after`, that's a later text. What a failed
 // editor left doesn't count, since it may have been cut short.
 spec fn was_more_typed() -> Bool {
-  any user.any_editor(_, _, _) returned :saved(edited) { not error_marks.remove(edited).is_blank() }
+  any open_editor(_, _) returned typed { not typed.is_blank() }
 }
 
 // No text that the editor saved is newer than this one, unless it's blank.
 spec fn is_last_typed(text: Str) -> Bool {
-  after user.any_editor(_, _, _) returned :saved(edited) {
-    error_marks.remove(edited) == text or error_marks.remove(edited).is_blank() or was_more_typed()
-  }
+  after open_editor(_, _) returned typed { typed == text or typed.is_blank() or was_more_typed() }
 }
 
 // An editor that fails after it has saved a change leaves that in a file of its own.

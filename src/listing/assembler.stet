@@ -245,6 +245,14 @@ fn read_command(
 
   code = names.code_of(name) else dictionary.parse_code(name)
   if code is none {
+    // The rest of such a line is prose, and an error for each word would bury this one.
+    if name.starts_with("!!") {
+      errors.push(
+        "this `!!` line was changed, or isn't from this run: move any entry off it, and delete it"
+      )
+      return none
+    }
+
     errors.push("`{name}` isn't a name in the dictionary, a code from 0x00 to 0xff, or `delay`")
   }
 

@@ -1,4 +1,4 @@
-import ./error_marks
+import ./error_marks { Marks }
 
 fn panel() -> Dictionary {
   dictionary.parse("command 0x51 LIGHT\nfield level byte 0") catch e { panic("{e.message}") }
@@ -80,6 +80,7 @@ test "no comment, however odd, changes the table that the editor opens on" (
   earlier = assembler.assemble(text, panel())
   entries = later else earlier
   opening = disassembler.header + restore(to_keep(text, earlier), entries, panel())
-  expect assembler.assemble(error_marks.remove(opening), panel(), entries) == entries
-  for note in notes { expect error_marks.remove(opening).count(note) == 1 }
+  unedited = error_marks.remove(opening, Marks())
+  expect assembler.assemble(unedited, panel(), entries) == entries
+  for note in notes { expect unedited.count(note) == 1 }
 }

@@ -8,11 +8,17 @@ import ./grammar { as_text }
 
 const mark = "!!"
 
+// The lines that `add` has written. A line that only looks like one may have an entry on it.
+pub type Marks { pub readonly written: Set<Text> = Set() }
+  claim every line in @written { line.starts_with("!!") }
+
+pub fn Marks.new() -> Marks { Marks {} }
+
 spec fn heading(error_count: Int) -> [u8] {
   "!! Nothing is saved yet. Fix the "
     + decimal_with_commas(error_count)
     + (if error_count == 1 { " error" } else { " errors" })
-    + " below.\n"
+    + " below."
 }
 
 spec fn error_line(error: LineError) -> [u8] { "!! error: " + error.message }
@@ -25,19 +31,28 @@ spec fn with_errors(lines: [[u8]], errors: [LineError]) -> [[u8]] {
   with_errors(lines[..at], errors) + [last] + own.map(error_line)
 }
 
-pub spec fn is_mark(line: [u8]) -> Bool { line.trim_start().starts_with("!!") }
+spec fn Marks.has_only_gained(self, before: Marks, errors: [LineError]) -> Bool {
+  every line in @written {
+    before.written.has(line)
+      or line == heading(errors.size)
+      or any error in errors { line == error_line(error) }
+  }
+}
 
 // Puts each error under its line, and their number at the top, where the editor opens.
-pub fn add(text: Str, errors: [LineError]) -> Text {
+pub fn add(text: Str, errors: [LineError], edit marks: Marks) -> Text {
   proved require assembler.are_in_order(errors, text.lines().size)
-  claim result == heading(errors.size) + as_text(with_errors(text.lines(), errors))
+  claim result == heading(errors.size) + "\n" + as_text(with_errors(text.lines(), errors))
+  claim marks.has_only_gained(old marks, errors)
 
-  var marked =
-    "{mark} Nothing is saved yet. Fix the {errors.size.with_noun("error", "errors")} below.\n"
-  var next = 0
+  top = "{mark} Nothing is saved yet. Fix the {errors.size.with_noun("error", "errors")} below."
+  var marked = "{top}\n", next = 0
+  marks.written.add(top)
   lines = text.lines()
   for line_index, line in lines {
-    invariant marked == heading(errors.size) + as_text(with_errors(lines[..line_index], errors))
+    invariant marked
+      == heading(errors.size) + "\n" + as_text(with_errors(lines[..line_index], errors))
+    invariant marks.has_only_gained(old marks, errors)
     invariant 0 <= next <= errors.size
     invariant every at, error in errors { (at < next) == (error.line_index < line_index) }
 
@@ -48,8 +63,11 @@ pub fn add(text: Str, errors: [LineError]) -> Text {
       invariant first <= next <= errors.size
       invariant every at in first..next { errors[at].line_index == line_index }
       invariant marked == above + as_text(errors[first..next].map(error_line))
+      invariant marks.has_only_gained(old marks, errors)
 
-      marked.add("{mark} error: {error.message}\n")
+      under = "{mark} error: {error.message}"
+      marked.add("{under}\n")
+      marks.written.add(under)
       next += 1
     }
 
@@ -59,13 +77,15 @@ pub fn add(text: Str, errors: [LineError]) -> Text {
   marked
 }
 
-// Every line of the result ends with LF, whatever the editor ended it with.
-pub fn remove(text: Str) -> Text {
-  claim result == as_text(with_line_feeds(text).lines().filter(line => not is_mark(line)))
+// Drops the lines that `add` wrote, and no others. Every line of the result ends with LF, whatever
+// the editor ended it with.
+pub fn remove(text: Str, marks: Marks) -> Text {
+  claim result
+    == as_text(with_line_feeds(text).lines().filter(line => not marks.written.has(line.trim_end())))
 
   var unmarked = ""
   for line in with_line_feeds(text).lines() {
-    if not line.trim_start().starts_with(mark) { unmarked.add("{line}\n") }
+    if not marks.written.has(line.trim_end()) { unmarked.add("{line}\n") }
   }
 
   unmarked

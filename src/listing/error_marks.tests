@@ -6,7 +6,8 @@ test "each error goes under its line" {
     LineError { line_index: 2, message: "second" },
     LineError { line_index: 2, message: "third" },
   ]
-  expect add("a\n\nb\nc", errors) == """
+  var marks = Marks()
+  expect add("a\n\nb\nc", errors, edit marks) == """
     !! Nothing is saved yet. Fix the 3 errors below.
     a
     !! error: first
@@ -26,7 +27,9 @@ test "removing the marks gives the text back" (are_wrong: List<Bool>) {
     if is_wrong { errors.push(LineError { line_index, message: "wrong" }) }
   }
 
-  expect remove(add(text, errors)) == text
+  var marks = Marks()
+  marked = add(text, errors, edit marks)
+  expect remove(marked, marks) == text
 }
 
 table Line | text: Str             | is_wrong: Bool {
@@ -45,7 +48,8 @@ test "real errors are under just the wrong lines, and all come out again" (lines
   ending = each("\n", "\r\n")
   text = lines.map(line => "{line.text}{ending}").join("")
   _ = assembler.assemble(text, names) catch invalid {
-    marked = add(text, invalid.errors)
+    var marks = Marks()
+    marked = add(text, invalid.errors, edit marks)
     var seen = List<(Str, Bool)>()
     for line in marked.lines()[1..] {
       if line.starts_with("!! error: ") {
@@ -56,11 +60,16 @@ test "real errors are under just the wrong lines, and all come out again" (lines
     }
 
     expect seen == lines.map(line => (line.text, line.is_wrong))
-    expect remove(marked) == text.replace("\r\n", "\n")
+    expect remove(marked, marks) == text.replace("\r\n", "\n")
     return
   }
 
   expect lines.all(line => not line.is_wrong)
 }
 
-expect remove("a\n \t!! indented\n! b\nc !!") == "a\n! b\nc !!\n"
+test "a mark is only dropped as it was written, apart from spaces at its end" {
+  var marks = Marks()
+  _ = add("a", [LineError { line_index: 0, message: "wrong" }], edit marks)
+  others = "a\n \t!! error: wrong\n!! error: other\n! b\nc !!"
+  expect remove("!! error: wrong \t\n{others}", marks) == "{others}\n"
+}

@@ -3,13 +3,13 @@ import /src/codec/init_table { Entry }
 import /src/dictionary/dictionary { Dictionary }
 import ./assembler { assemble }
 import ./disassembler { disassemble, header, is_line_for, is_whole_line }
-import ./error_marks
+import ./error_marks { Marks }
 import ./grammar { as_text, entry_lines, is_blank_or_comment, is_valid, spells }
 
 // This is the path that the text takes through an editor that leaves it alone.
 pub proof fn unchanged_text_gives_the_same_entries(text: Str, entries: [Entry], names: Dictionary) {
   claim if disassemble(entries, names) returns listed and text == header + listed {
-    assemble(error_marks.remove(text), names, entries) == entries
+    assemble(error_marks.remove(text, Marks()), names, entries) == entries
   }
 
   if disassemble(entries, names) returns listed and text == header + listed {
@@ -31,11 +31,10 @@ proof fn header_is_comments() {
 proof fn nothing_is_removed(text: Str, lines: [[u8]]) {
   require text == as_text(lines) and every line in lines { is_whole_line(line) }
 
-  claim text.lines() == lines and error_marks.remove(text) == text
+  claim text.lines() == lines and error_marks.remove(text, Marks()) == text
 
   disassembler.lines_of_text(lines)
   prove text.is_empty() or text.has('\n')
-  prove every line in lines { not error_marks.is_mark(line) }
 }
 
 proof fn lines_assemble(
