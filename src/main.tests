@@ -588,3 +588,26 @@ test "a mark from another run is an error, even if this run goes on to write the
     expect outcome(deleted) == CommandResult { stdout: "saved panel.bin\n" }
   })
 }
+
+test "a draft that's given to -c isn't overwritten by an edit that changes nothing" with scenarios {
+  draft = "SLPOUT\ndelay 120 ms\n\n# porch\n0xb2 0c ff\nCOLMOD 66 # more color\n"
+  with_tool(() => {
+    write_file("draft.txt", draft)
+    tool = start_command("edit panel.bin -d panel.dict -c draft.txt")
+    opening = editor_text()
+    close_editor(opening)
+    expect outcome(tool) == CommandResult { stdout: "panel.bin is unchanged\n" }
+    expect read_file("draft.txt") == draft
+    expect opening.ends_with("""
+      DISPON
+
+      # These comments were written for an earlier version of the table:
+      # SLPOUT
+      # delay     120 ms
+      # porch
+      # 0xb2      0c ff
+      # COLMOD    66  [pixel=18-bit]  # more color
+
+      """)
+  })
+}
