@@ -611,3 +611,53 @@ test "a draft that's given to -c isn't overwritten by an edit that changes nothi
       """)
   })
 }
+
+type KeptLine = blank | help | comment | entry(init_table.Entry, has_comment: Bool)
+
+// Returns the line as a file has it, and as the block at the end of the text should.
+fn kept_and_quoted(line: KeptLine, at: Int) -> (Text, Text) {
+  match line {
+    :blank => (" \t\n", "")
+    :help => (disassembler.header, disassembler.header)
+    :comment => ("  # note {at}\n", "  # note {at}\n")
+    :entry(entry, has_comment) => {
+      names = dictionary.parse(example_dictionary.utf8_lossy()) catch e { panic("{e.message}") }
+      ending = if has_comment { "  # note {at}\n" } else { "\n" }
+      (
+        disassembler.disassemble([entry], Dictionary.new()).replace("\n", ending),
+        "# {disassembler.disassemble([entry], names).replace("\n", ending)}",
+      )
+    }
+  }
+}
+
+test "a comments file that doesn't match the table loses nothing" (lines: List<KeptLine>)
+    with scenarios {
+  added = each("", "# mine\n", "NORON\n")
+  var kept = "", block = ""
+  for at, line in lines + [:comment] {
+    (written, quoted) = kept_and_quoted(line, at)
+    kept.add(written)
+    block.add(quoted)
+  }
+
+  with_tool(() => {
+    write_file("other.txt", kept)
+    listed = run_command("show panel.bin -d panel.dict").stdout
+    shown = run_command("show panel.bin -d panel.dict -c other.txt").stdout
+    expect shown
+      == "{listed}\n# These comments were written for an earlier version of the table:\n{block}"
+
+    tool = start_command("edit panel.bin -d panel.dict -c other.txt")
+    expect editor_text() == disassembler.header + shown
+    close_editor((editor_text() + added).replace("\n", each("\n", "\r\n")))
+    expect outcome(tool).exit_code == 0
+    if added.is_empty() {
+      expect read_file("other.txt") == kept
+    } else {
+      // The editor's help is never kept, since every edit starts with it.
+      expect run_command("show panel.bin -d panel.dict -c other.txt").stdout
+        == shown.replace(disassembler.header, "") + added
+    }
+  })
+}

@@ -53,6 +53,13 @@ pub fn edit_table(opened: OpenTable, kept: OpenComments?, dictionary: Dictionary
   // A table that exists is never rewritten unless the engineer changed its text.
   claim before storage.OpenTable.save(_, _) { opened.is_new() or was_text_changed() }
 
+  // Nor is a comments file that has other entries than the table's.
+  claim before storage.OpenComments.save(file, _) {
+    was_text_changed()
+      or file.text.is_blank()
+      or assembler.assemble(file.text, dictionary) == opened.entries
+  }
+
   // However the edit fails, the engineer is left with the last text that they saved in the editor,
   // unless it's blank or is the one that they started with.
   claim if fails BadInput(_) { user.any_editor never called }
