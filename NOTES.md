@@ -13,6 +13,8 @@
 8. I'm only told that a table is unchanged if its file holds what my text assembles to.
 9. Every line of my text is saved as an entry, is blank or a comment, or is shown to me as an error.
    Only the program's own error lines are dropped.
+10. A comments file that doesn't match the table never loses an entry or a comment unless I deleted
+    it in the editor.
 
 ## Other rules
 - A damaged table is refused with the offset of the damage, and is never repaired. That includes a
@@ -41,4 +43,6 @@
 - Without a dictionary, every command is shown by its code.
 - A missing comments file counts as empty, and one that isn't a table's text is refused. It's saved
   after the table.
-- If the table has changed without its comments file, the comments are moved to the end of the text.
+- The block for a comments file that doesn't match has the editor's help too, if the file does, as a
+  draft's would. The help is never saved to a comments file, since every edit starts with it.
+- A text that differs from the opening one only in its line endings counts as left as it opened.

@@ -14,6 +14,9 @@ The editor is the one in `VISUAL`, or else `EDITOR`, and has to wait until you c
 `code --wait` does. `-d` names your dictionary. A table has no room for comments, so `-c` names a
 file that keeps them from one edit to the next.
 
+If that file isn't blank and its entries differ from the table's, every line of it that isn't blank
+is put at the end of the text, as a comment. The file is then only rewritten if you change the text.
+
 The exit code is 0 if all went well, 1 if something wasn't saved or `show` couldn't print, and 2 if
 the command line or an input file is wrong. It's 141 if the output is a closed pipe, and 101 if an
 edit's last message can't be printed. In both cases the edit itself has been saved.

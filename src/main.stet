@@ -61,7 +61,7 @@ Options is cli.Cli {
 fn run(options: Options) {
   dictionary = storage.read_dictionary(options.dictionary?.path())
   kept = if options.comments is some(file) {
-    some(storage.open_comments(file.path()))
+    some(storage.open_comments(file.path(), dictionary))
   } else {
     none
   }

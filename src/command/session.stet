@@ -12,26 +12,20 @@ import /src/listing/comments
 import /src/listing/disassembler
 import /src/listing/error_marks { Marks }
 import /src/listing/grammar
-import ./storage { BadInput, NotSaved, OpenComments, OpenTable }
+import ./storage { NotSaved, OpenComments, OpenTable }
 
 const errors_untouched = "the editor closed with the errors untouched"
 
 pub type Outcome = saved | unchanged
 
 // Returns the table's text, with any comments that were kept for it.
-pub fn text_of(opened: OpenTable, kept: OpenComments?, dictionary: Dictionary) -> Text
-    fails BadInput {
+pub fn text_of(opened: OpenTable, kept: OpenComments?, dictionary: Dictionary) -> Text {
   file = kept else return disassembler.disassemble(opened.entries, dictionary)
-  comments.restore(file.text, opened.entries, dictionary) catch invalid {
-    error = invalid.errors[0]
-    fail BadInput {
-      message: "{file.path} isn't a file of comments: on line {error.line_index + 1}, {error.message}",
-    }
-  }
+  file.contents.restore(opened.entries, dictionary)
 }
 
 pub fn edit_table(opened: OpenTable, kept: OpenComments?, dictionary: Dictionary) -> Outcome
-    fails BadInput | NotSaved {
+    fails NotSaved {
   // The editor first opens on a text that, if it's left alone, assembles to the table.
   claim before open_editor(shown, marks) {
     open_editor called
@@ -55,15 +49,12 @@ pub fn edit_table(opened: OpenTable, kept: OpenComments?, dictionary: Dictionary
 
   // Nor is a comments file that has other entries than the table's.
   claim before storage.OpenComments.save(file, _) {
-    was_text_changed()
-      or file.text.is_blank()
-      or assembler.assemble(file.text, dictionary) == opened.entries
+    was_text_changed() or file.contents.text.is_blank() or file.contents.entries == opened.entries
   }
 
   // However the edit fails, the engineer is left with the last text that they saved in the editor,
   // unless it's blank or is the one that they started with.
-  claim if fails BadInput(_) { user.any_editor never called }
-  claim if fails NotSaved(stopped) {
+  claim if fails stopped {
     after open_editor(_, _) returned text {
       is_rescued(text, stopped.draft)
         or was_more_typed()
@@ -72,7 +63,7 @@ pub fn edit_table(opened: OpenTable, kept: OpenComments?, dictionary: Dictionary
     }
   }
 
-  claim if fails NotSaved(stopped) { names_editors_draft(stopped) }
+  claim if fails stopped { names_editors_draft(stopped) }
 
   opening = opening_text(opened, kept, dictionary)
   var text = copy opening
@@ -80,7 +71,12 @@ pub fn edit_table(opened: OpenTable, kept: OpenComments?, dictionary: Dictionary
     entries = edit_until_valid(edit text, opened.entries, dictionary)
     is_unchanged = opened.holds(entries)
     if is_unchanged { opened.keep() } else { opened.save(entries) }
-    if kept is some(file) { file.save(comments.to_keep(text, entries)) }
+    if kept is some(file) {
+      is_left_alone =
+        file.contents.is_mismatched(opened.entries) and text == error_marks.remove(opening, Marks())
+      if not is_left_alone { file.save(comments.to_keep(text, entries)) }
+    }
+
     if is_unchanged { :unchanged } else { :saved }
   } catch stopped {
     if text == opening { fail stopped }
@@ -100,16 +96,11 @@ fn rescue(text: Str) -> Path? {
 
 // A table's own text is proved to stand for it, but not once comments have been put back in. So the
 // text is checked before the engineer sees it, by the same steps that it takes when it comes back.
-fn opening_text(opened: OpenTable, kept: OpenComments?, dictionary: Dictionary) -> Text
-    fails BadInput {
-  claim if succeeds {
-    assembler.assemble(error_marks.remove(result, Marks()), dictionary, opened.entries)
-      == opened.entries
-  }
-
+fn opening_text(opened: OpenTable, kept: OpenComments?, dictionary: Dictionary) -> Text {
+  claim assembler.assemble(error_marks.remove(result, Marks()), dictionary, opened.entries)
+    == opened.entries
   claim if kept is none {
-    succeeds
-      and result == disassembler.header + disassembler.disassemble(opened.entries, dictionary)
+    result == disassembler.header + disassembler.disassemble(opened.entries, dictionary)
   }
 
   text = disassembler.header + text_of(opened, kept, dictionary)
@@ -127,7 +118,10 @@ fn edit_until_valid(edit text: Text, original: [Entry], dictionary: Dictionary) 
     fails NotSaved {
   proved require assembler.assemble(error_marks.remove(text, Marks()), dictionary, original)
     == original
-  claim if succeeds { result == original or was_text_changed() }
+  claim if succeeds {
+    was_text_changed() or (result == original and text == error_marks.remove(old text, Marks()))
+  }
+
   claim if succeeds {
     last open_editor returned typed
       and text == typed

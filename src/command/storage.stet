@@ -8,6 +8,7 @@ import io
 import /src/codec/init_table { Entry }
 import /src/dictionary/dictionary { Dictionary }
 import /src/dictionary/line_endings { with_line_feeds }
+import /src/listing/comments
 
 const new_file_mode = 0o666  // The umask applies, as it does to any file that an editor creates.
 
@@ -30,7 +31,7 @@ pub type OpenTable {
 pub type OpenComments {
   pub readonly path: Path,
   snapshot: file_changes.Snapshot,
-  pub readonly text: Text,
+  pub readonly contents: comments.Kept,
 }
 
 // With no file, every command is shown by its code.
@@ -127,11 +128,18 @@ fn OpenTable.changed_meanwhile(self) -> NotSaved {
   NotSaved { reason: "{@path} changed while you were editing it" }
 }
 
-pub fn open_comments(path: Path) -> OpenComments fails BadInput {
+pub fn open_comments(path: Path, dictionary: Dictionary) -> OpenComments fails BadInput {
   snapshot = read_snapshot(path)
-  bytes = snapshot.bytes else return OpenComments { path, snapshot, text: "" }
+  bytes = snapshot.bytes else []
   text = bytes.utf8() else fail BadInput { message: "{path} isn't a file of comments" }
-  OpenComments { path, text: with_line_feeds(text), snapshot }
+  contents = comments.read(with_line_feeds(text), dictionary) catch invalid {
+    error = invalid.errors[0]
+    fail BadInput {
+      message: "{path} isn't a file of comments: on line {error.line_index + 1}, {error.message}",
+    }
+  }
+
+  OpenComments { path, snapshot, contents }
 }
 
 // This comes after the table's own save.

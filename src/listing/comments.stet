@@ -8,37 +8,56 @@ import ./assembler { InvalidText }
 import ./disassembler
 import ./grammar { entry_lines, is_blank_or_comment }
 
+// A comments file, and the entries that its comments were written for.
+pub type Kept { pub readonly text: Text, pub readonly entries: List<Entry> }
+  claim entry_lines(@text.lines()).size == @entries.size
+
 // Returns what to keep of a text that assembles to `entries`. It has codes and not names, so that
 // it can still be read after the dictionary changes.
 pub fn to_keep(text: Str, entries: [Entry]) -> Text {
   require text.lines().count(has_entry) == entries.size
   proved require entry_lines(text.lines()).size == entries.size
 
-  relist(text, entries, Dictionary.new())
+  relist(text, entries, Dictionary.new(), keeps_help: false)
 }
 
-// Returns the text of `entries`, with the comments from `kept`.
-pub fn restore(kept: Str, entries: [Entry], dictionary: Dictionary) -> Text fails InvalidText {
-  kept_entries = assembler.assemble(kept, dictionary)
-  kept_text = relist(kept, kept_entries, dictionary)
-  if kept_entries == entries { return kept_text }
-
-  // The table has changed without its comments. A guess could put one beside the wrong entry.
-  var text = disassembler.disassemble(entries, dictionary)
-  commented = kept_text.lines().filter(line => line.has('#'))
-  if not commented.is_empty() {
-    text.add("\n# These comments were written for an earlier version of the table:\n")
+pub fn read(text: Str, dictionary: Dictionary) -> Kept fails InvalidText {
+  claim if succeeds {
+    result.text == text and assembler.assemble(text, dictionary) == result.entries
   }
 
-  for line in commented {
-    text.add(if line.trim_start().starts_with("#") { "{line}\n" } else { "# {line}\n" })
+  Kept { text, entries: assembler.assemble(text, dictionary) }
+}
+
+// True for a draft, another table's comments, or those of a table that has changed without them.
+pub fn Kept.is_mismatched(self, entries: [Entry]) -> Bool {
+  not @text.is_blank() and @entries != entries
+}
+
+// Returns the text of `entries`, with these comments.
+pub fn Kept.restore(self, entries: [Entry], dictionary: Dictionary) -> Text {
+  if @entries == entries {
+    return relist(@text, @entries, dictionary, keeps_help: false)
+  }
+
+  var text = disassembler.disassemble(entries, dictionary)
+  if not @is_mismatched(entries) { return text }
+
+  // A guess could put a comment beside the wrong entry, so the whole file goes at the end.
+  text.add("\n# These comments were written for an earlier version of the table:\n")
+  for line in relist(@text, @entries, dictionary, keeps_help: true).lines() {
+    if has_entry(line) {
+      text.add("# {line}\n")
+    } else if not line.is_blank() {
+      text.add("{line}\n")
+    }
   }
 
   text
 }
 
-// Writes each entry afresh, keeps the comments and blank lines, and leaves out the editor's help.
-fn relist(text: Str, entries: [Entry], dictionary: Dictionary) -> Text {
+// Writes each entry afresh, and keeps the comments and blank lines.
+fn relist(text: Str, entries: [Entry], dictionary: Dictionary, keeps_help: Bool) -> Text {
   proved require entry_lines(text.lines()).size == entries.size
 
   help_lines = disassembler.header.lines()
@@ -47,7 +66,7 @@ fn relist(text: Str, entries: [Entry], dictionary: Dictionary) -> Text {
   for at, line in lines {
     invariant 0 <= next <= entry_lines(lines[..at]).size
 
-    if help_lines.has(line) { continue }
+    if not keeps_help and help_lines.has(line) { continue }
     if not has_entry(line) {
       relisted.add(line)
     } else {

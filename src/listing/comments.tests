@@ -4,6 +4,10 @@ fn panel() -> Dictionary {
   dictionary.parse("command 0x51 LIGHT\nfield level byte 0") catch e { panic("{e.message}") }
 }
 
+fn restore(kept: Str, entries: [Entry], names: Dictionary) -> Text {
+  read(kept, names).restore(entries, names)
+}
+
 const edited = "# Dim it\nLIGHT 0A [level=1] # not too far\n\n  # LIGHT 00\ndelay 5ms\n"
 
 test "comments and blank lines come back in place, with the fields decoded afresh" {
@@ -14,7 +18,7 @@ test "comments and blank lines come back in place, with the fields decoded afres
     == "# Dim it\nLIGHT     0a  [level=10]  # not too far\n\n  # LIGHT 00\ndelay     5 ms\n"
 }
 
-test "the comments of an earlier table go at the end" {
+test "the comments and entries of an earlier table go at the end" {
   kept = to_keep(edited, [:command(0x51, [0x0a]), :delay(5)])
   expect restore(kept, [:delay(6)], panel()) == """
     delay     6 ms
@@ -23,9 +27,12 @@ test "the comments of an earlier table go at the end" {
     # Dim it
     # LIGHT     0a  [level=10]  # not too far
       # LIGHT 00
+    # delay     5 ms
 
     """
 }
+
+expect restore(" \n\n", [:delay(6)], panel()) == "delay     6 ms\n"
 
 test "kept comments are never lost, and never change the table" (
   earlier: List<Entry>,
