@@ -296,12 +296,27 @@ test "new creates a table once its text is valid, and never replaces one" with s
   })
 }
 
-test "a table can have no entries" with scenarios {
+test "a text with no entries gives up" with scenarios {
   with_tool(() => {
-    tool = start_command(each("new other.bin", "edit panel.bin"))
-    close_editor(disassembler.header)
-    saved = outcome(tool).stdout.trim().trim_prefix("saved ")
-    expect read_file_bytes(saved) is some([0xfe, 0x02])
+    erased = start_command("edit panel.bin -c panel.txt")
+    close_editor("{disassembler.header}# start again\n")
+    expect draft_after(erased, "the text has no entries") == "{disassembler.header}# start again\n"
+    expect table_is(example_table)
+
+    untouched = start_command("new other.bin -c panel.txt")
+    close_editor(editor_text())
+    expect outcome(untouched) == not_saved("the text has no entries")
+    expect read_file_bytes("other.bin") is none and read_file("panel.txt") is none
+  })
+}
+
+test "a table that's already empty can be left empty" with scenarios {
+  with_tool(() => {
+    write_file("panel.bin", [0xfe, 0x02])
+    tool = start_command("edit panel.bin -c panel.txt")
+    close_editor("{editor_text()}# to do\n")
+    expect outcome(tool) == CommandResult { stdout: "panel.bin is unchanged\n" }
+    expect table_is([0xfe, 0x02]) and read_file("panel.txt") == "# to do\n"
   })
 }
 
