@@ -26,7 +26,10 @@ spec fn is_what_was_typed(opened: OpenTable, entries: [Entry]) -> Bool {
 claim before storage.OpenTable.save(opened, entries) { is_what_was_typed(opened, entries) }
 claim before storage.OpenTable.keep(opened) { is_what_was_typed(opened, opened.entries) }
 
-// So comments too are only saved for a text with no errors.
+// A table with no entries is never written.
+claim before storage.OpenTable.save(_, entries) { not entries.is_empty() }
+
+// Comments are only saved for a text with no errors.
 claim before storage.OpenComments.save(_, _) {
   storage.OpenTable.save returned _ or storage.OpenTable.keep returned _
 }
