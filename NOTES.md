@@ -15,6 +15,7 @@
    Only the program's own error lines are dropped.
 10. A comments file that doesn't match the table never loses an entry or a comment unless I deleted
     it in the editor.
+11. A table with no entries is never written.
 
 ## Other rules
 - A damaged table is refused with the offset of the damage, and is never repaired. That includes a
@@ -26,7 +27,7 @@
   before is kept too, and both files are named.
 - Text that can't be saved or put in a temporary file is printed on standard error.
 - `edit` needs a table that exists, and `new` needs a name that's free.
-- A text that has only comments is a table with no entries. A blank text gives up.
+- A blank text gives up with "the text was emptied", even for a table that's already empty.
 - Lines end with LF or CR LF, in a text, a dictionary or a comments file. In one that has no LF at
   all, they end with CR. Otherwise a lone CR is a space, and doesn't end a comment.
 - Bytes that the editor saves and that aren't UTF-8 become U+FFFD, even in a comment.

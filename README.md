@@ -35,8 +35,9 @@ entries of one command can pass each other's fields as left over, so check the h
 If the text has errors, nothing is saved, and the editor reopens with each error under its line, on
 a line that starts with `!!`. You needn't delete those. But one that you've changed, or that's from
 another run, is an error until you fix or delete it. To give up, delete every line, close the editor
-without touching the errors, or make it exit with a failure, as vim's `:cq` does. If text that you
-typed can't be saved, it's put in a temporary file, and you're told where.
+without touching the errors, or make it exit with a failure, as vim's `:cq` does. A text with no
+entries gives up too, unless the table is already empty. If text that you typed can't be saved, it's
+put in a temporary file, which is your draft, and you're told where.
 
 ## The dictionary
 

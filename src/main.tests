@@ -353,11 +353,11 @@ test "comments that can't be saved are kept in a draft" with scenarios {
     tool = start_command("edit panel.bin -c panel.txt")
     _ = editor_file()
     write_file("panel.txt", "# a colleague's\n")
-    close_editor("# mine\n")
+    close_editor("0x29  # mine\n")
     reason =
       "the comments, though the table is up to date (panel.txt: it has changed since it was read)"
-    expect draft_after(tool, reason) == "# mine\n"
-    expect table_is([0xfe, 0x02]) and read_file("panel.txt") == "# a colleague's\n"
+    expect draft_after(tool, reason) == "0x29  # mine\n"
+    expect table_is([0x29, 0, 0xfe, 0xd9]) and read_file("panel.txt") == "# a colleague's\n"
   })
 }
 

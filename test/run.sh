@@ -61,12 +61,17 @@ expect_exit 1 env EDITOR=no-such-editor "$PROGRAM" new other.bin
 expect_text err 'not saved: the editor exited with 127'
 [ ! -e other.bin ]
 
+expect_exit 1 env EDITOR=true "$PROGRAM" new other.bin -c other.txt
+expect_text err 'not saved: the text has no entries'
+[ ! -e other.bin ]
+[ ! -e other.txt ]
+
 # New files follow the umask, and a saved table keeps its mode.
 umask 022
-expect_exit 0 env EDITOR=true "$PROGRAM" new other.bin -c other.txt
+echo 'echo 0x11 >> "$1"' > editor.sh
+expect_exit 0 env EDITOR='sh editor.sh' "$PROGRAM" new other.bin -c other.txt
 [ "$(ls -l other.bin other.txt | grep -c '^-rw-r--r--')" = 2 ]
 chmod 640 other.bin
-echo 'echo 0x11 >> "$1"' > editor.sh
 expect_exit 0 env EDITOR='sh editor.sh' "$PROGRAM" edit other.bin
 expect_text out 'saved other.bin'
 ls -l other.bin | grep -q '^-rw-r-----'

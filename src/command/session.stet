@@ -44,8 +44,8 @@ pub fn edit_table(opened: OpenTable, kept: OpenComments?, dictionary: Dictionary
         and shown == marked)
   }
 
-  // A table that exists is never rewritten unless the engineer changed its text.
-  claim before storage.OpenTable.save(_, _) { opened.is_new() or was_text_changed() }
+  // A table is never written unless the engineer changed its text.
+  claim before storage.OpenTable.save(_, _) { was_text_changed() }
 
   // Nor is a comments file that has other entries than the table's.
   claim before storage.OpenComments.save(file, _) {
@@ -69,19 +69,29 @@ pub fn edit_table(opened: OpenTable, kept: OpenComments?, dictionary: Dictionary
   var text = copy opening
   {
     entries = edit_until_valid(edit text, opened.entries, dictionary)
-    is_unchanged = opened.holds(entries)
-    if is_unchanged { opened.keep() } else { opened.save(entries) }
+    outcome = save_or_keep(opened, entries)
     if kept is some(file) {
       is_left_alone =
         file.contents.is_mismatched(opened.entries) and text == error_marks.remove(opening, Marks())
       if not is_left_alone { file.save(comments.to_keep(text, entries)) }
     }
 
-    if is_unchanged { :unchanged } else { :saved }
+    outcome
   } catch stopped {
     if text == opening { fail stopped }
     fail NotSaved { ..stopped, draft: rescue(text) }
   }
+}
+
+fn save_or_keep(opened: OpenTable, entries: [Entry]) -> Outcome fails NotSaved {
+  if opened.holds(entries) {
+    opened.keep()
+    return :unchanged
+  }
+
+  if entries.is_empty() { fail NotSaved { reason: "the text has no entries" } }
+  opened.save(entries)
+  :saved
 }
 
 // Puts text that couldn't be used in a file, or prints it if even that fails.

@@ -26,6 +26,7 @@ pub type OpenTable {
   pub readonly entries: List<Entry>,
 }
   claim if @snapshot.bytes is some(bytes) { bytes == init_table.table_bytes(@entries) }
+  claim if @snapshot.bytes is none { @entries.is_empty() }
 
 // The file that keeps a table's comments, as it was when it was read. A missing one is empty.
 pub type OpenComments {
@@ -50,7 +51,7 @@ pub fn read_dictionary(file: Path?) -> Dictionary fails BadInput {
 }
 
 pub fn open_table(path: Path) -> OpenTable fails BadInput {
-  // Only a new table may be saved with its text unchanged.
+  // Otherwise a table that's already empty couldn't be left so.
   claim if succeeds { not result.is_new() }
 
   snapshot = read_snapshot(path)
