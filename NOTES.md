@@ -16,6 +16,7 @@
 10. A comments file that doesn't match the table never loses an entry or a comment unless I deleted
     it in the editor.
 11. A table with no entries is never written.
+12. The file that I give to `--from` is never changed.
 
 ## Other rules
 - A damaged table is refused with the offset of the damage, and is never repaired. That includes a
@@ -26,8 +27,11 @@
 - An editor that fails after writing its file may have cut it short, so the text from the round
   before is kept too, and both files are named.
 - Text that can't be saved or put in a temporary file is printed on standard error.
+- The file for `--from` is read as the editor's is, with the same line endings, bytes that aren't
+  UTF-8 and left-over fields. It's refused if a link makes it the table or the comments file.
 - `edit` needs a table that exists, and `new` needs a name that's free.
-- A blank text gives up with "the text was emptied", even for a table that's already empty.
+- A blank text gives up with "the text was emptied", even for a table that's already empty. A blank
+  file for `--from` does too, with "the text has no entries".
 - Lines end with LF or CR LF, in a text, a dictionary or a comments file. In one that has no LF at
   all, they end with CR. Otherwise a lone CR is a space, and doesn't end a comment.
 - Bytes that the editor saves and that aren't UTF-8 become U+FFFD, even in a comment.
