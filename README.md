@@ -39,6 +39,17 @@ without touching the errors, or make it exit with a failure, as vim's `:cq` does
 entries gives up too, unless the table is already empty. If text that you typed can't be saved, it's
 put in a temporary file, which is your draft, and you're told where.
 
+## Resuming a draft
+
+Mend the draft in any editor, and give it to `edit` or `new` with `--from`:
+
+    out/init-table edit /tmp/panel.bin --from DRAFT -d example/panel.dict -c /tmp/panel.txt
+
+It's taken as the text that the editor saved, so no editor opens, and the draft is never changed. If
+it has errors, nothing is saved, and each wrong line is printed with its number and its errors. Any
+`!!` line is one, so delete those. The command is refused if the draft is also the table or the `-c`
+file, or if the `-c` file isn't blank and its entries differ from the table's.
+
 ## The dictionary
 
     command 0x2a CASET

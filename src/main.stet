@@ -10,16 +10,28 @@ import ./command/session
 import ./command/storage { BadInput, NotSaved, OpenComments, OpenTable }
 import ./dictionary/dictionary { Dictionary }
 import ./listing/assembler
+import ./listing/error_marks { Marks }
 
-// The editor's latest text assembles to `entries` without any error, by the dictionary that the
-// command line names.
+// The editor's latest text, or else the draft that the command line names, assembles to `entries`
+// without any error, by the dictionary that it names.
 spec fn is_what_was_typed(opened: OpenTable, entries: [Entry]) -> Bool {
   last cli.read<Options>(_, _, _, _, _) returned options
     and last storage.read_dictionary(file) returned dictionary
     and file == options.dictionary?.path()
-    and last session.open_editor returned typed
-    and assembler.assemble(typed, dictionary, opened.entries) returns assembled
-    and assembled == entries
+    and if options.draft is some(named) {
+      last storage.read_draft(path) returned draft
+        and path == named.path()
+        and assembler.assemble(
+          error_marks.remove(draft, Marks()),
+          dictionary,
+          opened.entries,
+        ) returns assembled
+        and assembled == entries
+    } else {
+      last session.open_editor returned typed
+        and assembler.assemble(typed, dictionary, opened.entries) returns assembled
+        and assembled == entries
+    }
 }
 
 // A table is only saved with what was typed, and only left as it is if that's what it has.
@@ -49,8 +61,9 @@ claim never uses user.any_editor except [session.open_editor]
 data Options {
   dictionary: cli.File?,  // the names of the panel's commands, and their fields
   comments: cli.File?,    // keep your comments in this file, since a table can't hold them
+  draft: cli.File?,       // take the text from this file, and don't open an editor
   command: Command,
-}
+} where draft is none or command is not :show(_), "--from is only for edit and new"
 
 type Command =
   | edit(table_file: cli.File)  // open a table in your editor, and save it when that closes
@@ -58,7 +71,10 @@ type Command =
   | show(table_file: cli.File)  // print a table as text
 
 Options is cli.Cli {
-  dictionary as "-d --dictionary FILE", comments as "-c --comments FILE", command as "COMMAND"
+  dictionary as "-d --dictionary FILE",
+  comments as "-c --comments FILE",
+  draft as "--from FILE",
+  command as "COMMAND"
 }
 
 fn run(options: Options) {
@@ -69,9 +85,10 @@ fn run(options: Options) {
     none
   }
 
+  draft = options.draft?.path()
   match options.command {
-    :edit(file) => edit_table(storage.open_table(file.path()), kept, dictionary)
-    :new(file) => edit_table(storage.new_table(file.path()), kept, dictionary)
+    :edit(file) => edit_table(storage.open_table(file.path()), kept, dictionary, draft)
+    :new(file) => edit_table(storage.new_table(file.path()), kept, dictionary, draft)
     :show(file) => {
       text = session.text_of(storage.open_table(file.path()), kept, dictionary)
       io.with_stdout(add => add(text))
@@ -79,14 +96,20 @@ fn run(options: Options) {
   }
 }
 
-fn edit_table(opened: OpenTable, kept: OpenComments?, dictionary: Dictionary) {
+fn edit_table(opened: OpenTable, kept: OpenComments?, dictionary: Dictionary, draft: Path?) {
   // The engineer is told what happened to the file, once it has happened.
   claim before Console.print(line) {
     (line == "saved {opened.path}" and storage.OpenTable.save(opened) returned _)
       or (line == "{opened.path} is unchanged" and storage.OpenTable.keep(opened) returned _)
   }
 
-  match session.edit_table(opened, kept, dictionary) {
+  outcome = if draft is some(path) {
+    session.resume(path, opened, kept, dictionary)
+  } else {
+    session.edit_table(opened, kept, dictionary)
+  }
+
+  match outcome {
     :saved => Console.print("saved {opened.path}")
     :unchanged => Console.print("{opened.path} is unchanged")
   }

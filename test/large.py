@@ -25,11 +25,17 @@ def random_entry():
     return escaped([random.randrange(256), len(payload), *payload])
 
 
+def run(action, *options):
+    environment = {**os.environ, "VISUAL": "sh editor.sh", "TMPDIR": os.getcwd()}
+    command = [os.environ["PROGRAM"], action, "large.bin", "-d", DICTIONARY, "-c", "large.txt", *options]
+    return subprocess.run(command, env=environment, capture_output=True, text=True)
+
+
 def edit(script):
     Path("editor.sh").write_text(script)
-    environment = {**os.environ, "VISUAL": "sh editor.sh", "TMPDIR": os.getcwd()}
-    command = [os.environ["PROGRAM"], "edit", "large.bin", "-d", DICTIONARY, "-c", "large.txt"]
-    return subprocess.run(command, env=environment, capture_output=True, text=True, check=True).stdout
+    ended = run("edit")
+    ended.check_returncode()
+    return ended.stdout
 
 
 random.seed(1)
@@ -51,3 +57,16 @@ fi
 cat edited > "$1"
 """) == "saved large.bin\n"
 assert Path("large.bin").read_bytes() == table(entries[::-1])
+
+
+# The same from a draft: first with every entry broken, and then as the table began.
+def resume(lines):
+    Path("draft.txt").write_text("\n".join(lines))
+    return run("edit", "--from", "draft.txt")
+
+
+lines = run("show").stdout.splitlines()[::-1]
+refused = resume("X" + line for line in lines)
+assert refused.returncode == 1 and refused.stderr.count("\n  error: `X") == 100_000
+assert resume(lines).stdout == "saved large.bin\n"
+assert Path("large.bin").read_bytes() == table(entries)

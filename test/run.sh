@@ -55,7 +55,21 @@ echo 'grep -q OOPS "$1" || echo OOPS >> "$1"' > editor.sh
 cp panel.bin before.bin
 expect_exit 1 env EDITOR='sh editor.sh' "$PROGRAM" edit panel.bin
 cmp panel.bin before.bin
-expect_text "$(sed 's/.*Your text is in //' err)" OOPS
+draft=$(sed 's/.*Your text is in //' err)
+expect_text "$draft" OOPS
+
+# The draft is resumed once it's mended, but never saved over, even through a link.
+expect_exit 1 "$PROGRAM" edit panel.bin --from "$draft"
+expect_text err ':16: OOPS'
+sed 's/OOPS/0x13/' "$draft" > mended.txt
+expect_exit 0 "$PROGRAM" edit panel.bin --from mended.txt
+expect_text out 'saved panel.bin'
+ln -s mended.txt soft.txt
+ln mended.txt hard.txt
+for link in soft.txt hard.txt; do
+  expect_exit 2 "$PROGRAM" edit panel.bin --from mended.txt -c $link
+  expect_text err "would be overwritten as $link"
+done
 
 expect_exit 1 env EDITOR=no-such-editor "$PROGRAM" new other.bin
 expect_text err 'not saved: the editor exited with 127'

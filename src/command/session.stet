@@ -1,4 +1,5 @@
-// Edits a table in the engineer's editor, until its text is valid or they give up.
+// Edits a table in the engineer's editor, until its text is valid or they give up, or takes the
+// text from a draft.
 
 pub module
 
@@ -12,8 +13,9 @@ import /src/listing/comments
 import /src/listing/disassembler
 import /src/listing/error_marks { Marks }
 import /src/listing/grammar
-import ./storage { NotSaved, OpenComments, OpenTable }
+import ./storage { BadInput, NotSaved, OpenComments, OpenTable }
 
+const no_entries = "the text has no entries"
 const errors_untouched = "the editor closed with the errors untouched"
 
 pub type Outcome = saved | unchanged
@@ -83,13 +85,57 @@ pub fn edit_table(opened: OpenTable, kept: OpenComments?, dictionary: Dictionary
   }
 }
 
+// Takes the file `draft` for the text that an editor saved.
+pub fn resume(
+  draft: Path,
+  opened: OpenTable,
+  kept: OpenComments?,
+  dictionary: Dictionary,
+) -> Outcome fails BadInput | NotSaved {
+  // No editor is opened, and no draft is made.
+  claim never uses programs
+  claim never uses files except [files.read, OpenTable.save, OpenTable.keep, OpenComments.save]
+
+  // Nothing is saved over the draft, or over a comments file that has other entries.
+  claim before OpenTable.save(target, _) { io.is_same_file(draft, target.path) returned false }
+  claim before OpenComments.save(file, _) {
+    io.is_same_file(draft, file.path) returned false
+      and (file.contents.text.is_blank() or file.contents.entries == opened.entries)
+  }
+
+  claim if fails BadInput(_) {
+    OpenTable.save never called and OpenComments.save never called
+  }
+
+  text = error_marks.remove(storage.read_draft(draft), Marks())
+  storage.check_apart(draft, opened.path)
+  if kept is some(file) {
+    storage.check_apart(draft, file.path)
+
+    // With no editor to show its lines in, they'd be lost unseen.
+    if file.contents.is_mismatched(opened.entries) {
+      fail BadInput { message: "{file.path} doesn't match the table, and would be overwritten" }
+    }
+  }
+
+  if text.is_blank() { fail NotSaved { reason: no_entries } }
+  entries = assembler.assemble(text, dictionary, opened.entries) catch invalid {
+    io.print_error(error_marks.report("{draft}", text, invalid.errors))
+    fail NotSaved { reason: "{draft} has {invalid.errors.size.with_noun("error", "errors")}" }
+  }
+
+  outcome = save_or_keep(opened, entries)
+  if kept is some(file) { file.save(comments.to_keep(text, entries)) }
+  outcome
+}
+
 fn save_or_keep(opened: OpenTable, entries: [Entry]) -> Outcome fails NotSaved {
   if opened.holds(entries) {
     opened.keep()
     return :unchanged
   }
 
-  if entries.is_empty() { fail NotSaved { reason: "the text has no entries" } }
+  if entries.is_empty() { fail NotSaved { reason: no_entries } }
   opened.save(entries)
   :saved
 }

@@ -157,6 +157,24 @@ pub fn OpenComments.save(self, text: Str) fails NotSaved {
   }
 }
 
+// Bytes that aren't UTF-8 are replaced, as they are in what an editor saves.
+pub fn read_draft(path: Path) -> Text fails BadInput {
+  claim if succeeds {
+    last io.read(file, _) returned bytes and file == path and result == bytes.utf8_lossy()
+  }
+
+  bytes = io.read(path) catch e { fail BadInput { message: "{e.unquoted()}" } }
+  bytes.utf8_lossy()
+}
+
+// Refuses a draft that saving `output` would overwrite.
+pub fn check_apart(draft: Path, output: Path) fails BadInput {
+  is_same = io.is_same_file(draft, output) catch e { fail BadInput { message: "{e.unquoted()}" } }
+  if is_same {
+    fail BadInput { message: "--from {draft} would be overwritten as {output}" }
+  }
+}
+
 // Others may share the temporary folder, so the file is private and its name can't be guessed.
 pub fn save_draft(text: Str) -> Path fails io.Error {
   claim if succeeds { io.save_private(result, text) returned _ }

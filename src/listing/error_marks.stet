@@ -1,4 +1,5 @@
-// Writes errors into the text for the editor, and takes them out again afterward.
+// Writes errors into the text for the editor, and takes them out again afterward. With no editor,
+// it lists them.
 
 pub module
 
@@ -89,6 +90,23 @@ pub fn remove(text: Str, marks: Marks) -> Text {
   }
 
   unmarked
+}
+
+// Lists each wrong line of a file with its number, and its errors under it.
+pub fn report(file_name: Str, text: Str, errors: [LineError]) -> Text {
+  proved require assembler.are_in_order(errors, text.lines().size)
+
+  lines = text.lines()
+  var listed = List<Text>()
+  for at, error in errors {
+    if at == 0 or errors[at - 1].line_index != error.line_index {
+      listed.push("{file_name}:{error.line_index + 1}: {lines[error.line_index]}")
+    }
+
+    listed.push("  error: {error.message}")
+  }
+
+  listed.join("\n")
 }
 
 // ## Lemmas
