@@ -218,6 +218,10 @@ fn open_editor(shown: Str, marks: Marks) -> Text fails NotSaved {
   // A text that the engineer changed is always passed on.
   claim if fails { not was_text_changed() }
 
+  claim if succeeds { was_text_changed() or result == error_marks.remove(shown, marks) }
+  claim if succeeds { user.any_editor never returned :draft_left(_, _) }
+  claim if fails stopped { names_editors_draft(stopped) }
+
   ending = user.any_editor(shown, io.temp_folder(), ".txt") catch e {
     fail NotSaved { reason: "the editor's file can't be used: {e.unquoted()}" }
   }
