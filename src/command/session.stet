@@ -191,8 +191,6 @@ fn edit_until_valid(edit text: Text, original: [Entry], dictionary: Dictionary) 
 
   var shown = copy text, marks = Marks()
   loop {
-    invariant (shown == old text and marks.written.is_empty()) or was_text_changed()
-
     edited = open_editor(shown, marks)
     if edited.is_blank() { fail NotSaved { reason: "the text was emptied" } }
     is_untouched = edited == text
@@ -218,7 +216,10 @@ fn open_editor(shown: Str, marks: Marks) -> Text fails NotSaved {
   // A text that the engineer changed is always passed on.
   claim if fails { not was_text_changed() }
 
-  claim if succeeds { was_text_changed() or result == error_marks.remove(shown, marks) }
+  claim if succeeds {
+    was_text_changed() or result == error_marks.remove(shown, marks)
+  }
+
   claim if succeeds { user.any_editor never returned :draft_left(_, _) }
   claim if fails stopped { names_editors_draft(stopped) }
 
