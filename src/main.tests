@@ -803,10 +803,10 @@ test "a draft with no entries gives up, and no draft is made of it" with scenari
 test "--from is refused if it can't be read, or if something would be lost" with scenarios {
   (command, message) = each(
     ("edit panel.bin --from none.txt", "none.txt: no such file or folder"),
-    ("edit panel.bin --from panel.bin", "--from panel.bin would be overwritten as panel.bin"),
+    ("edit panel.bin --from panel.bin", "panel.bin can't be both the draft and the table"),
     (
       "edit panel.bin --from first.txt -c ./first.txt",
-      "--from first.txt would be overwritten as ./first.txt",
+      "first.txt can't be both the draft and the comments file",
     ),
     (
       "edit panel.bin --from first.txt -c draft.txt",

@@ -68,7 +68,7 @@ ln -s mended.txt soft.txt
 ln mended.txt hard.txt
 for link in soft.txt hard.txt; do
   expect_exit 2 "$PROGRAM" edit panel.bin --from mended.txt -c $link
-  expect_text err "would be overwritten as $link"
+  expect_text err "can't be both the draft and the comments file"
 done
 
 expect_exit 1 env EDITOR=no-such-editor "$PROGRAM" new other.bin

@@ -108,9 +108,9 @@ pub fn resume(
   }
 
   text = error_marks.remove(storage.read_draft(draft), Marks())
-  storage.check_apart(draft, opened.path)
+  storage.check_apart(draft, opened.path, "the table")
   if kept is some(file) {
-    storage.check_apart(draft, file.path)
+    storage.check_apart(draft, file.path, "the comments file")
 
     // With no editor to show its lines in, they'd be lost unseen.
     if file.contents.is_mismatched(opened.entries) {

@@ -168,10 +168,10 @@ pub fn read_draft(path: Path) -> Text fails BadInput {
 }
 
 // Refuses a draft that saving `output` would overwrite.
-pub fn check_apart(draft: Path, output: Path) fails BadInput {
+pub fn check_apart(draft: Path, output: Path, role: Str) fails BadInput {
   is_same = io.is_same_file(draft, output) catch e { fail BadInput { message: "{e.unquoted()}" } }
   if is_same {
-    fail BadInput { message: "--from {draft} would be overwritten as {output}" }
+    fail BadInput { message: "{draft} can't be both the draft and {role}" }
   }
 }
 
