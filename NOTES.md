@@ -35,8 +35,8 @@
 - Lines end with LF or CR LF, in a text, a dictionary or a comments file. In one that has no LF at
   all, they end with CR. Otherwise a lone CR is a space, and doesn't end a comment.
 - Bytes that the editor saves and that aren't UTF-8 become U+FFFD, even in a comment.
-- A `!!` line is the program's own if it wrote that line in any round of this run. Spaces and tabs at
-  its end don't matter, but an indent does. Any other gets one error, however many words it has.
+- A `!!` line is the program's own if it wrote that line in any round of this run. Spaces and tabs
+  at its end don't matter, but an indent does.
 - A payload byte is exactly two hex digits, in either case. A delay's `ms` is optional.
 - Fields that disagree with their hex are an error, unless they're left over from before the hex was
   edited. They count as left over if some entry with the same code showed them when the editor first

@@ -92,20 +92,27 @@ Proved of the text, for every dictionary:
 - A name leads to the code that it's shown for, and can't be taken for a code or a delay.
 
 Proved of an edit:
-- A table is only saved with what your latest text assembled to, without any error, by the
-  dictionary that `-d` names. Only its line endings are made LF and its `!!` lines taken out first.
-  Comments are only saved after the table has been saved or found unchanged.
+- A table is only saved with what your latest text, or the file that `--from` names, assembled to,
+  without any error, by the dictionary that `-d` names. Only its line endings are made LF first, and
+  the `!!` lines that this run wrote taken out. Comments are only saved after the table has been
+  saved or found unchanged.
+- A table with no entries is never written.
+- A comments file that doesn't match the table is only rewritten if the editor changed the text, and
+  never with `--from`.
+- With `--from`, no editor is run and no draft is made. The table and the comments are only saved
+  after a check that each is another file than the one you resume.
 - "saved" is only said once that save has succeeded. "is unchanged" is only said once the file has
   been read again, and held just the bytes that your text assembles to.
 - If the editor reopens, it's on your latest text, with each error under its line.
 - If the command fails after you've saved a text in the editor, the last such text has been put in
-  a file, or sent to standard error if that failed too. That leaves out its `!!` lines, and a text
-  that's blank or that you hadn't changed. What an editor wrote before it failed is kept as well.
+  a file, or sent to standard error if that failed too. That leaves out the `!!` lines that this
+  run wrote, and a text that's blank or that you hadn't changed. What an editor wrote before it
+  failed is kept as well.
 - No index or conversion in this project's code can crash it, and so lose your text.
 
 Checked on every edit, before the editor opens: the text, with any comments put back, assembles to
 the table by the same steps as a text that you've edited. It's proved that this check isn't skipped,
-and so that a table is never rewritten unless you changed its text.
+and so that the editor never leads to a table being written unless you changed its text.
 
 Where the proofs stop:
 - The loader is a model of the format above, in src/codec/loader.stet. What a line means, and which
@@ -115,11 +122,14 @@ Where the proofs stop:
 
 Only tested:
 - That an edit doesn't give up without cause: a valid text is saved, and one with errors reopens the
-  editor. The proofs would also hold of a command that refused every edit.
+  editor. The same goes for `--from`. The proofs would also hold of a command that refused every
+  edit.
 - That lines which end with CR are read as lines.
-- Reading the dictionary's file, and the values that are shown for fields.
+- Reading the dictionary's file and the comments file, and the values that are shown for fields.
 - The wording of errors, and that every `!!` line that was added comes out again.
-- Keeping comments, and putting them back in their places.
+- That the wrong lines of a file for `--from` are printed, with their numbers and errors.
+- Keeping comments, and putting them back in their places. That includes every line of a comments
+  file that doesn't match, and leaving that file alone if only the text's line endings changed.
 - That the table and comments files are the ones on the command line, and that a failure's message
   names the file with your text. That includes the editor's own file, if it can't be read back.
 - That a crash or a failing disk leaves the old table or the new one, and that a change made
