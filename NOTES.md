@@ -1,11 +1,18 @@
 # Notes
 
+## Open question
+- Should a comments file be taken if it has a line that no loader could store, such as `delay 0`,
+  `delay 70000` or a payload of 256 bytes? Without `-l` it's refused as not being a table's text, so
+  it's refused with `-l` too. One that only breaks the described loader's limits never is.
+
 ## Rules that must always hold
+These hold under every description that's accepted, with that loader's bytes and limits.
+
 1. If I don't change a table's text, I get back exactly the bytes that I had.
 2. The loader never takes anything in my payloads for a delay. It sees the delays that I wrote, and
    no others.
-3. Every delay is between 1 ms and the loader's maximum.
-4. The length written for a command is the length of its payload.
+3. Every delay is a whole number of the loader's units, from one unit to the loader's maximum.
+4. The length written for a command is the length of its payload, and is within the loader's limit.
 5. A saved table's checksum matches its bytes.
 6. Nothing is saved while my text has an error, and I see each error under its line.
 7. A failed save never leaves me with half a table, or costs me the text that I typed. A kill or a
@@ -17,10 +24,18 @@
     it in the editor.
 11. A table with no entries is never written.
 12. The file that I give to `--from` is never changed.
+13. With a slot, a saved table is exactly that size and has every entry that I wrote. Nothing is
+    cut, split or rounded to fit.
+14. With a bad description, nothing is written and no editor opens.
 
 ## Other rules
 - A damaged table is refused with the offset of the damage, and is never repaired. That includes a
-  wrong checksum, a delay of 0, an escape that isn't needed, and padding after the checksum.
+  wrong checksum, a delay of 0, an escape that isn't needed, and padding where there's no slot.
+- A delay or a payload that's over its limit is reported at the start of its entry. A file that
+  isn't its slot's size is reported before any other damage, at the end of the shorter of the two.
+- A description's first mistake stops the command. Its words are case-sensitive. `max_delay` needn't
+  be a whole number of units.
+- A text with no entries never gets the slot's error, even if an empty table wouldn't fit.
 - If the entries haven't changed, the table's file isn't rewritten.
 - If the table's file changes or is removed while the editor is open, the edit is refused, even if it
   changed no entry. Neither the table nor its comments are saved.
@@ -32,8 +47,8 @@
 - `edit` needs a table that exists, and `new` needs a name that's free.
 - A blank text gives up with "the text was emptied", even for a table that's already empty. A blank
   file for `--from` does too, with "the text has no entries".
-- Lines end with LF or CR LF, in a text, a dictionary or a comments file. In one that has no LF at
-  all, they end with CR. Otherwise a lone CR is a space, and doesn't end a comment.
+- Lines end with LF or CR LF, in a text, a dictionary, a description or a comments file. In one that
+  has no LF at all, they end with CR. Otherwise a lone CR is a space, and doesn't end a comment.
 - Bytes that the editor saves and that aren't UTF-8 become U+FFFD, even in a comment.
 - A `!!` line is the program's own if it wrote that line in any round of this run. Spaces and tabs
   at its end don't matter, but an indent does.
