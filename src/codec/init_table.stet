@@ -1,20 +1,18 @@
 // The binary init table, as the device's loader reads it.
 //
 //   command   CODE LENGTH PAYLOAD...
-//   delay     FF HIGH LOW               a wait in milliseconds
-//   end       FE CHECKSUM
+//   delay     MARKER HIGH LOW           a wait in milliseconds
+//   end       END CHECKSUM
 //
-// FF, FE and FD are reserved. Anywhere else in a table, each is written as FD and then the byte
-// less 0x20. So FF only ever starts a delay, and a list of entries has exactly one encoding.
+// The marker, the end byte and the escape byte are reserved. Anywhere else in a table, each is
+// written as the escape byte and then one that isn't reserved. So the marker only ever starts a
+// delay, and for a given loader a list of entries has exactly one encoding.
 
 pub module
 
 must not panic
 
-const delay_marker: u8 = 0xff
-const end_byte: u8 = 0xfe
-const escape_byte: u8 = 0xfd
-const escape_offset: u8 = 0x20
+import ./description { Loader, standard_loader }
 
 pub const max_delay_ms = 65_535
 pub const max_payload_size = 255
@@ -25,22 +23,31 @@ pub type Entry = command(code: u8, payload: Payload) | delay(DelayMs)
 
 // ## The format
 
-pub spec fn escaped(byte: u8) -> List<u8> {
-  if byte >= escape_byte { [escape_byte, byte - escape_offset] } else { [byte] }
+pub spec fn escaped(byte: u8, loader: Loader) -> List<u8> {
+  if loader.is_reserved(byte) { [loader.escape, loader.follower(byte)] } else { [byte] }
 }
 
-pub spec fn entry_bytes(entry: Entry) -> List<u8> {
+pub spec fn payload_bytes(payload: [u8], loader: Loader) -> List<u8> {
+  payload.flat_map(byte => escaped(byte, loader))
+}
+
+pub spec fn entry_bytes(entry: Entry, loader: Loader) -> List<u8> {
   match entry {
-    :command(code, payload) => escaped(code) + escaped(u8(payload.size)) + payload.flat_map(escaped)
-    :delay(ms) => [delay_marker] + escaped(u8(ms / 256)) + escaped(u8(ms % 256))
+    :command(code, payload) =>
+      escaped(code, loader) + escaped(u8(payload.size), loader) + payload_bytes(payload, loader)
+    :delay(ms) => [loader.marker] + escaped(u8(ms / 256), loader) + escaped(u8(ms % 256), loader)
   }
+}
+
+pub spec fn entries_bytes(entries: [Entry], loader: Loader) -> List<u8> {
+  entries.flat_map(entry => entry_bytes(entry, loader))
 }
 
 pub spec fn checksum_of(bytes: [u8]) -> u8 { u8((256 - bytes.sum() % 256) % 256) }
 
-pub spec fn table_bytes(entries: [Entry]) -> List<u8> {
-  covered = entries.flat_map(entry_bytes) + [end_byte]
-  covered + escaped(checksum_of(covered))
+pub spec fn table_bytes(entries: [Entry], loader: Loader) -> List<u8> {
+  covered = entries_bytes(entries, loader) + [loader.end]
+  covered + escaped(checksum_of(covered), loader)
 }
 
 // Returns the byte that brings the sum of `bytes` to a multiple of 256.
@@ -55,49 +62,49 @@ fn checksum(bytes: [u8]) -> u8 {
 
 // ## Writing
 
-pub fn encode(entries: [Entry]) -> List<u8> {
-  claim result == table_bytes(entries)
+pub fn encode(entries: [Entry], loader: Loader = standard_loader) -> List<u8> {
+  claim result == table_bytes(entries, loader)
 
   var out = List<u8>()
   for at, entry in entries {
-    invariant out == entries[..at].flat_map(entry_bytes)
+    invariant out == entries_bytes(entries[..at], loader)
 
-    put_entry(edit out, entry)
+    put_entry(edit out, entry, loader)
   }
 
-  out.push(end_byte)
-  put_escaped(edit out, checksum(out))
+  out.push(loader.end)
+  put_escaped(edit out, checksum(out), loader)
   out
 }
 
-fn put_entry(edit out: List<u8>, entry: Entry) {
-  claim out == old out + entry_bytes(entry)
+fn put_entry(edit out: List<u8>, entry: Entry, loader: Loader) {
+  claim out == old out + entry_bytes(entry, loader)
 
   match entry {
     :command(code, payload) => {
-      put_escaped(edit out, code)
-      put_escaped(edit out, u8(payload.size))
+      put_escaped(edit out, code, loader)
+      put_escaped(edit out, u8(payload.size), loader)
       spec start = out
       for at, byte in payload {
-        invariant out == start + payload[..at].flat_map(escaped)
+        invariant out == start + payload_bytes(payload[..at], loader)
 
-        put_escaped(edit out, byte)
+        put_escaped(edit out, byte, loader)
       }
     }
     :delay(ms) => {
-      out.push(delay_marker)
-      put_escaped(edit out, u8(ms / 256))
-      put_escaped(edit out, u8(ms % 256))
+      out.push(loader.marker)
+      put_escaped(edit out, u8(ms / 256), loader)
+      put_escaped(edit out, u8(ms % 256), loader)
     }
   }
 }
 
-fn put_escaped(edit out: List<u8>, byte: u8) {
-  claim out == old out + escaped(byte)
+fn put_escaped(edit out: List<u8>, byte: u8, loader: Loader) {
+  claim out == old out + escaped(byte, loader)
 
-  if byte >= escape_byte {
-    out.push(escape_byte)
-    out.push(byte - escape_offset)
+  if loader.is_reserved(byte) {
+    out.push(loader.escape)
+    out.push(loader.follower(byte))
   } else {
     out.push(byte)
   }
@@ -108,7 +115,7 @@ fn put_escaped(edit out: List<u8>, byte: u8) {
 pub type Damage =
   | cut_short
   | unescaped(u8)
-  | bad_escape(u8)
+  | bad_escape(escape: u8, follower: u8)
   | zero_delay
   | wrong_checksum(stored: u8, expected: u8)
   | trailing_bytes
@@ -120,7 +127,7 @@ Damaged is Shown {
     what = match @damage {
       :cut_short => "the table stops before its end byte and checksum"
       :unescaped(byte) => "the reserved byte {byte.hex(2)} isn't escaped"
-      :bad_escape(byte) => "{escape_byte.hex(2)} {byte.hex(2)} isn't an escape"
+      :bad_escape(escape, follower) => "{escape.hex(2)} {follower.hex(2)} isn't an escape"
       :zero_delay => "a delay is 0 ms"
       :wrong_checksum(stored, expected) =>
         "the checksum is {stored.hex(2)}, but the bytes call for {expected.hex(2)}"
@@ -133,36 +140,37 @@ Damaged is Shown {
 
 // Accepts exactly the tables that `encode` can write. Taking any other spelling of a table would
 // mean that an unchanged one was saved with different bytes.
-pub fn decode(input: [u8]) -> List<Entry> fails Damaged {
-  claim if succeeds { input == table_bytes(result) }
+pub fn decode(input: [u8], loader: Loader = standard_loader) -> List<Entry> fails Damaged {
+  claim if succeeds { input == table_bytes(result, loader) }
   claim every entries: List<Entry> {
-    if input == table_bytes(entries) { succeeds and result == entries }
+    if input == table_bytes(entries, loader) { succeeds and result == entries }
   }
 
-  var reader = Reader { rest: input, input_size: input.size }, found = List<Entry>()
-  while reader.rest.first() != end_byte {
-    invariant input == found.flat_map(entry_bytes) + reader.rest
+  var reader = Reader { rest: input, input_size: input.size, loader }, found = List<Entry>()
+  while reader.rest.first() != loader.end {
+    invariant input == entries_bytes(found, loader) + reader.rest
     invariant every entries: List<Entry> {
-      if input == table_bytes(entries) {
+      if input == table_bytes(entries, loader) {
         found.size <= entries.size and found == entries[..found.size]
       }
     }
 
     prove every entries: List<Entry> {
-      if input == table_bytes(entries) {
-        found.size < entries.size and reader.rest.starts_with(entry_bytes(entries[found.size]))
+      if input == table_bytes(entries, loader) {
+        found.size < entries.size
+          and reader.rest.starts_with(entry_bytes(entries[found.size], loader))
       }
     } by {
-      what_follows(entries, found.size, reader.rest)
+      what_follows(entries, found.size, reader.rest, loader)
     }
 
     found.push(reader.entry())
   }
 
   prove every entries: List<Entry> {
-    if input == table_bytes(entries) { found == entries }
+    if input == table_bytes(entries, loader) { found == entries }
   } by {
-    what_follows(entries, found.size, reader.rest)
+    what_follows(entries, found.size, reader.rest, loader)
   }
 
   reader.rest = reader.rest[1..]
@@ -178,37 +186,37 @@ pub fn decode(input: [u8]) -> List<Entry> fails Damaged {
 }
 
 // After some of a table's entries comes the next one, or the end byte if there are no more.
-proof fn what_follows(entries: [Entry], count: Int, rest: [u8]) {
+proof fn what_follows(entries: [Entry], count: Int, rest: [u8], loader: Loader) {
   require 0 <= count <= entries.size
-  require table_bytes(entries) == entries[..count].flat_map(entry_bytes) + rest
+  require table_bytes(entries, loader) == entries_bytes(entries[..count], loader) + rest
 
-  claim (rest.first() == end_byte) == (count == entries.size)
-  claim if count < entries.size { rest.starts_with(entry_bytes(entries[count])) }
+  claim (rest.first() == loader.end) == (count == entries.size)
+  claim if count < entries.size { rest.starts_with(entry_bytes(entries[count], loader)) }
 
   if count < entries.size {
     prove entries == entries[..count] + [entries[count]] + entries[count + 1..]
-    prove entries.flat_map(entry_bytes)
-      == entries[..count].flat_map(entry_bytes)
-        + entry_bytes(entries[count])
-        + entries[count + 1..].flat_map(entry_bytes)
+    prove entries_bytes(entries, loader)
+      == entries_bytes(entries[..count], loader)
+        + entry_bytes(entries[count], loader)
+        + entries_bytes(entries[count + 1..], loader)
   }
 }
 
 // Each of a Reader's calls claims that it consumes the encoding of what it returns, and that it
 // accepts the encoding of any value.
-type Reader { rest: [u8], input_size: Size }
+type Reader { rest: [u8], input_size: Size, loader: Loader }
 
 fn Reader.offset(self) -> Int { @input_size - @rest.size }
 
 fn Reader.damaged(self, damage: Damage) -> Damaged { Damaged { offset: @offset(), damage } }
 
 fn Reader.entry(edit self) -> Entry fails Damaged {
-  claim if succeeds { old @rest == entry_bytes(result) + @rest }
+  claim if succeeds { old @rest == entry_bytes(result, @loader) + @rest }
   claim every entry: Entry {
-    if (old @rest).starts_with(entry_bytes(entry)) { succeeds and result == entry }
+    if (old @rest).starts_with(entry_bytes(entry, @loader)) { succeeds and result == entry }
   }
 
-  if @rest.first() == delay_marker {
+  if @rest.first() == @loader.marker {
     start = @offset()
     @rest = @rest[1..]
     high = @byte()
@@ -224,20 +232,20 @@ fn Reader.entry(edit self) -> Entry fails Damaged {
 
 fn Reader.payload(edit self, length: u8) -> Payload fails Damaged {
   claim if succeeds {
-    result.size == length and old @rest == result.flat_map(escaped) + @rest
+    result.size == length and old @rest == payload_bytes(result, @loader) + @rest
   }
 
   claim every payload: Payload {
-    if payload.size == length and (old @rest).starts_with(payload.flat_map(escaped)) {
+    if payload.size == length and (old @rest).starts_with(payload_bytes(payload, @loader)) {
       succeeds and result == payload
     }
   }
 
   var found = List<u8>()
   for at in 0..Int(length) {
-    invariant found.size == at and old @rest == found.flat_map(escaped) + @rest
+    invariant found.size == at and old @rest == payload_bytes(found, @loader) + @rest
     invariant every payload: Payload {
-      if payload.size == length and (old @rest).starts_with(payload.flat_map(escaped)) {
+      if payload.size == length and (old @rest).starts_with(payload_bytes(payload, @loader)) {
         found == payload[..at]
       }
     }
@@ -249,33 +257,31 @@ fn Reader.payload(edit self, length: u8) -> Payload fails Damaged {
 }
 
 fn Reader.byte(edit self) -> u8 fails Damaged {
-  claim if succeeds { old @rest == escaped(result) + @rest }
+  claim if succeeds { old @rest == escaped(result, @loader) + @rest }
   claim every byte: u8 {
-    if (old @rest).starts_with(escaped(byte)) { succeeds and result == byte }
+    if (old @rest).starts_with(escaped(byte, @loader)) { succeeds and result == byte }
   }
 
   first = @rest.first() else fail @damaged(:cut_short)
-  if first < escape_byte {
+  if not @loader.is_reserved(first) {
     @rest = @rest[1..]
     return first
   }
 
-  if first != escape_byte { fail @damaged(:unescaped(first)) }
+  if first != @loader.escape { fail @damaged(:unescaped(first)) }
   second = @rest.get(1) else fail @damaged(:cut_short)
-  if second < escape_byte - escape_offset or second > delay_marker - escape_offset {
-    fail @damaged(:bad_escape(second))
-  }
-
+  value = @loader.escaped_value(second)
+  if not @loader.is_reserved(value) { fail @damaged(:bad_escape(first, second)) }
   @rest = @rest[2..]
-  second + escape_offset
+  value
 }
 
 // ## Round trips
 
-pub proof fn decoding_undoes_encoding(entries: List<Entry>) {
-  claim decode(encode(entries)) == entries
+pub proof fn decoding_undoes_encoding(entries: List<Entry>, loader: Loader) {
+  claim decode(encode(entries, loader), loader) == entries
 }
 
-pub proof fn encoding_undoes_decoding(bytes: [u8]) {
-  claim if decode(bytes) returns entries { encode(entries) == bytes }
+pub proof fn encoding_undoes_decoding(bytes: [u8], loader: Loader) {
+  claim if decode(bytes, loader) returns entries { encode(entries, loader) == bytes }
 }

@@ -1,3 +1,5 @@
+import ./description { Settings }
+
 // The proofs show that the code follows `table_bytes`. These show that it's the right format.
 test "the format, worked by hand" {
   expect encode([]) == [0xfe, 0x02]
@@ -17,8 +19,8 @@ test "a reserved byte is escaped wherever it's data" {
   expect encode([:command(0x03, [])]) == [0x03, 0x00, 0xfe, 0xfd, 0xdf]
 }
 
-fn damage_in(bytes: [u8]) -> Text {
-  _ = decode(bytes) catch e { return "{e}" }
+fn damage_in(bytes: [u8], loader: Loader = standard_loader) -> Text {
+  _ = decode(bytes, loader) catch e { return "{e}" }
   "none"
 }
 
@@ -45,4 +47,25 @@ test "a table with any one byte changed, or cut short, is refused" {
       expect decode(changed) fails Damaged { .. }
     }
   }
+}
+
+// ## Other loaders
+
+const framed: Loader = Settings { marker: 0x7e, end: 0x7c, escape: 0x7d, escape_by: :xor(0x20) }
+
+test "just a loader's own reserved bytes are escaped, in its own way" {
+  expect encode([:command(0x7c, [0x7d, 0x7e, 0xff]), :delay(0x7e)], framed)
+    == [0x7d, 0x5c, 0x03, 0x7d, 0x5d, 0x7d, 0x5e, 0xff, 0x7e, 0x00, 0x7d, 0x5e, 0x7c, 0x9b]
+
+  // The subtraction wraps, and even a length of 0 is escaped.
+  expect encode([:command(0x11, [])], Settings { marker: 0x00 }) == [0x11, 0xfd, 0xe0, 0xfe, 0x14]
+}
+
+test "damage is judged by the loader's own bytes" {
+  expect damage_in([0x01, 0x01, 0x7e], framed) == "at offset 2, the reserved byte 7e isn't escaped"
+  expect damage_in([0x01, 0x01, 0x7d, 0xdf], framed) == "at offset 2, 7d df isn't an escape"
+}
+
+test "a table reads back under any loader" (entries: List<Entry>, loader: Loader) {
+  expect decode(encode(entries, loader), loader) == entries
 }

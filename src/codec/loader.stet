@@ -1,40 +1,53 @@
-// What the device's loader makes of any table that `encode` writes. This model of the loader has
-// its own numbers and shares nothing with the codec, so a slip there breaks a proof here.
-import ./init_table { Entry, encode, entry_bytes, escaped, table_bytes }
+// What a device's loader makes of any table that `encode` writes for it. This model of the loader
+// shares only its settings with the codec, so a slip there breaks a proof here.
+import ./description { Loader }
+import ./init_table { Entry, encode, entries_bytes, entry_bytes, escaped, payload_bytes }
 
 // ## The loader
 
 // The value of the first byte, or of the first two if they're an escape.
-spec fn first_value(bytes: [u8]) -> Int {
+spec fn first_value(bytes: [u8], loader: Loader) -> Int {
   if bytes.size == 0 { return 0 }
-  if bytes[0] == 0xfd and bytes.size >= 2 { bytes[1] + 0x20 } else { bytes[0] }
+  if bytes[0] == loader.escape and bytes.size >= 2 {
+    match loader.escape_by {
+      :minus(offset) => (bytes[1] + offset) % 256
+      :xor(mask) => bytes[1] ^ mask
+    }
+  } else {
+    bytes[0]
+  }
 }
 
-spec fn after_value(bytes: [u8]) -> [u8] {
+spec fn after_value(bytes: [u8], loader: Loader) -> [u8] {
   if bytes.size == 0 { return [] }
-  if bytes[0] == 0xfd and bytes.size >= 2 { bytes[2..] } else { bytes[1..] }
+  if bytes[0] == loader.escape and bytes.size >= 2 { bytes[2..] } else { bytes[1..] }
 }
 
 // The worst case is a loader that takes every marker for a delay, wherever in the file it is.
-spec fn delays_scanned(bytes: [u8]) -> [Int] {
+spec fn delays_scanned(bytes: [u8], loader: Loader) -> [Int] {
   if bytes.size == 0 { return [] }
   rest = bytes[1..]
-  if bytes[0] != 0xff { return delays_scanned(rest) }
-  [first_value(rest) * 256 + first_value(after_value(rest))] + delays_scanned(rest)
+  if bytes[0] != loader.marker { return delays_scanned(rest, loader) }
+  [first_value(rest, loader) * 256 + first_value(after_value(rest, loader), loader)]
+    + delays_scanned(rest, loader)
 }
 
-spec fn unescaped(bytes: [u8]) -> [Int] {
+spec fn unescaped(bytes: [u8], loader: Loader) -> [Int] {
   decreases bytes.size
 
-  if bytes.size == 0 { [] } else { [first_value(bytes)] + unescaped(after_value(bytes)) }
+  if bytes.size == 0 {
+    []
+  } else {
+    [first_value(bytes, loader)] + unescaped(after_value(bytes, loader), loader)
+  }
 }
 
-spec fn has_matching_checksum(bytes: [u8]) -> Bool {
-  end = bytes.find_where(byte => byte == 0xfe) else return false
+spec fn has_matching_checksum(bytes: [u8], loader: Loader) -> Bool {
+  end = bytes.find_where(byte => byte == loader.end) else return false
   stored = bytes[end + 1..]
   stored.size > 0
-    and after_value(stored).size == 0
-    and (bytes[..end + 1].sum() + first_value(stored)) % 256 == 0
+    and after_value(stored, loader).size == 0
+    and (bytes[..end + 1].sum() + first_value(stored, loader)) % 256 == 0
 }
 
 // ## What the engineer wrote
@@ -46,50 +59,54 @@ spec fn delays_written(entry: Entry) -> [Int] {
   }
 }
 
-spec fn values_written(entry: Entry) -> [Int] {
+spec fn values_written(entry: Entry, loader: Loader) -> [Int] {
   match entry {
     :command(code, payload) => [Int(code), payload.size] + payload.map(byte => Int(byte))
-    :delay(ms) => [0xff, ms / 256, ms % 256]
+    :delay(ms) => [Int(loader.marker), ms / 256, ms % 256]
   }
 }
 
 // ## The rules
 
-pub proof fn loader_sees_just_the_delays_written(entries: [Entry]) {
-  claim delays_scanned(encode(entries)) == entries.flat_map(delays_written)
-  claim every ms in delays_scanned(encode(entries)) { 1 <= ms <= 65_535 }
+pub proof fn loader_sees_just_the_delays_written(entries: [Entry], loader: Loader) {
+  claim delays_scanned(encode(entries, loader), loader) == entries.flat_map(delays_written)
+  claim every ms in delays_scanned(encode(entries, loader), loader) { 1 <= ms <= 65_535 }
 
-  spec checksum = init_table.checksum_of(entries.flat_map(entry_bytes) + [0xfe])
-  scan_entries(entries, [0xfe] + escaped(checksum))
+  spec checksum = init_table.checksum_of(entries_bytes(entries, loader) + [loader.end])
+  scan_entries(entries, [loader.end] + escaped(checksum, loader), loader)
   delays_are_in_range(entries)
 }
 
 // Each command arrives as its code, its payload's length and its payload.
-pub proof fn loader_reads_the_values_written(entries: [Entry]) {
-  claim (entries.flat_map(values_written) + [0xfe]).is_prefix_of(unescaped(encode(entries)))
+pub proof fn loader_reads_the_values_written(entries: [Entry], loader: Loader) {
+  claim (entries.flat_map(entry => values_written(entry, loader)) + [Int(loader.end)]).is_prefix_of(
+    unescaped(encode(entries, loader), loader)
+  )
 
-  spec checksum = init_table.checksum_of(entries.flat_map(entry_bytes) + [0xfe])
-  unescape_entries(entries, [0xfe] + escaped(checksum))
+  spec checksum = init_table.checksum_of(entries_bytes(entries, loader) + [loader.end])
+  unescape_entries(entries, [loader.end] + escaped(checksum, loader), loader)
 }
 
-pub proof fn checksum_matches(entries: [Entry]) {
-  claim has_matching_checksum(encode(entries))
+pub proof fn checksum_matches(entries: [Entry], loader: Loader) {
+  claim has_matching_checksum(encode(entries, loader), loader)
 
-  no_early_end(entries)
+  no_early_end(entries, loader)
 }
 
 // ## Lemmas
 
-proof fn escapes_hide_markers(payload: [u8]) {
-  claim every byte in payload.flat_map(escaped) { byte < 0xfe }
+proof fn escapes_hide_markers(payload: [u8], loader: Loader) {
+  claim every byte in payload_bytes(payload, loader) {
+    byte != loader.marker and byte != loader.end
+  }
 }
 
-proof fn no_early_end(entries: [Entry]) {
-  claim every byte in entries.flat_map(entry_bytes) { byte != 0xfe }
+proof fn no_early_end(entries: [Entry], loader: Loader) {
+  claim every byte in entries_bytes(entries, loader) { byte != loader.end }
 
   if entries.last() is some(last) {
-    no_early_end(entries[..entries.size - 1])
-    if last is :command(_, payload) { escapes_hide_markers(payload) }
+    no_early_end(entries[..entries.size - 1], loader)
+    if last is :command(_, payload) { escapes_hide_markers(payload, loader) }
   }
 }
 
@@ -97,69 +114,79 @@ proof fn delays_are_in_range(entries: [Entry]) {
   claim every ms in entries.flat_map(delays_written) { 1 <= ms <= 65_535 }
 }
 
-proof fn scan_past(skipped: [u8], rest: [u8]) {
-  require every byte in skipped { byte != 0xff }
+proof fn scan_past(skipped: [u8], rest: [u8], loader: Loader) {
+  require every byte in skipped { byte != loader.marker }
 
-  claim delays_scanned(skipped + rest) == delays_scanned(rest)
+  claim delays_scanned(skipped + rest, loader) == delays_scanned(rest, loader)
 
-  if skipped.size > 0 { scan_past(skipped[1..], rest) }
+  if skipped.size > 0 { scan_past(skipped[1..], rest, loader) }
 }
 
-proof fn read_value(byte: u8, rest: [u8]) {
-  claim first_value(escaped(byte) + rest) == byte and after_value(escaped(byte) + rest) == rest
-  claim unescaped(escaped(byte) + rest) == [Int(byte)] + unescaped(rest)
+proof fn read_value(byte: u8, rest: [u8], loader: Loader) {
+  claim first_value(escaped(byte, loader) + rest, loader) == byte
+    and after_value(escaped(byte, loader) + rest, loader) == rest
+  claim unescaped(escaped(byte, loader) + rest, loader) == [Int(byte)] + unescaped(rest, loader)
 }
 
-proof fn scan_entry(entry: Entry, rest: [u8]) {
-  claim delays_scanned(entry_bytes(entry) + rest) == delays_written(entry) + delays_scanned(rest)
+proof fn scan_entry(entry: Entry, rest: [u8], loader: Loader) {
+  claim delays_scanned(entry_bytes(entry, loader) + rest, loader)
+    == delays_written(entry) + delays_scanned(rest, loader)
 
   match entry {
     :command(_, payload) => {
       // This is what the escapes are for: no byte of a command is a marker.
-      escapes_hide_markers(payload)
+      escapes_hide_markers(payload, loader)
     }
-    :delay(ms) => scan_past(escaped(u8(ms / 256)) + escaped(u8(ms % 256)), rest)
+    :delay(ms) =>
+      scan_past(escaped(u8(ms / 256), loader) + escaped(u8(ms % 256), loader), rest, loader)
   }
 }
 
-proof fn scan_entries(entries: [Entry], rest: [u8]) {
-  claim delays_scanned(entries.flat_map(entry_bytes) + rest)
-    == entries.flat_map(delays_written) + delays_scanned(rest)
+proof fn scan_entries(entries: [Entry], rest: [u8], loader: Loader) {
+  claim delays_scanned(entries_bytes(entries, loader) + rest, loader)
+    == entries.flat_map(delays_written) + delays_scanned(rest, loader)
 
   if entries.last() is some(last) {
-    scan_entries(entries[..entries.size - 1], entry_bytes(last) + rest)
-    scan_entry(last, rest)
+    scan_entries(entries[..entries.size - 1], entry_bytes(last, loader) + rest, loader)
+    scan_entry(last, rest, loader)
   }
 }
 
-proof fn unescape_payload(payload: [u8], rest: [u8]) {
-  claim unescaped(payload.flat_map(escaped) + rest)
-    == payload.map(byte => Int(byte)) + unescaped(rest)
+proof fn unescape_payload(payload: [u8], rest: [u8], loader: Loader) {
+  claim unescaped(payload_bytes(payload, loader) + rest, loader)
+    == payload.map(byte => Int(byte)) + unescaped(rest, loader)
 
   if payload.last() is some(last) {
-    unescape_payload(payload[..payload.size - 1], escaped(last) + rest)
+    unescape_payload(payload[..payload.size - 1], escaped(last, loader) + rest, loader)
   }
 }
 
-proof fn unescape_entry(entry: Entry, rest: [u8]) {
-  claim unescaped(entry_bytes(entry) + rest) == values_written(entry) + unescaped(rest)
+proof fn unescape_entry(entry: Entry, rest: [u8], loader: Loader) {
+  claim unescaped(entry_bytes(entry, loader) + rest, loader)
+    == values_written(entry, loader) + unescaped(rest, loader)
 
   match entry {
     :command(code, payload) => {
-      read_value(code, escaped(u8(payload.size)) + payload.flat_map(escaped) + rest)
-      read_value(u8(payload.size), payload.flat_map(escaped) + rest)
-      unescape_payload(payload, rest)
+      read_value(
+        code,
+        escaped(u8(payload.size), loader) + payload_bytes(payload, loader) + rest,
+        loader,
+      )
+      read_value(u8(payload.size), payload_bytes(payload, loader) + rest, loader)
+      unescape_payload(payload, rest, loader)
     }
-    :delay(ms) => { read_value(u8(ms / 256), escaped(u8(ms % 256)) + rest) }
+    :delay(ms) => {
+      read_value(u8(ms / 256), escaped(u8(ms % 256), loader) + rest, loader)
+    }
   }
 }
 
-proof fn unescape_entries(entries: [Entry], rest: [u8]) {
-  claim unescaped(entries.flat_map(entry_bytes) + rest)
-    == entries.flat_map(values_written) + unescaped(rest)
+proof fn unescape_entries(entries: [Entry], rest: [u8], loader: Loader) {
+  claim unescaped(entries_bytes(entries, loader) + rest, loader)
+    == entries.flat_map(entry => values_written(entry, loader)) + unescaped(rest, loader)
 
   if entries.last() is some(last) {
-    unescape_entries(entries[..entries.size - 1], entry_bytes(last) + rest)
-    unescape_entry(last, rest)
+    unescape_entries(entries[..entries.size - 1], entry_bytes(last, loader) + rest, loader)
+    unescape_entry(last, rest, loader)
   }
 }

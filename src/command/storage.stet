@@ -5,6 +5,7 @@ pub module
 import codec
 import file_changes
 import io
+import /src/codec/description { standard_loader }
 import /src/codec/init_table { Entry }
 import /src/dictionary/dictionary { Dictionary }
 import /src/dictionary/line_endings { with_line_feeds }
@@ -25,7 +26,9 @@ pub type OpenTable {
   snapshot: file_changes.Snapshot,
   pub readonly entries: List<Entry>,
 }
-  claim if @snapshot.bytes is some(bytes) { bytes == init_table.table_bytes(@entries) }
+  claim if @snapshot.bytes is some(bytes) {
+    bytes == init_table.table_bytes(@entries, standard_loader)
+  }
   claim if @snapshot.bytes is none { @entries.is_empty() }
 
 // The file that keeps a table's comments, as it was when it was read. A missing one is empty.
@@ -81,7 +84,9 @@ pub fn OpenTable.holds(self, entries: [Entry]) -> Bool { not @is_new() and @entr
 // An editor can stay open for hours, so this refuses to overwrite a change made meanwhile.
 pub fn OpenTable.save(self, entries: [Entry]) fails NotSaved {
   claim before file_changes.Snapshot.replace_if_unchanged(seen, path, written) {
-    seen == @snapshot and path == @path and written == init_table.table_bytes(entries)
+    seen == @snapshot
+      and path == @path
+      and written == init_table.table_bytes(entries, standard_loader)
   }
 
   claim if succeeds { file_changes.Snapshot.replace_if_unchanged returned _ }
@@ -109,7 +114,7 @@ pub fn OpenTable.keep(self) fails NotSaved {
   claim if succeeds {
     last io.read(path, _) returned bytes
       and path == @path
-      and bytes == init_table.table_bytes(@entries)
+      and bytes == init_table.table_bytes(@entries, standard_loader)
   }
 
   claim never uses files except [files.read, io.sync, io.sync_parent]
