@@ -7,7 +7,7 @@ folder src/command trusted
 
 // All that this program may access. If its code needs more, stet check says what to add.
 limits src/main.stet
-  may read $--dictionary, $-d, $--from
+  may read $--dictionary, $-d, $--from, $--loader, $-l
   may edit $1, $--comments, $-c, $TMPDIR, /tmp
   may run anything  // The editor is whatever VISUAL or EDITOR names.
   only src/command/session may use programs

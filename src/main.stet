@@ -38,6 +38,17 @@ spec fn is_what_was_typed(opened: OpenTable, entries: [Entry]) -> Bool {
 claim before storage.OpenTable.save(opened, entries) { is_what_was_typed(opened, entries) }
 claim before storage.OpenTable.keep(opened) { is_what_was_typed(opened, opened.entries) }
 
+// A table is only saved or left as it is for the loader that the command line names.
+spec fn is_for_named_loader(opened: OpenTable) -> Bool {
+  last cli.read<Options>(_, _, _, _, _) returned options
+    and last storage.read_loader(file) returned loader
+    and file == options.loader?.path()
+    and opened.loader == loader
+}
+
+claim before storage.OpenTable.save(opened, _) { is_for_named_loader(opened) }
+claim before storage.OpenTable.keep(opened) { is_for_named_loader(opened) }
+
 // A table with no entries is never written.
 claim before storage.OpenTable.save(_, entries) { not entries.is_empty() }
 
@@ -60,6 +71,7 @@ claim never uses user.any_editor except [session.open_editor]
 // Edits a display panel's binary init table as text.
 data Options {
   dictionary: cli.File?,  // the names of the panel's commands, and their fields
+  loader: cli.File?,      // your loader's bytes and limits, if they aren't the usual ones
   comments: cli.File?,    // keep your comments in this file, since a table can't hold them
   draft: cli.File?,       // take the text from this file, and don't open an editor
   command: Command,
@@ -72,6 +84,7 @@ type Command =
 
 Options is cli.Cli {
   dictionary as "-d --dictionary FILE",
+  loader as "-l --loader FILE",
   comments as "-c --comments FILE",
   draft as "--from FILE",
   command as "COMMAND"
@@ -79,6 +92,7 @@ Options is cli.Cli {
 
 fn run(options: Options) {
   dictionary = storage.read_dictionary(options.dictionary?.path())
+  loader = storage.read_loader(options.loader?.path())
   kept = if options.comments is some(file) {
     some(storage.open_comments(file.path(), dictionary))
   } else {
@@ -87,10 +101,10 @@ fn run(options: Options) {
 
   draft = options.draft?.path()
   match options.command {
-    :edit(file) => edit_table(storage.open_table(file.path()), kept, dictionary, draft)
-    :new(file) => edit_table(storage.new_table(file.path()), kept, dictionary, draft)
+    :edit(file) => edit_table(storage.open_table(file.path(), loader), kept, dictionary, draft)
+    :new(file) => edit_table(storage.new_table(file.path(), loader), kept, dictionary, draft)
     :show(file) => {
-      text = session.text_of(storage.open_table(file.path()), kept, dictionary)
+      text = session.text_of(storage.open_table(file.path(), loader), kept, dictionary)
       io.with_stdout(add => add(text))
     }
   }

@@ -855,3 +855,45 @@ test "two drafts at once act as if one was saved after the other" with scenarios
     )
   })
 }
+
+// ## Other loaders
+
+const framed_loader = "marker 0x7e\nend 0x7c\nescape 0x7d\nescape_by xor 0x20\n"
+
+test "a table is made, shown and edited with its loader's bytes" with scenarios {
+  with_tool(() => {
+    write_file("rom.loader", framed_loader)
+    write_file("draft.txt", "0x51 7e ff\n")
+    expect run_command("new t.bin --from draft.txt -l rom.loader").stdout == "saved t.bin\n"
+    expect read_file_bytes("t.bin") == [0x51, 0x02, 0x7d, 0x5e, 0xff, 0x7c, 0x57]
+    expect run_command("show t.bin --loader rom.loader").stdout == "0x51      7e ff\n"
+    expect run_command("show t.bin") == refusal(
+      "t.bin isn't a valid table: at offset 7, the table stops before its end byte and checksum"
+    )
+
+    tool = start_command("edit t.bin -l rom.loader")
+    close_editor("delay 5\n")
+    expect outcome(tool) == CommandResult { stdout: "saved t.bin\n" }
+    expect read_file_bytes("t.bin") == [0x7e, 0x00, 0x05, 0x7c, 0x01]
+  })
+}
+
+test "a bad description is refused, with nothing written and no editor opened" with scenarios {
+  command = each("show panel.bin", "edit panel.bin", "new n.bin", "new n.bin --from one.txt")
+  (file, message) = each(
+    ("none.loader", "none.loader: no such file or folder"),
+    ("typo.loader", "typo.loader:2: `makrer` isn't a setting"),
+    (
+      "clash.loader",
+      "clash.loader: by `escape_by`, the escaped form of `end` would end in the `marker` byte",
+    ),
+  )
+  with_tool(() => {
+    write_file("one.txt", "0x11\n")
+    write_file("typo.loader", "# mine\nmakrer 0x7e\n")
+    write_file("clash.loader", "marker 0xde\n")
+    before = all_files()
+    expect run_command("{command} -l {file} -c panel.txt") == refusal(message)
+    expect all_files() == before
+  })
+}

@@ -5,11 +5,12 @@ pub module
 import codec
 import file_changes
 import io
-import /src/codec/description { standard_loader }
+import /src/codec/description { Loader, standard_loader }
 import /src/codec/init_table { Entry }
 import /src/dictionary/dictionary { Dictionary }
 import /src/dictionary/line_endings { with_line_feeds }
 import /src/listing/comments
+import ./loader_file
 
 const new_file_mode = 0o666  // The umask applies, as it does to any file that an editor creates.
 
@@ -24,11 +25,10 @@ pub data NotSaved { reason: Text, draft: Path? = none, editors_draft: Path? = no
 pub type OpenTable {
   pub readonly path: Path,
   snapshot: file_changes.Snapshot,
+  pub readonly loader: Loader,
   pub readonly entries: List<Entry>,
 }
-  claim if @snapshot.bytes is some(bytes) {
-    bytes == init_table.table_bytes(@entries, standard_loader)
-  }
+  claim if @snapshot.bytes is some(bytes) { bytes == init_table.table_bytes(@entries, @loader) }
   claim if @snapshot.bytes is none { @entries.is_empty() }
 
 // The file that keeps a table's comments, as it was when it was read. A missing one is empty.
@@ -53,24 +53,38 @@ pub fn read_dictionary(file: Path?) -> Dictionary fails BadInput {
   }
 }
 
-pub fn open_table(path: Path) -> OpenTable fails BadInput {
+pub fn read_loader(file: Path?) -> Loader fails BadInput {
+  claim if file is none { succeeds and result == standard_loader }
+  claim if succeeds and file is some(named) {
+    last io.read_text(path, _) returned text and path == named and result == loader_file.parse(text)
+  }
+
+  path = file else return standard_loader
+  text = io.read_text(path) catch e { fail BadInput { message: "{e.unquoted()}" } }
+  loader_file.parse(text) catch e {
+    line = if e.line_number is some(number) { ":{number}" } else { "" }
+    fail BadInput { message: "{path}{line}: {e.message}" }
+  }
+}
+
+pub fn open_table(path: Path, loader: Loader) -> OpenTable fails BadInput {
   // Otherwise a table that's already empty couldn't be left so.
   claim if succeeds { not result.is_new() }
 
   snapshot = read_snapshot(path)
   bytes = snapshot.bytes else fail BadInput { message: "{path}: no such file or folder" }
-  entries = init_table.decode(bytes) catch e {
+  entries = init_table.decode(bytes, loader) catch e {
     fail BadInput { message: "{path} isn't a valid table: {e}" }
   }
 
-  OpenTable { path, snapshot, entries }
+  OpenTable { path, snapshot, loader, entries }
 }
 
 // Nothing is created until the table is saved.
-pub fn new_table(path: Path) -> OpenTable fails BadInput {
+pub fn new_table(path: Path, loader: Loader) -> OpenTable fails BadInput {
   snapshot = read_snapshot(path)
   if snapshot.bytes is not none { fail BadInput { message: "{path} already exists" } }
-  OpenTable { path, snapshot, entries: [] }
+  OpenTable { path, snapshot, loader, entries: [] }
 }
 
 fn read_snapshot(path: Path) -> file_changes.Snapshot fails BadInput {
@@ -84,15 +98,13 @@ pub fn OpenTable.holds(self, entries: [Entry]) -> Bool { not @is_new() and @entr
 // An editor can stay open for hours, so this refuses to overwrite a change made meanwhile.
 pub fn OpenTable.save(self, entries: [Entry]) fails NotSaved {
   claim before file_changes.Snapshot.replace_if_unchanged(seen, path, written) {
-    seen == @snapshot
-      and path == @path
-      and written == init_table.table_bytes(entries, standard_loader)
+    seen == @snapshot and path == @path and written == init_table.table_bytes(entries, @loader)
   }
 
   claim if succeeds { file_changes.Snapshot.replace_if_unchanged returned _ }
   claim never uses files except [files.read, file_changes.Snapshot.replace_if_unchanged]
 
-  bytes = init_table.encode(entries)
+  bytes = init_table.encode(entries, @loader)
   @snapshot.replace_if_unchanged(@path, bytes, new_file_mode) catch e {
     if e.reason is :changed { fail @changed_meanwhile() }
 
@@ -114,7 +126,7 @@ pub fn OpenTable.keep(self) fails NotSaved {
   claim if succeeds {
     last io.read(path, _) returned bytes
       and path == @path
-      and bytes == init_table.table_bytes(@entries, standard_loader)
+      and bytes == init_table.table_bytes(@entries, @loader)
   }
 
   claim never uses files except [files.read, io.sync, io.sync_parent]

@@ -1,4 +1,6 @@
-// The kinds of word in a dictionary.
+// The kinds of word in a dictionary. A loader's description has the same hex numbers.
+
+pub module
 
 // What's wrong with a line.
 pub data Mistake { message: Text }

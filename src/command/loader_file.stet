@@ -1,0 +1,68 @@
+// The engineer's description of their loader, with one setting to a line.
+//
+//   marker 0x7e  # a comment
+//   escape_by xor 0x20
+import /src/codec/description { Clash, Loader, Settings }
+import /src/dictionary/line_endings { with_line_feeds }
+import /src/dictionary/words
+
+// Settings that clash have no one line.
+pub data BadDescription { line_number: Int?, message: Text }
+
+table Setting | form: Str {
+  marker      | "`marker B`, with B from 0 to 255"
+  end         | "`end B`, with B from 0 to 255"
+  escape      | "`escape B`, with B from 0 to 255"
+  escape_by   | "`escape_by minus B` or `escape_by xor B`, with B from 0 to 255"
+}
+
+pub fn parse(text: Str) -> Loader fails BadDescription {
+  var settings = Settings {}, set_on = Map<Setting, Int>()
+  for index, line in with_line_feeds(text).lines() {
+    line_number = index + 1
+    line_words = line.cut('#').0.words().list()
+    name = line_words.first() else continue
+    setting = Setting.from_name(name)
+      else fail BadDescription { line_number, message: "`{name}` isn't a setting" }
+    if set_on.get(setting) is some(earlier) {
+      fail BadDescription { line_number, message: "`{name}` is already set on line {earlier}" }
+    }
+
+    set_on[setting] = line_number
+    settings = with_setting(settings, setting, line_words[1..])
+      else fail BadDescription { line_number, message: "expected {setting.form}" }
+  }
+
+  if settings.clash() is some(clash) {
+    fail BadDescription { line_number: none, message: explain(clash) }
+  }
+
+  settings
+}
+
+// Returns none if the values are malformed or out of range.
+fn with_setting(settings: Settings, setting: Setting, values: [Str]) -> Settings? {
+  var changed = settings
+  match (setting, values) {
+    (:marker, [word]) => changed.marker = try byte(word)
+    (:end, [word]) => changed.end = try byte(word)
+    (:escape, [word]) => changed.escape = try byte(word)
+    (:escape_by, ["minus", word]) => changed.escape_by = :minus(try byte(word))
+    (:escape_by, ["xor", word]) => changed.escape_by = :xor(try byte(word))
+    else => return none
+  }
+
+  changed
+}
+
+fn number(word: Str) -> u64? { words.parse_hex(word) else word.to_u64() }
+
+fn byte(word: Str) -> u8? { u8.of(try number(word)) }
+
+fn explain(clash: Clash) -> Text {
+  match clash {
+    :same_byte(one, other) => "`{one.name}` and `{other.name}` are the same byte"
+    :escapes_to_reserved(escaped, follower) =>
+      "by `escape_by`, the escaped form of `{escaped.name}` would end in the `{follower.name}` byte"
+  }
+}
