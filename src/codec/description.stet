@@ -7,11 +7,14 @@ must not panic
 // How to get the byte that follows the escape byte from the value that it stands for.
 pub type EscapeBy = minus(u8) | xor(u8)
 
+pub type Checksum = sum | xor | crc8
+
 pub data Settings {
   marker: u8 = 0xff,
   end: u8 = 0xfe,
   escape: u8 = 0xfd,
   escape_by: EscapeBy = :minus(0x20),
+  checksum: Checksum = :sum,
 }
 
 // Settings under which a table can be read in only one way.

@@ -12,6 +12,7 @@ pub module
 
 must not panic
 
+import ./checksums { checksum, checksum_of }
 import ./description { Loader, standard_loader }
 
 pub const max_delay_ms = 65_535
@@ -43,21 +44,9 @@ pub spec fn entries_bytes(entries: [Entry], loader: Loader) -> List<u8> {
   entries.flat_map(entry => entry_bytes(entry, loader))
 }
 
-pub spec fn checksum_of(bytes: [u8]) -> u8 { u8((256 - bytes.sum() % 256) % 256) }
-
 pub spec fn table_bytes(entries: [Entry], loader: Loader) -> List<u8> {
   covered = entries_bytes(entries, loader) + [loader.end]
-  covered + escaped(checksum_of(covered), loader)
-}
-
-// Returns the byte that brings the sum of `bytes` to a multiple of 256.
-fn checksum(bytes: [u8]) -> u8 {
-  claim result == checksum_of(bytes)
-
-  var remainder = u8(0)
-  for byte in bytes { remainder = remainder -% byte }
-
-  remainder
+  covered + escaped(checksum_of(covered, loader.checksum), loader)
 }
 
 // ## Writing
@@ -73,7 +62,7 @@ pub fn encode(entries: [Entry], loader: Loader = standard_loader) -> List<u8> {
   }
 
   out.push(loader.end)
-  put_escaped(edit out, checksum(out), loader)
+  put_escaped(edit out, checksum(out, loader.checksum), loader)
   out
 }
 
@@ -175,7 +164,7 @@ pub fn decode(input: [u8], loader: Loader = standard_loader) -> List<Entry> fail
 
   reader.rest = reader.rest[1..]
   checksum_at = reader.offset()
-  expected = checksum(input[..input.size - reader.rest.size])
+  expected = checksum(input[..input.size - reader.rest.size], loader.checksum)
   stored = reader.byte()
   if stored != expected {
     fail Damaged { offset: checksum_at, damage: :wrong_checksum(stored, expected) }

@@ -61,6 +61,15 @@ test "just a loader's own reserved bytes are escaped, in its own way" {
   expect encode([:command(0x11, [])], Settings { marker: 0x00 }) == [0x11, 0xfd, 0xe0, 0xfe, 0x14]
 }
 
+test "a checksum covers the stored bytes and the end byte, and is escaped like any value" {
+  by_xor: Loader = Settings { ..framed, checksum: :xor }
+  expect encode([:command(0x7e, [])], by_xor) == [0x7d, 0x5e, 0x00, 0x7c, 0x5f]
+  expect encode([:command(0x02, [])], by_xor) == [0x02, 0x00, 0x7c, 0x7d, 0x5e]
+  expect encode([], Settings { end: 0x01, checksum: :crc8 }) == [0x01, 0x07]
+  expect damage_in([0x7c, 0x84], by_xor)
+    == "at offset 1, the checksum is 84, but the bytes call for 7c"
+}
+
 test "damage is judged by the loader's own bytes" {
   expect damage_in([0x01, 0x01, 0x7e], framed) == "at offset 2, the reserved byte 7e isn't escaped"
   expect damage_in([0x01, 0x01, 0x7d, 0xdf], framed) == "at offset 2, 7d df isn't an escape"

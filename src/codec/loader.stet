@@ -1,5 +1,6 @@
 // What a device's loader makes of any table that `encode` writes for it. This model of the loader
 // shares only its settings with the codec, so a slip there breaks a proof here.
+import ./checksums { checksum_of }
 import ./description { Loader }
 import ./init_table { Entry, encode, entries_bytes, entry_bytes, escaped, payload_bytes }
 
@@ -42,12 +43,41 @@ spec fn unescaped(bytes: [u8], loader: Loader) -> [Int] {
   }
 }
 
+spec fn is_checksum(value: Int, covered: [u8], loader: Loader) -> Bool {
+  match loader.checksum {
+    :sum => (covered.sum() + value) % 256 == 0
+    :xor => value == parity(covered)
+    :crc8 => value == crc_register(covered)
+  }
+}
+
+spec fn parity(bytes: [u8]) -> u8 {
+  last = bytes.last() else return 0
+  last ^ parity(bytes[..bytes.size - 1])
+}
+
+spec fn crc_register(bytes: [u8]) -> u8 {
+  last = bytes.last() else return 0
+  shift_in(crc_register(bytes[..bytes.size - 1]), last)
+}
+
+// The register takes a bit at a time, highest first, and has its taps at x^2 + x + 1.
+fn shift_in(register: u8, byte: u8) -> u8 {
+  var shifted = register
+  for bit in 0..8 {
+    feedback = ((shifted >> 7) ^ (byte >> (7 - bit))) & 1
+    shifted = (shifted <<% 1) ^ (feedback << 2) ^ (feedback << 1) ^ feedback
+  }
+
+  shifted
+}
+
 spec fn has_matching_checksum(bytes: [u8], loader: Loader) -> Bool {
   end = bytes.find_where(byte => byte == loader.end) else return false
   stored = bytes[end + 1..]
   stored.size > 0
     and after_value(stored, loader).size == 0
-    and (bytes[..end + 1].sum() + first_value(stored, loader)) % 256 == 0
+    and is_checksum(first_value(stored, loader), bytes[..end + 1], loader)
 }
 
 // ## What the engineer wrote
@@ -72,7 +102,7 @@ pub proof fn loader_sees_just_the_delays_written(entries: [Entry], loader: Loade
   claim delays_scanned(encode(entries, loader), loader) == entries.flat_map(delays_written)
   claim every ms in delays_scanned(encode(entries, loader), loader) { 1 <= ms <= 65_535 }
 
-  spec checksum = init_table.checksum_of(entries_bytes(entries, loader) + [loader.end])
+  spec checksum = checksum_of(entries_bytes(entries, loader) + [loader.end], loader.checksum)
   scan_entries(entries, [loader.end] + escaped(checksum, loader), loader)
   delays_are_in_range(entries)
 }
@@ -83,7 +113,7 @@ pub proof fn loader_reads_the_values_written(entries: [Entry], loader: Loader) {
     unescaped(encode(entries, loader), loader)
   )
 
-  spec checksum = init_table.checksum_of(entries_bytes(entries, loader) + [loader.end])
+  spec checksum = checksum_of(entries_bytes(entries, loader) + [loader.end], loader.checksum)
   unescape_entries(entries, [loader.end] + escaped(checksum, loader), loader)
 }
 

@@ -2,7 +2,7 @@
 //
 //   marker 0x7e  # a comment
 //   escape_by xor 0x20
-import /src/codec/description { Clash, Loader, Settings }
+import /src/codec/description { Checksum, Clash, Loader, Settings }
 import /src/dictionary/line_endings { with_line_feeds }
 import /src/dictionary/words
 
@@ -14,6 +14,7 @@ table Setting | form: Str {
   end         | "`end B`, with B from 0 to 255"
   escape      | "`escape B`, with B from 0 to 255"
   escape_by   | "`escape_by minus B` or `escape_by xor B`, with B from 0 to 255"
+  checksum    | "`checksum sum`, `checksum xor` or `checksum crc8`"
 }
 
 pub fn parse(text: Str) -> Loader fails BadDescription {
@@ -49,6 +50,7 @@ fn with_setting(settings: Settings, setting: Setting, values: [Str]) -> Settings
     (:escape, [word]) => changed.escape = try byte(word)
     (:escape_by, ["minus", word]) => changed.escape_by = :minus(try byte(word))
     (:escape_by, ["xor", word]) => changed.escape_by = :xor(try byte(word))
+    (:checksum, [word]) => changed.checksum = try Checksum.from_name(word)
     else => return none
   }
 

@@ -34,6 +34,13 @@ test "a malformed or out-of-range setting is refused" {
 
 expect mistake_in("escape_by plus 1").starts_with("1: expected `escape_by minus B` or")
 
+test "a checksum is one of three" {
+  expect parse("checksum sum") == standard_loader
+  expect parse("checksum xor").checksum == :xor and parse("checksum crc8").checksum == :crc8
+  expect mistake_in("checksum {each("", "crc16", "SUM", "xor 1")}")
+    == "1: expected `checksum sum`, `checksum xor` or `checksum crc8`"
+}
+
 test "settings that clash are named" {
   expect mistake_in("end 0xff") == "`marker` and `end` are the same byte"
   expect mistake_in("escape 255") == "`marker` and `escape` are the same byte"
