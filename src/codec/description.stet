@@ -4,6 +4,19 @@ pub module
 
 must not panic
 
+// No loader takes more than these.
+pub const max_delay_ms = 65_535
+pub const max_payload_size = 255
+
+pub type DelayMs = Int where 1 <= it <= max_delay_ms
+pub type DelayUnit = Int where 1 <= it <= 1000
+
+pub table DelayBytes | max_count: Int {
+  one                | 255
+  two_big            | 65_535
+  two_little         | 65_535
+}
+
 // How to get the byte that follows the escape byte from the value that it stands for.
 pub type EscapeBy = minus(u8) | xor(u8)
 
@@ -14,17 +27,24 @@ pub data Settings {
   end: u8 = 0xfe,
   escape: u8 = 0xfd,
   escape_by: EscapeBy = :minus(0x20),
+  delay_bytes: DelayBytes = :two_big,
+  delay_unit: DelayUnit = 1,
+  max_delay: DelayMs? = none,
+  max_payload: u8 = max_payload_size,
   checksum: Checksum = :sum,
 }
 
-// Settings under which a table can be read in only one way.
+// Settings under which a table can be read in only one way, and every allowed delay can be stored.
 pub type Loader = Settings where it.clash() is none
 
 pub const standard_loader: Loader = Settings {}
 
 pub type Role = marker | end | escape
 
-pub type Clash = same_byte(Role, Role) | escapes_to_reserved(escaped: Role, follower: Role)
+pub type Clash =
+  | same_byte(Role, Role)
+  | escapes_to_reserved(escaped: Role, follower: Role)
+  | max_delay_out_of_range
 
 pub fn Settings.clash(self) -> Clash? {
   if @marker == @end { return :same_byte(:marker, :end) }
@@ -33,6 +53,10 @@ pub fn Settings.clash(self) -> Clash? {
   if @role_of(@follower(@marker)) is some(role) { return :escapes_to_reserved(:marker, role) }
   if @role_of(@follower(@end)) is some(role) { return :escapes_to_reserved(:end, role) }
   if @role_of(@follower(@escape)) is some(role) { return :escapes_to_reserved(:escape, role) }
+  if not (@delay_unit <= @longest_delay() <= @longest_storable_delay()) {
+    return :max_delay_out_of_range
+  }
+
   none
 }
 
@@ -61,4 +85,10 @@ pub fn Settings.escaped_value(self, follower: u8) -> u8 {
     :minus(offset) => follower +% offset
     :xor(mask) => follower ^ mask
   }
+}
+
+pub fn Settings.longest_delay(self) -> Int { @max_delay else @longest_storable_delay() }
+
+pub fn Settings.longest_storable_delay(self) -> Int {
+  min(@delay_bytes.max_count * @delay_unit, max_delay_ms)
 }

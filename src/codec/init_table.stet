@@ -1,7 +1,7 @@
 // The binary init table, as the device's loader reads it.
 //
 //   command   CODE LENGTH PAYLOAD...
-//   delay     MARKER HIGH LOW           a wait in milliseconds
+//   delay     MARKER COUNT              a wait in the loader's units, in one byte or two
 //   end       END CHECKSUM
 //
 // The marker, the end byte and the escape byte are reserved. Anywhere else in a table, each is
@@ -13,16 +13,23 @@ pub module
 must not panic
 
 import ./checksums { checksum, checksum_of }
-import ./description { Loader, standard_loader }
+import ./description { DelayMs, Loader, max_payload_size, standard_loader }
 
-pub const max_delay_ms = 65_535
-pub const max_payload_size = 255
-
-pub type DelayMs = Int where 1 <= it <= max_delay_ms
 pub type Payload = List<u8> where it.size <= max_payload_size
 pub type Entry = command(code: u8, payload: Payload) | delay(DelayMs)
 
 // ## The format
+
+pub spec fn is_allowed(entry: Entry, loader: Loader) -> Bool {
+  match entry {
+    :command(_, payload) => payload.size <= loader.max_payload
+    :delay(ms) => ms <= loader.longest_delay() and ms % loader.delay_unit == 0
+  }
+}
+
+pub spec fn can_store(entries: [Entry], loader: Loader) -> Bool {
+  every entry in entries { is_allowed(entry, loader) }
+}
 
 pub spec fn escaped(byte: u8, loader: Loader) -> List<u8> {
   if loader.is_reserved(byte) { [loader.escape, loader.follower(byte)] } else { [byte] }
@@ -32,11 +39,21 @@ pub spec fn payload_bytes(payload: [u8], loader: Loader) -> List<u8> {
   payload.flat_map(byte => escaped(byte, loader))
 }
 
+pub spec fn count_bytes(count: u16, loader: Loader) -> List<u8> {
+  high = escaped(u8(count / 256), loader)
+  low = escaped(u8(count % 256), loader)
+  match loader.delay_bytes {
+    :one => low
+    :two_big => high + low
+    :two_little => low + high
+  }
+}
+
 pub spec fn entry_bytes(entry: Entry, loader: Loader) -> List<u8> {
   match entry {
     :command(code, payload) =>
       escaped(code, loader) + escaped(u8(payload.size), loader) + payload_bytes(payload, loader)
-    :delay(ms) => [loader.marker] + escaped(u8(ms / 256), loader) + escaped(u8(ms % 256), loader)
+    :delay(ms) => [loader.marker] + count_bytes(u16(ms / loader.delay_unit), loader)
   }
 }
 
@@ -49,9 +66,14 @@ pub spec fn table_bytes(entries: [Entry], loader: Loader) -> List<u8> {
   covered + escaped(checksum_of(covered, loader.checksum), loader)
 }
 
+pub spec fn is_table_of(bytes: [u8], entries: [Entry], loader: Loader) -> Bool {
+  can_store(entries, loader) and bytes == table_bytes(entries, loader)
+}
+
 // ## Writing
 
 pub fn encode(entries: [Entry], loader: Loader = standard_loader) -> List<u8> {
+  proved require can_store(entries, loader)
   claim result == table_bytes(entries, loader)
 
   var out = List<u8>()
@@ -82,10 +104,17 @@ fn put_entry(edit out: List<u8>, entry: Entry, loader: Loader) {
     }
     :delay(ms) => {
       out.push(loader.marker)
-      put_escaped(edit out, u8(ms / 256), loader)
-      put_escaped(edit out, u8(ms % 256), loader)
+      put_count(edit out, u16(ms / loader.delay_unit), loader)
     }
   }
+}
+
+fn put_count(edit out: List<u8>, count: u16, loader: Loader) {
+  claim out == old out + count_bytes(count, loader)
+
+  if loader.delay_bytes is :two_big { put_escaped(edit out, u8(count / 256), loader) }
+  put_escaped(edit out, u8(count % 256), loader)
+  if loader.delay_bytes is :two_little { put_escaped(edit out, u8(count / 256), loader) }
 }
 
 fn put_escaped(edit out: List<u8>, byte: u8, loader: Loader) {
@@ -106,6 +135,8 @@ pub type Damage =
   | unescaped(u8)
   | bad_escape(escape: u8, follower: u8)
   | zero_delay
+  | long_delay(ms: Int, limit: Int)
+  | long_payload(size: u8, limit: u8)
   | wrong_checksum(stored: u8, expected: u8)
   | trailing_bytes
 
@@ -118,6 +149,9 @@ Damaged is Shown {
       :unescaped(byte) => "the reserved byte {byte.hex(2)} isn't escaped"
       :bad_escape(escape, follower) => "{escape.hex(2)} {follower.hex(2)} isn't an escape"
       :zero_delay => "a delay is 0 ms"
+      :long_delay(ms, limit) => "a delay is {ms} ms, and the loader's maximum is {limit}"
+      :long_payload(size, limit) =>
+        "a payload's length is {size}, and the loader's maximum is {limit}"
       :wrong_checksum(stored, expected) =>
         "the checksum is {stored.hex(2)}, but the bytes call for {expected.hex(2)}"
       :trailing_bytes => "there are more bytes after the checksum"
@@ -130,22 +164,23 @@ Damaged is Shown {
 // Accepts exactly the tables that `encode` can write. Taking any other spelling of a table would
 // mean that an unchanged one was saved with different bytes.
 pub fn decode(input: [u8], loader: Loader = standard_loader) -> List<Entry> fails Damaged {
-  claim if succeeds { input == table_bytes(result, loader) }
+  claim if succeeds { is_table_of(input, result, loader) }
   claim every entries: List<Entry> {
-    if input == table_bytes(entries, loader) { succeeds and result == entries }
+    if is_table_of(input, entries, loader) { succeeds and result == entries }
   }
 
   var reader = Reader { rest: input, input_size: input.size, loader }, found = List<Entry>()
   while reader.rest.first() != loader.end {
+    invariant reader.loader == loader and can_store(found, loader)
     invariant input == entries_bytes(found, loader) + reader.rest
     invariant every entries: List<Entry> {
-      if input == table_bytes(entries, loader) {
+      if is_table_of(input, entries, loader) {
         found.size <= entries.size and found == entries[..found.size]
       }
     }
 
     prove every entries: List<Entry> {
-      if input == table_bytes(entries, loader) {
+      if is_table_of(input, entries, loader) {
         found.size < entries.size
           and reader.rest.starts_with(entry_bytes(entries[found.size], loader))
       }
@@ -157,7 +192,7 @@ pub fn decode(input: [u8], loader: Loader = standard_loader) -> List<Entry> fail
   }
 
   prove every entries: List<Entry> {
-    if input == table_bytes(entries, loader) { found == entries }
+    if is_table_of(input, entries, loader) { found == entries }
   } by {
     what_follows(entries, found.size, reader.rest, loader)
   }
@@ -200,23 +235,50 @@ fn Reader.offset(self) -> Int { @input_size - @rest.size }
 fn Reader.damaged(self, damage: Damage) -> Damaged { Damaged { offset: @offset(), damage } }
 
 fn Reader.entry(edit self) -> Entry fails Damaged {
-  claim if succeeds { old @rest == entry_bytes(result, @loader) + @rest }
-  claim every entry: Entry {
-    if (old @rest).starts_with(entry_bytes(entry, @loader)) { succeeds and result == entry }
+  claim if succeeds {
+    is_allowed(result, @loader) and old @rest == entry_bytes(result, @loader) + @rest
   }
 
+  claim every entry: Entry {
+    if is_allowed(entry, @loader) and (old @rest).starts_with(entry_bytes(entry, @loader)) {
+      succeeds and result == entry
+    }
+  }
+
+  offset = @offset()
   if @rest.first() == @loader.marker {
-    start = @offset()
     @rest = @rest[1..]
-    high = @byte()
-    low = @byte()
-    ms = DelayMs.of(Int(high) * 256 + low) else fail Damaged { offset: start, damage: :zero_delay }
+    ms = Int(@count()) * @loader.delay_unit
+    limit = @loader.longest_delay()
+    if ms == 0 { fail Damaged { offset, damage: :zero_delay } }
+    if ms > limit { fail Damaged { offset, damage: :long_delay(ms, limit) } }
     return :delay(ms)
   }
 
   code = @byte()
   length = @byte()
+  if length > @loader.max_payload {
+    fail Damaged { offset, damage: :long_payload(length, @loader.max_payload) }
+  }
+
   :command(code, @payload(length))
+}
+
+fn Reader.count(edit self) -> u16 fails Damaged {
+  claim if succeeds { old @rest == count_bytes(result, @loader) + @rest }
+  claim every count: u16 {
+    if count <= @loader.delay_bytes.max_count
+        and (old @rest).starts_with(count_bytes(count, @loader)) {
+      succeeds and result == count
+    }
+  }
+
+  first = u16(@byte())
+  match @loader.delay_bytes {
+    :one => first
+    :two_big => first * 256 + @byte()
+    :two_little => u16(@byte()) * 256 + first
+  }
 }
 
 fn Reader.payload(edit self, length: u8) -> Payload fails Damaged {
@@ -268,6 +330,8 @@ fn Reader.byte(edit self) -> u8 fails Damaged {
 // ## Round trips
 
 pub proof fn decoding_undoes_encoding(entries: List<Entry>, loader: Loader) {
+  require can_store(entries, loader)
+
   claim decode(encode(entries, loader), loader) == entries
 }
 

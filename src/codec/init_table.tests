@@ -75,6 +75,34 @@ test "damage is judged by the loader's own bytes" {
   expect damage_in([0x01, 0x01, 0x7d, 0xdf], framed) == "at offset 2, 7d df isn't an escape"
 }
 
-test "a table reads back under any loader" (entries: List<Entry>, loader: Loader) {
+test "a delay is stored as a count of units, in the loader's bytes" {
+  expect encode([:delay(3000)], Settings { delay_unit: 10 }).starts_with([0xff, 0x01, 0x2c, 0xfe])
+  expect encode([:delay(511)], Settings { delay_bytes: :two_little })
+    .starts_with([0xff, 0xfd, 0xdf, 0x01, 0xfe])
+  expect encode([:delay(120)], Settings { delay_bytes: :one, delay_unit: 5 })
+    .starts_with([0xff, 24, 0xfe])
+}
+
+test "a stored delay or payload that's over its limit is damage" {
+  stored = encode([:command(0x11, []), :delay(66), :command(0x2a, [1, 2])])
+  expect damage_in(stored, Settings { max_delay: 66, max_payload: 2 }) == "none"
+  expect damage_in(stored, Settings { max_delay: 65 })
+    == "at offset 2, a delay is 66 ms, and the loader's maximum is 65"
+  expect damage_in(stored, Settings { delay_unit: 1000 })
+    == "at offset 2, a delay is 66000 ms, and the loader's maximum is 65535"
+  expect damage_in(stored, Settings { max_payload: 1 })
+    == "at offset 5, a payload's length is 2, and the loader's maximum is 1"
+}
+
+// Makes any entry into one that the loader allows.
+fn within_limits(entry: Entry, loader: Loader) -> Entry {
+  match entry {
+    :command(code, payload) => :command(code, payload.first_items(loader.max_payload))
+    :delay(n) => :delay((n % (loader.longest_delay() / loader.delay_unit) + 1) * loader.delay_unit)
+  }
+}
+
+test "a table reads back under any loader" (drawn: List<Entry>, loader: Loader) {
+  entries = drawn.map(entry => within_limits(entry, loader))
   expect decode(encode(entries, loader), loader) == entries
 }

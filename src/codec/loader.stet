@@ -2,7 +2,10 @@
 // shares only its settings with the codec, so a slip there breaks a proof here.
 import ./checksums { checksum_of }
 import ./description { Loader }
-import ./init_table { Entry, encode, entries_bytes, entry_bytes, escaped, payload_bytes }
+import ./init_table {
+  Entry, can_store, count_bytes, encode, entries_bytes, entry_bytes, escaped, is_allowed,
+  payload_bytes,
+}
 
 // ## The loader
 
@@ -24,13 +27,22 @@ spec fn after_value(bytes: [u8], loader: Loader) -> [u8] {
   if bytes[0] == loader.escape and bytes.size >= 2 { bytes[2..] } else { bytes[1..] }
 }
 
+spec fn first_count(bytes: [u8], loader: Loader) -> Int {
+  first = first_value(bytes, loader)
+  second = first_value(after_value(bytes, loader), loader)
+  match loader.delay_bytes {
+    :one => first
+    :two_big => first * 256 + second
+    :two_little => second * 256 + first
+  }
+}
+
 // The worst case is a loader that takes every marker for a delay, wherever in the file it is.
 spec fn delays_scanned(bytes: [u8], loader: Loader) -> [Int] {
   if bytes.size == 0 { return [] }
   rest = bytes[1..]
   if bytes[0] != loader.marker { return delays_scanned(rest, loader) }
-  [first_value(rest, loader) * 256 + first_value(after_value(rest, loader), loader)]
-    + delays_scanned(rest, loader)
+  [first_count(rest, loader) * loader.delay_unit] + delays_scanned(rest, loader)
 }
 
 spec fn unescaped(bytes: [u8], loader: Loader) -> [Int] {
@@ -80,6 +92,10 @@ spec fn has_matching_checksum(bytes: [u8], loader: Loader) -> Bool {
     and is_checksum(first_value(stored, loader), bytes[..end + 1], loader)
 }
 
+spec fn is_in_range(ms: Int, loader: Loader) -> Bool {
+  loader.delay_unit <= ms <= (loader.max_delay else 65_535) and ms <= 65_535
+}
+
 // ## What the engineer wrote
 
 spec fn delays_written(entry: Entry) -> [Int] {
@@ -92,23 +108,35 @@ spec fn delays_written(entry: Entry) -> [Int] {
 spec fn values_written(entry: Entry, loader: Loader) -> [Int] {
   match entry {
     :command(code, payload) => [Int(code), payload.size] + payload.map(byte => Int(byte))
-    :delay(ms) => [Int(loader.marker), ms / 256, ms % 256]
+    :delay(ms) => [Int(loader.marker)] + count_values(ms / loader.delay_unit, loader)
+  }
+}
+
+spec fn count_values(count: Int, loader: Loader) -> [Int] {
+  match loader.delay_bytes {
+    :one => [count]
+    :two_big => [count / 256, count % 256]
+    :two_little => [count % 256, count / 256]
   }
 }
 
 // ## The rules
 
 pub proof fn loader_sees_just_the_delays_written(entries: [Entry], loader: Loader) {
+  require can_store(entries, loader)
+
   claim delays_scanned(encode(entries, loader), loader) == entries.flat_map(delays_written)
-  claim every ms in delays_scanned(encode(entries, loader), loader) { 1 <= ms <= 65_535 }
+  claim every ms in delays_scanned(encode(entries, loader), loader) { is_in_range(ms, loader) }
 
   spec checksum = checksum_of(entries_bytes(entries, loader) + [loader.end], loader.checksum)
   scan_entries(entries, [loader.end] + escaped(checksum, loader), loader)
-  delays_are_in_range(entries)
+  delays_are_in_range(entries, loader)
 }
 
 // Each command arrives as its code, its payload's length and its payload.
 pub proof fn loader_reads_the_values_written(entries: [Entry], loader: Loader) {
+  require can_store(entries, loader)
+
   claim (entries.flat_map(entry => values_written(entry, loader)) + [Int(loader.end)]).is_prefix_of(
     unescaped(encode(entries, loader), loader)
   )
@@ -118,6 +146,8 @@ pub proof fn loader_reads_the_values_written(entries: [Entry], loader: Loader) {
 }
 
 pub proof fn checksum_matches(entries: [Entry], loader: Loader) {
+  require can_store(entries, loader)
+
   claim has_matching_checksum(encode(entries, loader), loader)
 
   no_early_end(entries, loader)
@@ -140,8 +170,10 @@ proof fn no_early_end(entries: [Entry], loader: Loader) {
   }
 }
 
-proof fn delays_are_in_range(entries: [Entry]) {
-  claim every ms in entries.flat_map(delays_written) { 1 <= ms <= 65_535 }
+proof fn delays_are_in_range(entries: [Entry], loader: Loader) {
+  require can_store(entries, loader)
+
+  claim every ms in entries.flat_map(delays_written) { is_in_range(ms, loader) }
 }
 
 proof fn scan_past(skipped: [u8], rest: [u8], loader: Loader) {
@@ -158,7 +190,24 @@ proof fn read_value(byte: u8, rest: [u8], loader: Loader) {
   claim unescaped(escaped(byte, loader) + rest, loader) == [Int(byte)] + unescaped(rest, loader)
 }
 
+proof fn read_count(count: u16, rest: [u8], loader: Loader) {
+  require count <= loader.delay_bytes.max_count
+
+  claim first_count(count_bytes(count, loader) + rest, loader) == count
+  claim unescaped(count_bytes(count, loader) + rest, loader)
+    == count_values(count, loader) + unescaped(rest, loader)
+
+  spec high = u8(count / 256)
+  spec low = u8(count % 256)
+  read_value(high, escaped(low, loader) + rest, loader)
+  read_value(low, escaped(high, loader) + rest, loader)
+  read_value(high, rest, loader)
+  read_value(low, rest, loader)
+}
+
 proof fn scan_entry(entry: Entry, rest: [u8], loader: Loader) {
+  require is_allowed(entry, loader)
+
   claim delays_scanned(entry_bytes(entry, loader) + rest, loader)
     == delays_written(entry) + delays_scanned(rest, loader)
 
@@ -167,12 +216,13 @@ proof fn scan_entry(entry: Entry, rest: [u8], loader: Loader) {
       // This is what the escapes are for: no byte of a command is a marker.
       escapes_hide_markers(payload, loader)
     }
-    :delay(ms) =>
-      scan_past(escaped(u8(ms / 256), loader) + escaped(u8(ms % 256), loader), rest, loader)
+    :delay(ms) => scan_past(count_bytes(u16(ms / loader.delay_unit), loader), rest, loader)
   }
 }
 
 proof fn scan_entries(entries: [Entry], rest: [u8], loader: Loader) {
+  require can_store(entries, loader)
+
   claim delays_scanned(entries_bytes(entries, loader) + rest, loader)
     == entries.flat_map(delays_written) + delays_scanned(rest, loader)
 
@@ -192,6 +242,8 @@ proof fn unescape_payload(payload: [u8], rest: [u8], loader: Loader) {
 }
 
 proof fn unescape_entry(entry: Entry, rest: [u8], loader: Loader) {
+  require is_allowed(entry, loader)
+
   claim unescaped(entry_bytes(entry, loader) + rest, loader)
     == values_written(entry, loader) + unescaped(rest, loader)
 
@@ -205,13 +257,13 @@ proof fn unescape_entry(entry: Entry, rest: [u8], loader: Loader) {
       read_value(u8(payload.size), payload_bytes(payload, loader) + rest, loader)
       unescape_payload(payload, rest, loader)
     }
-    :delay(ms) => {
-      read_value(u8(ms / 256), escaped(u8(ms % 256), loader) + rest, loader)
-    }
+    :delay(ms) => read_count(u16(ms / loader.delay_unit), rest, loader)
   }
 }
 
 proof fn unescape_entries(entries: [Entry], rest: [u8], loader: Loader) {
+  require can_store(entries, loader)
+
   claim unescaped(entries_bytes(entries, loader) + rest, loader)
     == entries.flat_map(entry => values_written(entry, loader)) + unescaped(rest, loader)
 

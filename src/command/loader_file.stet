@@ -35,7 +35,7 @@ pub fn parse(text: Str) -> Loader fails BadDescription {
   }
 
   if settings.clash() is some(clash) {
-    fail BadDescription { line_number: none, message: explain(clash) }
+    fail BadDescription { line_number: none, message: explain(clash, settings) }
   }
 
   settings
@@ -61,10 +61,12 @@ fn number(word: Str) -> u64? { words.parse_hex(word) else word.to_u64() }
 
 fn byte(word: Str) -> u8? { u8.of(try number(word)) }
 
-fn explain(clash: Clash) -> Text {
+fn explain(clash: Clash, settings: Settings) -> Text {
   match clash {
     :same_byte(one, other) => "`{one.name}` and `{other.name}` are the same byte"
     :escapes_to_reserved(escaped, follower) =>
       "by `escape_by`, the escaped form of `{escaped.name}` would end in the `{follower.name}` byte"
+    :max_delay_out_of_range => "with this `delay_unit` and `delay_bytes`, `max_delay` is from "
+      + "{settings.delay_unit} to {settings.longest_storable_delay()}"
   }
 }

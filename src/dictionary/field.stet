@@ -3,7 +3,7 @@
 //   field NAME bytes FIRST-LAST bits HIGH-LOW VALUE=LABEL...
 //
 // The bytes are read as one number, high byte first. The bits and the labels are optional.
-import /src/codec/init_table { max_payload_size }
+import /src/codec/description { max_payload_size }
 import ./word_lists { is_space, is_word }
 import ./words { Mistake }
 

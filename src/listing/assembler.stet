@@ -2,7 +2,8 @@
 
 pub module
 
-import /src/codec/init_table { DelayMs, Entry, Payload, max_delay_ms, max_payload_size }
+import /src/codec/description { DelayMs, max_delay_ms, max_payload_size }
+import /src/codec/init_table { Entry, Payload }
 import /src/dictionary/dictionary { Dictionary }
 import ./grammar { has_valid_fields, is_blank_or_comment, is_valid, spells }
 
