@@ -25,11 +25,12 @@ spec fn is_what_was_typed(opened: OpenTable, entries: [Entry]) -> Bool {
           error_marks.remove(draft, Marks()),
           dictionary,
           opened.entries,
+          opened.loader,
         ) returns assembled
         and assembled == entries
     } else {
       last session.open_editor returned typed
-        and assembler.assemble(typed, dictionary, opened.entries) returns assembled
+        and assembler.assemble(typed, dictionary, opened.entries, opened.loader) returns assembled
         and assembled == entries
     }
 }

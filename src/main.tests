@@ -897,3 +897,42 @@ test "a bad description is refused, with nothing written and no editor opened" w
     expect all_files() == before
   })
 }
+
+const small_loader =
+  "marker 0x5a\nend 0x5b\nescape 0x5c\ndelay_bytes 1\ndelay_unit 5\nchecksum xor\n"
+
+test "a table is shown in milliseconds, unless it breaks the description" with scenarios {
+  with_tool(() => {
+    write_file("small.loader", small_loader)
+    write_file("strict.loader", "{small_loader}max_delay 445\n")
+    write_file("t.bin", "\u{11}\u{0}Z\\:\\;\u{2}\\<BZ\u{18})\u{0}[\\:")
+    expect run_command("show t.bin --loader small.loader") == CommandResult {
+      stdout: "0x11\ndelay     450 ms\n0x5b      5c 42\ndelay     120 ms\n0x29\n",
+    }
+
+    expect run_command("{each("show", "edit")} t.bin -l strict.loader") == refusal(
+      "t.bin isn't a valid table: at offset 2, a delay is 450 ms, and the loader's maximum is 445"
+    )
+  })
+}
+
+test "a line that breaks the loader's limits reopens the editor" with scenarios {
+  with_tool(() => {
+    write_file("small.loader", "{small_loader}max_payload 1\n")
+    tool = start_command("new t.bin -l small.loader")
+    close_editor("delay 1280\n0x2a 00 01\n")
+    expect editor_text() == """
+      !! Nothing is saved yet. Fix the 2 errors below.
+      delay 1280
+      !! error: a delay is a multiple of 5 ms from 5 to 1275, as in `delay 120 ms`
+      0x2a 00 01
+      !! error: the payload has 2 bytes, and at most 1 fit
+
+      """
+    expect read_file_bytes("t.bin") is none
+
+    close_editor(editor_text().replace("1280", "1275").replace("00 01", "01"))
+    expect outcome(tool) == CommandResult { stdout: "saved t.bin\n" }
+    expect read_file_bytes("t.bin") == [0x5a, 0xff, 0x2a, 0x01, 0x01, 0x5b, 0xd4]
+  })
+}

@@ -87,6 +87,10 @@ pub fn Settings.escaped_value(self, follower: u8) -> u8 {
   }
 }
 
+pub fn Settings.allows_delay(self, ms: DelayMs) -> Bool {
+  ms <= @longest_delay() and ms % @delay_unit == 0
+}
+
 pub fn Settings.longest_delay(self) -> Int { @max_delay else @longest_storable_delay() }
 
 pub fn Settings.longest_storable_delay(self) -> Int {

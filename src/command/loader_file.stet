@@ -2,7 +2,7 @@
 //
 //   marker 0x7e  # a comment
 //   escape_by xor 0x20
-import /src/codec/description { Checksum, Clash, Loader, Settings }
+import /src/codec/description { Checksum, Clash, DelayMs, DelayUnit, Loader, Settings }
 import /src/dictionary/line_endings { with_line_feeds }
 import /src/dictionary/words
 
@@ -14,6 +14,10 @@ table Setting | form: Str {
   end         | "`end B`, with B from 0 to 255"
   escape      | "`escape B`, with B from 0 to 255"
   escape_by   | "`escape_by minus B` or `escape_by xor B`, with B from 0 to 255"
+  delay_bytes | "`delay_bytes 1`, `delay_bytes 2 big` or `delay_bytes 2 little`"
+  delay_unit  | "`delay_unit N`, with N from 1 to 1000"
+  max_delay   | "`max_delay N`, with N from one unit to the most that the count holds, up to 65535"
+  max_payload | "`max_payload N`, with N from 0 to 255"
   checksum    | "`checksum sum`, `checksum xor` or `checksum crc8`"
 }
 
@@ -50,6 +54,12 @@ fn with_setting(settings: Settings, setting: Setting, values: [Str]) -> Settings
     (:escape, [word]) => changed.escape = try byte(word)
     (:escape_by, ["minus", word]) => changed.escape_by = :minus(try byte(word))
     (:escape_by, ["xor", word]) => changed.escape_by = :xor(try byte(word))
+    (:delay_bytes, [size]) if number(size) == 1 => changed.delay_bytes = :one
+    (:delay_bytes, [size, "big"]) if number(size) == 2 => changed.delay_bytes = :two_big
+    (:delay_bytes, [size, "little"]) if number(size) == 2 => changed.delay_bytes = :two_little
+    (:delay_unit, [word]) => changed.delay_unit = try DelayUnit.of(try number(word))
+    (:max_delay, [word]) => changed.max_delay = try DelayMs.of(try number(word))
+    (:max_payload, [word]) => changed.max_payload = try byte(word)
     (:checksum, [word]) => changed.checksum = try Checksum.from_name(word)
     else => return none
   }
@@ -57,7 +67,7 @@ fn with_setting(settings: Settings, setting: Setting, values: [Str]) -> Settings
   changed
 }
 
-fn number(word: Str) -> u64? { words.parse_hex(word) else word.to_u64() }
+fn number(word: Str) -> Int? { Int.of(try (words.parse_hex(word) else word.to_u64())) }
 
 fn byte(word: Str) -> u8? { u8.of(try number(word)) }
 

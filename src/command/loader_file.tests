@@ -34,6 +34,38 @@ test "a malformed or out-of-range setting is refused" {
 
 expect mistake_in("escape_by plus 1").starts_with("1: expected `escape_by minus B` or")
 
+test "the settings for delays and payloads are read, up to the ends of their ranges" {
+  expect parse("delay_bytes 0x2 big\ndelay_unit 1\nmax_payload 255") == standard_loader
+  expect parse("delay_bytes 1\ndelay_unit 1000\nmax_payload 0")
+    == Settings { delay_bytes: :one, delay_unit: 1000, max_payload: 0 }
+  expect parse("delay_bytes 2 little\nmax_delay 0xffff")
+    == Settings { delay_bytes: :two_little, max_delay: 65_535 }
+
+  (name, value) = each(
+    ("delay_bytes", each("0", "2", "1 big", "3 big", "2 middle")),
+    ("delay_unit", each("0", "1001", "10 ms")),
+    ("max_delay", each("0", "65536")),
+    ("max_payload", "256"),
+  )
+  expect mistake_in("{name} {value}").starts_with("1: expected `{name} ")
+}
+
+test "max_delay is from one unit to the most that can be stored, which is its default" {
+  (others, least, most) =
+    each(("delay_bytes 1\ndelay_unit 5", 5, 1275), ("delay_bytes 1\ndelay_unit 256", 256, 65_280))
+  expect parse(others).longest_delay() == most
+  for ms in [least, least + 1, most] {
+    expect parse("max_delay {ms}\n{others}").longest_delay() == ms
+  }
+
+  for ms in [least - 1, most + 1] {
+    expect mistake_in("max_delay {ms}\n{others}")
+      == "with this `delay_unit` and `delay_bytes`, `max_delay` is from {least} to {most}"
+  }
+}
+
+expect parse(each("delay_unit 10", "delay_bytes 1\ndelay_unit 258")).longest_delay() == 65_535
+
 test "a checksum is one of three" {
   expect parse("checksum sum") == standard_loader
   expect parse("checksum xor").checksum == :xor and parse("checksum crc8").checksum == :crc8

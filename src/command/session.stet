@@ -6,6 +6,7 @@ pub module
 import exec
 import io
 import user
+import /src/codec/description { Loader }
 import /src/codec/init_table { Entry }
 import /src/dictionary/dictionary { Dictionary }
 import /src/listing/assembler
@@ -31,15 +32,19 @@ pub fn edit_table(opened: OpenTable, kept: OpenComments?, dictionary: Dictionary
   // The editor first opens on a text that, if it's left alone, assembles to the table.
   claim before open_editor(shown, marks) {
     open_editor called
-      or assembler.assemble(error_marks.remove(shown, marks), dictionary, opened.entries)
-        == opened.entries
+      or assembler.assemble(
+        error_marks.remove(shown, marks),
+        dictionary,
+        opened.entries,
+        opened.loader,
+      ) == opened.entries
   }
 
   // After that, it opens on the engineer's latest text with that text's errors written in.
   claim before open_editor(shown, _) {
     not open_editor called
       or (last open_editor returned typed
-        and assembler.assemble(typed, dictionary, opened.entries) fails invalid
+        and assembler.assemble(typed, dictionary, opened.entries, opened.loader) fails invalid
         and last error_marks.add(text, errors, _) returned marked
         and text == typed
         and errors == invalid.errors
@@ -70,7 +75,7 @@ pub fn edit_table(opened: OpenTable, kept: OpenComments?, dictionary: Dictionary
   opening = opening_text(opened, kept, dictionary)
   var text = copy opening
   {
-    entries = edit_until_valid(edit text, opened.entries, dictionary)
+    entries = edit_until_valid(edit text, opened.entries, dictionary, opened.loader)
     outcome = save_or_keep(opened, entries)
     if kept is some(file) {
       is_left_alone =
@@ -119,7 +124,7 @@ pub fn resume(
   }
 
   if text.is_blank() { fail NotSaved { reason: no_entries } }
-  entries = assembler.assemble(text, dictionary, opened.entries) catch invalid {
+  entries = assembler.assemble(text, dictionary, opened.entries, opened.loader) catch invalid {
     io.print_error(error_marks.report("{draft}", text, invalid.errors))
     fail NotSaved { reason: "{draft} has {invalid.errors.size.with_noun("error", "errors")}" }
   }
@@ -130,6 +135,8 @@ pub fn resume(
 }
 
 fn save_or_keep(opened: OpenTable, entries: [Entry]) -> Outcome fails NotSaved {
+  proved require entries.is_empty() or init_table.can_store(entries, opened.loader)
+
   if opened.holds(entries) {
     opened.keep()
     return :unchanged
@@ -153,15 +160,19 @@ fn rescue(text: Str) -> Path? {
 // A table's own text is proved to stand for it, but not once comments have been put back in. So the
 // text is checked before the engineer sees it, by the same steps that it takes when it comes back.
 fn opening_text(opened: OpenTable, kept: OpenComments?, dictionary: Dictionary) -> Text {
-  claim assembler.assemble(error_marks.remove(result, Marks()), dictionary, opened.entries)
-    == opened.entries
+  claim assembler.assemble(
+    error_marks.remove(result, Marks()),
+    dictionary,
+    opened.entries,
+    opened.loader,
+  ) == opened.entries
   claim if kept is none {
     result == disassembler.header + disassembler.disassemble(opened.entries, dictionary)
   }
 
   text = disassembler.header + text_of(opened, kept, dictionary)
   unedited = error_marks.remove(text, Marks())
-  reassembled = assembler.assemble(unedited, dictionary, opened.entries) catch _ {
+  reassembled = assembler.assemble(unedited, dictionary, opened.entries, opened.loader) catch _ {
     panic("a table's own text has errors")
   }
 
@@ -170,9 +181,13 @@ fn opening_text(opened: OpenTable, kept: OpenComments?, dictionary: Dictionary) 
 }
 
 // Leaves the engineer's latest text in `text`, without error marks, even if it fails.
-fn edit_until_valid(edit text: Text, original: [Entry], dictionary: Dictionary) -> List<Entry>
-    fails NotSaved {
-  proved require assembler.assemble(error_marks.remove(text, Marks()), dictionary, original)
+fn edit_until_valid(
+  edit text: Text,
+  original: [Entry],
+  dictionary: Dictionary,
+  loader: Loader,
+) -> List<Entry> fails NotSaved {
+  proved require assembler.assemble(error_marks.remove(text, Marks()), dictionary, original, loader)
     == original
   claim if succeeds {
     was_text_changed() or (result == original and text == error_marks.remove(old text, Marks()))
@@ -181,7 +196,7 @@ fn edit_until_valid(edit text: Text, original: [Entry], dictionary: Dictionary) 
   claim if succeeds {
     last open_editor returned typed
       and text == typed
-      and assembler.assemble(text, dictionary, original) == result
+      and assembler.assemble(text, dictionary, original, loader) == result
       and grammar.entry_lines(text.lines()).size == result.size
   }
 
@@ -196,7 +211,7 @@ fn edit_until_valid(edit text: Text, original: [Entry], dictionary: Dictionary) 
     is_untouched = edited == text
     text = edited
 
-    return assembler.assemble(text, dictionary, original) catch invalid {
+    return assembler.assemble(text, dictionary, original, loader) catch invalid {
       // Without this way out, an editor that returns at once would be reopened forever.
       if is_untouched { fail NotSaved { reason: errors_untouched } }
 

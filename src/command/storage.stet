@@ -28,7 +28,7 @@ pub type OpenTable {
   pub readonly loader: Loader,
   pub readonly entries: List<Entry>,
 }
-  claim if @snapshot.bytes is some(bytes) { bytes == init_table.table_bytes(@entries, @loader) }
+  claim if @snapshot.bytes is some(bytes) { init_table.is_table_of(bytes, @entries, @loader) }
   claim if @snapshot.bytes is none { @entries.is_empty() }
 
 // The file that keeps a table's comments, as it was when it was read. A missing one is empty.
@@ -97,6 +97,7 @@ pub fn OpenTable.holds(self, entries: [Entry]) -> Bool { not @is_new() and @entr
 
 // An editor can stay open for hours, so this refuses to overwrite a change made meanwhile.
 pub fn OpenTable.save(self, entries: [Entry]) fails NotSaved {
+  proved require init_table.can_store(entries, @loader)
   claim before file_changes.Snapshot.replace_if_unchanged(seen, path, written) {
     seen == @snapshot and path == @path and written == init_table.table_bytes(entries, @loader)
   }

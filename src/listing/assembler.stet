@@ -2,8 +2,8 @@
 
 pub module
 
-import /src/codec/description { DelayMs, max_delay_ms, max_payload_size }
-import /src/codec/init_table { Entry, Payload }
+import /src/codec/description { DelayMs, Loader, standard_loader }
+import /src/codec/init_table { Entry, Payload, can_store, is_allowed }
 import /src/dictionary/dictionary { Dictionary }
 import ./grammar { has_valid_fields, is_blank_or_comment, is_valid, spells }
 
@@ -52,15 +52,20 @@ pub spec fn are_errors_of(
   errors: [LineError],
   names: Dictionary,
   original: [Entry],
+  loader: Loader,
 ) -> Bool {
   are_in_order(errors, lines.size) and every at, line in lines {
-    is_valid(line, names, original) != errors.any(error => error.line_index == at)
+    is_valid(line, names, original, loader) != errors.any(error => error.line_index == at)
   }
 }
 
 // `original_entries` are those that the text was disassembled from.
-pub fn assemble(text: Str, dictionary: Dictionary, original_entries: [Entry] = []) -> List<Entry>
-    fails InvalidText {
+pub fn assemble(
+  text: Str,
+  dictionary: Dictionary,
+  original_entries: [Entry] = [],
+  loader: Loader = standard_loader,
+) -> List<Entry> fails InvalidText {
   // Each line that isn't blank or a comment gives one entry, in order, and it's what the line says.
   spec written = grammar.entry_lines(text.lines())
   claim if succeeds {
@@ -68,10 +73,13 @@ pub fn assemble(text: Str, dictionary: Dictionary, original_entries: [Entry] = [
       and every i in 0..result.size { spells(written[i], result[i], dictionary) }
   }
 
+  claim if succeeds { can_store(result, loader) }
+
   // A text is accepted if all its lines are valid. Otherwise, no wrong line goes unreported.
-  claim succeeds == every line in text.lines() { is_valid(line, dictionary, original_entries) }
+  claim succeeds
+    == every line in text.lines() { is_valid(line, dictionary, original_entries, loader) }
   claim if fails invalid {
-    are_errors_of(text.lines(), invalid.errors, dictionary, original_entries)
+    are_errors_of(text.lines(), invalid.errors, dictionary, original_entries, loader)
   }
 
   original = Original(original_entries, dictionary)
@@ -85,17 +93,23 @@ pub fn assemble(text: Str, dictionary: Dictionary, original_entries: [Entry] = [
         and every i in 0..entries.size { spells(done[i], entries[i], dictionary) }
     }
 
+    invariant can_store(entries, loader)
+
     // The errors so far are those of the lines so far.
-    invariant are_errors_of(lines[..line_index], errors, dictionary, original_entries)
+    invariant are_errors_of(lines[..line_index], errors, dictionary, original_entries, loader)
 
     var messages = List<Text>()
-    if read_line(line, dictionary, original, edit messages) is some(entry) { entries.push(entry) }
+    if read_line(line, dictionary, original, loader, edit messages) is some(entry) {
+      entries.push(entry)
+    }
+
     found = messages.map(message => LineError { line_index, message })
-    proof one_more_line(lines, line_index, errors, found, dictionary, original_entries)
+    proof one_more_line(lines, line_index, errors, found, dictionary, original_entries, loader)
     errors.append(found)
   }
 
-  prove errors.is_empty() or not is_valid(lines[errors[0].line_index], dictionary, original_entries)
+  prove errors.is_empty()
+    or not is_valid(lines[errors[0].line_index], dictionary, original_entries, loader)
   if not errors.is_empty() { fail InvalidText { errors } }
   entries
 }
@@ -105,34 +119,38 @@ fn read_line(
   line: Str,
   dictionary: Dictionary,
   original: Original,
+  loader: Loader,
   edit errors: List<Text>,
 ) -> Entry? {
   proved require original.was_shown_by(dictionary)
   claim errors.size >= old errors.size
-  claim (errors.size == old errors.size) == is_valid(line, dictionary, original.listed)
-  claim if result is some(entry) { spells(line, entry, dictionary) }
+  claim (errors.size == old errors.size) == is_valid(line, dictionary, original.listed, loader)
+  claim if result is some(entry) {
+    spells(line, entry, dictionary) and is_allowed(entry, loader)
+  }
+
   claim if errors.size == old errors.size { (result is none) == is_blank_or_comment(line) }
 
   (before_fields, bracketed) = line.cut('#').0.cut('[')
   words = before_fields.words().list()
   entry = match words {
     [] => none
-    ["delay", ..] => read_delay(words[1..], edit errors)
-    else => read_command(words[0], words[1..], dictionary, edit errors)
+    ["delay", ..] => read_delay(words[1..], loader, edit errors)
+    else => read_command(words[0], words[1..], dictionary, loader, edit errors)
   }
 
   prove every meant: Entry {
-    if spells(line, meant, dictionary) { entry == meant }
+    if spells(line, meant, dictionary) and is_allowed(meant, loader) { entry == meant }
   }
 
   // Without this step, the proof takes a long search.
-  prove is_valid(line, dictionary, original.listed)
+  prove is_valid(line, dictionary, original.listed, loader)
       == if entry is some(found) {
         has_valid_fields(line, found, dictionary, original.listed)
       } else {
         is_blank_or_comment(line)
       } by {
-    unfold is_valid(line, dictionary, original.listed)
+    unfold is_valid(line, dictionary, original.listed, loader)
   }
 
   if bracketed is some(rest) {
@@ -198,11 +216,16 @@ fn fields_of(entry: Entry, dictionary: Dictionary) -> Text {
   }
 }
 
-fn read_delay(words: [Str], edit errors: List<Text>) -> Entry? {
+fn read_delay(words: [Str], loader: Loader, edit errors: List<Text>) -> Entry? {
   claim errors.size == old errors.size + Int(result is none)
-  claim if result is some(entry) { entry is :delay(ms) and grammar.spells_wait(words, ms) }
+  claim if result is some(entry) {
+    entry is :delay(ms) and grammar.spells_wait(words, ms) and is_allowed(entry, loader)
+  }
+
   claim every ms: DelayMs {
-    if grammar.spells_wait(words, ms) { result is some(:delay(found)) and found == ms }
+    if grammar.spells_wait(words, ms) and is_allowed(:delay(ms), loader) {
+      result is some(:delay(found)) and found == ms
+    }
   }
 
   digits = match words {
@@ -211,26 +234,35 @@ fn read_delay(words: [Str], edit errors: List<Text>) -> Entry? {
     else => ""
   }
 
-  if digits.parse_digits(10) is some(number) and DelayMs.of(number) is some(ms) {
+  if digits.parse_digits(10) is some(number)
+      and DelayMs.of(number) is some(ms)
+      and loader.allows_delay(ms) {
     return :delay(ms)
   }
 
-  errors.push(
-    "a delay is a whole number of milliseconds from 1 to {max_delay_ms}, as in `delay 120 ms`"
-  )
+  errors.push(delay_rule(loader))
   none
+}
+
+fn delay_rule(loader: Loader) -> Text {
+  unit = loader.delay_unit
+  kind = if unit == 1 { "a whole number of milliseconds" } else { "a multiple of {unit} ms" }
+  example = if loader.allows_delay(120) { 120 } else { unit }
+  "a delay is {kind} from {unit} to {loader.longest_delay()}, as in `delay {example} ms`"
 }
 
 fn read_command(
   name: Str,
   byte_words: [Str],
   names: Dictionary,
+  loader: Loader,
   edit errors: List<Text>,
 ) -> Entry? {
   claim if result is some(entry) {
     entry is :command(code, payload)
       and grammar.spells_code(name, code, names)
       and grammar.spells_bytes(byte_words, payload)
+      and is_allowed(entry, loader)
       and errors.size == old errors.size
   } else {
     errors.size > old errors.size
@@ -239,7 +271,8 @@ fn read_command(
   claim every meant: Entry {
     if meant is :command(code, payload)
         and grammar.spells_code(name, code, names)
-        and grammar.spells_bytes(byte_words, payload) {
+        and grammar.spells_bytes(byte_words, payload)
+        and is_allowed(meant, loader) {
       result == meant
     }
   }
@@ -257,19 +290,21 @@ fn read_command(
     errors.push("`{name}` isn't a name in the dictionary, a code from 0x00 to 0xff, or `delay`")
   }
 
-  payload = read_payload(byte_words, edit errors)
+  payload = read_payload(byte_words, loader.max_payload, edit errors)
   :command(try code, try payload)
 }
 
-fn read_payload(words: [Str], edit errors: List<Text>) -> Payload? {
+fn read_payload(words: [Str], max_size: u8, edit errors: List<Text>) -> Payload? {
   claim if result is some(payload) {
-    grammar.spells_bytes(words, payload) and errors.size == old errors.size
+    grammar.spells_bytes(words, payload)
+      and payload.size <= max_size
+      and errors.size == old errors.size
   } else {
     errors.size > old errors.size
   }
 
   claim every payload: Payload {
-    if grammar.spells_bytes(words, payload) { result == payload }
+    if grammar.spells_bytes(words, payload) and payload.size <= max_size { result == payload }
   }
 
   var bytes = List<u8>()
@@ -284,12 +319,13 @@ fn read_payload(words: [Str], edit errors: List<Text>) -> Payload? {
     }
   }
 
-  if words.size > max_payload_size {
-    errors.push("the payload has {words.size} bytes, and at most {max_payload_size} fit")
+  if words.size > max_size {
+    errors.push("the payload has {words.size} bytes, and at most {max_size} fit")
+    return none
   }
 
   if bytes.size < words.size { return none }
-  Payload.of(bytes)
+  bytes
 }
 
 // ## Lemmas
@@ -301,10 +337,11 @@ proof fn one_more_line(
   found: [LineError],
   names: Dictionary,
   original: [Entry],
+  loader: Loader,
 ) {
-  require 0 <= at < lines.size and are_errors_of(lines[..at], errors, names, original)
+  require 0 <= at < lines.size and are_errors_of(lines[..at], errors, names, original, loader)
   require every error in found { error.line_index == at }
-  require found.is_empty() == is_valid(lines[at], names, original)
+  require found.is_empty() == is_valid(lines[at], names, original, loader)
 
-  claim are_errors_of(lines[..at + 1], errors + found, names, original)
+  claim are_errors_of(lines[..at + 1], errors + found, names, original, loader)
 }

@@ -1,3 +1,4 @@
+import /src/codec/description { Settings }
 import ./disassembler
 
 const panel_file: [u8] = embed "../../example/panel.dict"
@@ -6,8 +7,8 @@ fn panel() -> Dictionary {
   dictionary.parse(panel_file.utf8_lossy()) catch e { panic("{e.message}") }
 }
 
-fn errors_in(text: Str, original: [Entry] = []) -> List<Text> {
-  _ = assemble(text, panel(), original) catch e {
+fn errors_in(text: Str, original: [Entry] = [], loader: Loader = standard_loader) -> List<Text> {
+  _ = assemble(text, panel(), original, loader) catch e {
     return e.errors.map(error => "{error.line_index}: {error.message}")
   }
 
@@ -113,4 +114,23 @@ test "fields that only another command showed aren't taken for left over" {
   expect errors_in("CASET 00 00 01 ef  [start=0 end=319]", original) == [
     "0: this entry decodes to [start=0 end=495]: edit the hex, or delete the fields if it's right",
   ]
+}
+
+// ## Other loaders
+
+const ticking: Loader = Settings { delay_unit: 10, max_delay: 5005, max_payload: 2 }
+
+test "a delay that's too long, or isn't whole units, is an error that states the limit" {
+  expect assemble("delay 10\ndelay 5000", panel(), [], ticking) == [:delay(10), :delay(5000)]
+  expect errors_in("delay {each(0, 5, 125, 5005, 5010, 70_000)}", [], ticking)
+    == ["0: a delay is a multiple of 10 ms from 10 to 5005, as in `delay 120 ms`"]
+  expect errors_in("delay 120", [], Settings { max_delay: 100 })
+    == ["0: a delay is a whole number of milliseconds from 1 to 100, as in `delay 1 ms`"]
+}
+
+test "a payload's limit counts bytes before they're escaped, and its error states it" {
+  expect assemble("0x01 ff ff", panel(), [], ticking) == [:command(0x01, [0xff, 0xff])]
+  size = each(3, 256)
+  expect errors_in("0x01{" 00".repeat(size)}", [], ticking)
+    == ["0: the payload has {size} bytes, and at most 2 fit"]
 }

@@ -21,6 +21,7 @@ pub fn to_keep(text: Str, entries: [Entry]) -> Text {
   relist(text, entries, Dictionary.new(), keeps_help: false)
 }
 
+// The usual loader has the widest limits, so a file that breaks another's is still read.
 pub fn read(text: Str, dictionary: Dictionary) -> Kept fails InvalidText {
   claim if succeeds {
     result.text == text and assembler.assemble(text, dictionary) == result.entries

@@ -3,7 +3,8 @@
 
 pub module
 
-import /src/codec/init_table { Entry }
+import /src/codec/description { Loader }
+import /src/codec/init_table { Entry, is_allowed }
 import /src/dictionary/dictionary { Dictionary }
 
 pub spec fn as_text(lines: [[u8]]) -> [u8] { lines.flat_map(line => line + "\n") }
@@ -50,11 +51,13 @@ pub spec fn spells_bytes(words: [[u8]], bytes: [u8]) -> Bool {
 // ## Which lines are errors
 
 // `original` has the entries that the text was disassembled from.
-pub spec fn is_valid(line: [u8], names: Dictionary, original: [Entry]) -> Bool {
+pub spec fn is_valid(line: [u8], names: Dictionary, original: [Entry], loader: Loader) -> Bool {
   opaque
 
   is_blank_or_comment(line) or any entry: Entry {
-    spells(line, entry, names) and has_valid_fields(line, entry, names, original)
+    spells(line, entry, names)
+      and is_allowed(entry, loader)
+      and has_valid_fields(line, entry, names, original)
   }
 }
 

@@ -1,5 +1,6 @@
-// Whatever the table and the dictionary, a table's text assembles to that table.
-import /src/codec/init_table { Entry }
+// Whatever the table, the dictionary and the loader, a table's text assembles to that table.
+import /src/codec/description { Loader }
+import /src/codec/init_table { Entry, can_store, is_allowed }
 import /src/dictionary/dictionary { Dictionary }
 import ./assembler { assemble }
 import ./disassembler { disassemble, header, is_line_for, is_whole_line }
@@ -7,9 +8,16 @@ import ./error_marks { Marks }
 import ./grammar { as_text, entry_lines, is_blank_or_comment, is_valid, spells }
 
 // This is the path that the text takes through an editor that leaves it alone.
-pub proof fn unchanged_text_gives_the_same_entries(text: Str, entries: [Entry], names: Dictionary) {
+pub proof fn unchanged_text_gives_the_same_entries(
+  text: Str,
+  entries: [Entry],
+  names: Dictionary,
+  loader: Loader,
+) {
+  require can_store(entries, loader)
+
   claim if disassemble(entries, names) returns listed and text == header + listed {
-    assemble(error_marks.remove(text, Marks()), names, entries) == entries
+    assemble(error_marks.remove(text, Marks()), names, entries, loader) == entries
   }
 
   if disassemble(entries, names) returns listed and text == header + listed {
@@ -17,7 +25,7 @@ pub proof fn unchanged_text_gives_the_same_entries(text: Str, entries: [Entry], 
     lines = help + listed.line_list()
     header_is_comments()
     nothing_is_removed(text, lines)
-    lines_assemble(text, help, listed.line_list(), entries, names)
+    lines_assemble(text, help, listed.line_list(), entries, names, loader)
   }
 }
 
@@ -43,33 +51,41 @@ proof fn lines_assemble(
   listed: [[u8]],
   entries: [Entry],
   names: Dictionary,
+  loader: Loader,
 ) {
+  require can_store(entries, loader)
   require text.lines() == help + listed and listed.size == entries.size
   require every line in help { line.first() == '#' }
   require every at, line in listed { is_line_for(line, entries[at], names) }
 
-  claim assemble(text, names, entries) == entries
+  claim assemble(text, names, entries, loader) == entries
 
   prove every line in help { is_blank_or_comment(line) }
   prove every at, line in listed {
-    not is_blank_or_comment(line) and is_valid(line, names, entries)
+    not is_blank_or_comment(line) and is_valid(line, names, entries, loader)
   } by {
-    line_is_valid(line, entries[at], names, entries)
+    line_is_valid(line, entries[at], names, entries, loader)
   }
 
   prove entry_lines(help + listed) == listed
 
-  if assemble(text, names, entries) returns found {
+  if assemble(text, names, entries, loader) returns found {
     prove every at, line in listed { found[at] == entries[at] } by {
       line_spells_one_entry(line, found[at], entries[at], names)
     }
   }
 }
 
-proof fn line_is_valid(line: [u8], entry: Entry, names: Dictionary, original: [Entry]) {
-  require is_line_for(line, entry, names)
+proof fn line_is_valid(
+  line: [u8],
+  entry: Entry,
+  names: Dictionary,
+  original: [Entry],
+  loader: Loader,
+) {
+  require is_line_for(line, entry, names) and is_allowed(entry, loader)
 
-  claim is_valid(line, names, original) and not is_blank_or_comment(line)
+  claim is_valid(line, names, original, loader) and not is_blank_or_comment(line)
 }
 
 // No line can be read in two ways.
