@@ -22,6 +22,11 @@ pub type EscapeBy = minus(u8) | xor(u8)
 
 pub type Checksum = sum | xor | crc8
 
+pub type SlotSize = Int where 2 <= it <= 16_777_216
+
+// The file is exactly this size, and is filled with `pad` after the checksum.
+pub data Slot { size: SlotSize, pad: u8 }
+
 pub data Settings {
   marker: u8 = 0xff,
   end: u8 = 0xfe,
@@ -32,6 +37,7 @@ pub data Settings {
   max_delay: DelayMs? = none,
   max_payload: u8 = max_payload_size,
   checksum: Checksum = :sum,
+  slot: Slot? = none,
 }
 
 // Settings under which a table can be read in only one way, and every allowed delay can be stored.

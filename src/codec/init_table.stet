@@ -2,11 +2,11 @@
 //
 //   command   CODE LENGTH PAYLOAD...
 //   delay     MARKER COUNT              a wait in the loader's units, in one byte or two
-//   end       END CHECKSUM
+//   end       END CHECKSUM PADDING...   with padding only if the loader has a slot
 //
-// The marker, the end byte and the escape byte are reserved. Anywhere else in a table, each is
-// written as the escape byte and then one that isn't reserved. So the marker only ever starts a
-// delay, and for a given loader a list of entries has exactly one encoding.
+// The marker, the end byte and the escape byte are reserved. Anywhere else before the padding, each
+// is written as the escape byte and then one that isn't reserved. So the loader only meets a marker
+// at a delay, and for a given loader a list of entries has exactly one encoding.
 
 pub module
 
@@ -27,7 +27,7 @@ pub spec fn is_allowed(entry: Entry, loader: Loader) -> Bool {
   }
 }
 
-pub spec fn can_store(entries: [Entry], loader: Loader) -> Bool {
+pub spec fn are_allowed(entries: [Entry], loader: Loader) -> Bool {
   every entry in entries { is_allowed(entry, loader) }
 }
 
@@ -61,9 +61,24 @@ pub spec fn entries_bytes(entries: [Entry], loader: Loader) -> List<u8> {
   entries.flat_map(entry => entry_bytes(entry, loader))
 }
 
-pub spec fn table_bytes(entries: [Entry], loader: Loader) -> List<u8> {
+pub spec fn stored_bytes(entries: [Entry], loader: Loader) -> List<u8> {
   covered = entries_bytes(entries, loader) + [loader.end]
   covered + escaped(checksum_of(covered, loader.checksum), loader)
+}
+
+pub spec fn padding_after(stored_size: Int, loader: Loader) -> List<u8> {
+  slot = loader.slot else return []
+  repeated_byte(slot.pad, max(slot.size - stored_size, 0))
+}
+
+pub spec fn table_bytes(entries: [Entry], loader: Loader) -> List<u8> {
+  stored = stored_bytes(entries, loader)
+  stored + padding_after(stored.size, loader)
+}
+
+pub spec fn can_store(entries: [Entry], loader: Loader) -> Bool {
+  are_allowed(entries, loader)
+    and if loader.slot is some(slot) { stored_bytes(entries, loader).size <= slot.size }
 }
 
 pub spec fn is_table_of(bytes: [u8], entries: [Entry], loader: Loader) -> Bool {
@@ -75,6 +90,27 @@ pub spec fn is_table_of(bytes: [u8], entries: [Entry], loader: Loader) -> Bool {
 pub fn encode(entries: [Entry], loader: Loader = standard_loader) -> List<u8> {
   proved require can_store(entries, loader)
   claim result == table_bytes(entries, loader)
+
+  var out = unpadded(entries, loader)
+  if loader.slot is some(slot) { out.grow_to(slot.size, slot.pad) }
+  out
+}
+
+// Returns how many bytes too long the table is for the loader's slot, or 0 if it fits.
+pub fn bytes_over(entries: [Entry], loader: Loader) -> Int {
+  claim result
+    == if loader.slot is some(slot) {
+      max(stored_bytes(entries, loader).size - slot.size, 0)
+    } else {
+      0
+    }
+
+  slot = loader.slot else return 0
+  max(unpadded(entries, loader).size - slot.size, 0)
+}
+
+fn unpadded(entries: [Entry], loader: Loader) -> List<u8> {
+  claim result == stored_bytes(entries, loader)
 
   var out = List<u8>()
   for at, entry in entries {
@@ -139,6 +175,8 @@ pub type Damage =
   | long_payload(size: u8, limit: u8)
   | wrong_checksum(stored: u8, expected: u8)
   | trailing_bytes
+  | wrong_size(size: Int, slot_size: Int)
+  | wrong_padding(stored: u8, expected: u8)
 
 pub data Damaged { offset: Int, damage: Damage }
 
@@ -155,6 +193,9 @@ Damaged is Shown {
       :wrong_checksum(stored, expected) =>
         "the checksum is {stored.hex(2)}, but the bytes call for {expected.hex(2)}"
       :trailing_bytes => "there are more bytes after the checksum"
+      :wrong_size(size, slot_size) => "the file's size is {size}, but the slot's is {slot_size}"
+      :wrong_padding(stored, expected) =>
+        "the padding is {stored.hex(2)}, but should be {expected.hex(2)}"
     }
 
     "at offset {@offset}, {what}"
@@ -169,9 +210,13 @@ pub fn decode(input: [u8], loader: Loader = standard_loader) -> List<Entry> fail
     if is_table_of(input, entries, loader) { succeeds and result == entries }
   }
 
+  if loader.slot is some(slot) and input.size != slot.size {
+    fail Damaged { offset: min(input.size, slot.size), damage: :wrong_size(input.size, slot.size) }
+  }
+
   var reader = Reader { rest: input, input_size: input.size, loader }, found = List<Entry>()
   while reader.rest.first() != loader.end {
-    invariant reader.loader == loader and can_store(found, loader)
+    invariant reader.loader == loader and are_allowed(found, loader)
     invariant input == entries_bytes(found, loader) + reader.rest
     invariant every entries: List<Entry> {
       if is_table_of(input, entries, loader) {
@@ -205,7 +250,7 @@ pub fn decode(input: [u8], loader: Loader = standard_loader) -> List<Entry> fail
     fail Damaged { offset: checksum_at, damage: :wrong_checksum(stored, expected) }
   }
 
-  if not reader.rest.is_empty() { fail reader.damaged(:trailing_bytes) }
+  reader.check_padding()
   found
 }
 
@@ -233,6 +278,22 @@ type Reader { rest: [u8], input_size: Size, loader: Loader }
 fn Reader.offset(self) -> Int { @input_size - @rest.size }
 
 fn Reader.damaged(self, damage: Damage) -> Damaged { Damaged { offset: @offset(), damage } }
+
+fn Reader.check_padding(self) fails Damaged {
+  claim succeeds
+    == if @loader.slot is some(slot) {
+      every byte in @rest { byte == slot.pad }
+    } else {
+      @rest.is_empty()
+    }
+
+  if @loader.slot is some(slot) {
+    at = @rest.find_where(byte => byte != slot.pad) else return
+    fail Damaged { offset: @offset() + at, damage: :wrong_padding(@rest[at], slot.pad) }
+  }
+
+  if not @rest.is_empty() { fail @damaged(:trailing_bytes) }
+}
 
 fn Reader.entry(edit self) -> Entry fails Damaged {
   claim if succeeds {

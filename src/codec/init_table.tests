@@ -1,4 +1,4 @@
-import ./description { Settings }
+import ./description { Settings, Slot }
 
 // The proofs show that the code follows `table_bytes`. These show that it's the right format.
 test "the format, worked by hand" {
@@ -102,7 +102,39 @@ fn within_limits(entry: Entry, loader: Loader) -> Entry {
   }
 }
 
-test "a table reads back under any loader" (drawn: List<Entry>, loader: Loader) {
+// The slots are small, so that the test is quick and often has an exact fit.
+test "a table reads back under any loader" (
+  drawn: List<Entry>,
+  any_loader: Loader,
+  spare: u8?,
+  pad: u8,
+) {
+  var loader: Loader = Settings { ..any_loader, slot: none }
   entries = drawn.map(entry => within_limits(entry, loader))
+  if spare is some(room) {
+    loader = Settings { ..loader, slot: Slot { size: encode(entries, loader).size + room, pad } }
+  }
+
   expect decode(encode(entries, loader), loader) == entries
+}
+
+fn with_slot(size: description.SlotSize) -> Loader { Settings { slot: Slot { size, pad: 0xff } } }
+
+test "a slot is filled after the checksum, even with the marker" {
+  expect encode([:command(0x11, [])], with_slot(6)) == [0x11, 0x00, 0xfe, 0xf1, 0xff, 0xff]
+  expect encode([:command(0x11, [])], with_slot(4)) == [0x11, 0x00, 0xfe, 0xf1]
+}
+
+test "a checksum's escape takes room in the slot" {
+  expect bytes_over([:command(0x03, [])], with_slot(4)) == 1
+  expect bytes_over([:command(0x03, [])], each(with_slot(5), with_slot(6), standard_loader)) == 0
+}
+
+test "a file of the wrong size, or with the wrong padding, is damaged" {
+  expect damage_in([0xfe, 0x02, 0xff], with_slot(4))
+    == "at offset 3, the file's size is 3, but the slot's is 4"
+  expect damage_in([0xfe, 0x02, 0xff, 0xff, 0xff], with_slot(4))
+    == "at offset 4, the file's size is 5, but the slot's is 4"
+  expect damage_in([0xfe, 0x02, 0xff, 0x00], with_slot(4))
+    == "at offset 3, the padding is 00, but should be ff"
 }

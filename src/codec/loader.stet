@@ -3,8 +3,8 @@
 import ./checksums { checksum_of }
 import ./description { Loader }
 import ./init_table {
-  Entry, can_store, count_bytes, encode, entries_bytes, entry_bytes, escaped, is_allowed,
-  payload_bytes,
+  Entry, are_allowed, can_store, count_bytes, encode, entries_bytes, entry_bytes, escaped,
+  is_allowed, payload_bytes,
 }
 
 // ## The loader
@@ -37,7 +37,17 @@ spec fn first_count(bytes: [u8], loader: Loader) -> Int {
   }
 }
 
-// The worst case is a loader that takes every marker for a delay, wherever in the file it is.
+// The loader stops after the checksum, which is the value that follows the first end byte.
+spec fn unread(file: [u8], loader: Loader) -> [u8] {
+  claim result.size <= file.size
+
+  end = file.find_where(byte => byte == loader.end) else return []
+  after_value(file[end + 1..], loader)
+}
+
+spec fn loaded(file: [u8], loader: Loader) -> [u8] { file[..file.size - unread(file, loader).size] }
+
+// The worst case is a loader that takes every marker that it loads for a delay, wherever it is.
 spec fn delays_scanned(bytes: [u8], loader: Loader) -> [Int] {
   if bytes.size == 0 { return [] }
   rest = bytes[1..]
@@ -125,9 +135,13 @@ spec fn count_values(count: Int, loader: Loader) -> [Int] {
 pub proof fn loader_sees_just_the_delays_written(entries: [Entry], loader: Loader) {
   require can_store(entries, loader)
 
-  claim delays_scanned(encode(entries, loader), loader) == entries.flat_map(delays_written)
-  claim every ms in delays_scanned(encode(entries, loader), loader) { is_in_range(ms, loader) }
+  claim delays_scanned(loaded(encode(entries, loader), loader), loader)
+    == entries.flat_map(delays_written)
+  claim every ms in delays_scanned(loaded(encode(entries, loader), loader), loader) {
+    is_in_range(ms, loader)
+  }
 
+  where_it_stops(entries, loader)
   spec checksum = checksum_of(entries_bytes(entries, loader) + [loader.end], loader.checksum)
   scan_entries(entries, [loader.end] + escaped(checksum, loader), loader)
   delays_are_in_range(entries, loader)
@@ -138,9 +152,10 @@ pub proof fn loader_reads_the_values_written(entries: [Entry], loader: Loader) {
   require can_store(entries, loader)
 
   claim (entries.flat_map(entry => values_written(entry, loader)) + [Int(loader.end)]).is_prefix_of(
-    unescaped(encode(entries, loader), loader)
+    unescaped(loaded(encode(entries, loader), loader), loader)
   )
 
+  where_it_stops(entries, loader)
   spec checksum = checksum_of(entries_bytes(entries, loader) + [loader.end], loader.checksum)
   unescape_entries(entries, [loader.end] + escaped(checksum, loader), loader)
 }
@@ -148,12 +163,35 @@ pub proof fn loader_reads_the_values_written(entries: [Entry], loader: Loader) {
 pub proof fn checksum_matches(entries: [Entry], loader: Loader) {
   require can_store(entries, loader)
 
-  claim has_matching_checksum(encode(entries, loader), loader)
+  claim has_matching_checksum(loaded(encode(entries, loader), loader), loader)
 
+  where_it_stops(entries, loader)
   no_early_end(entries, loader)
 }
 
+pub proof fn only_padding_is_left_unread(entries: [Entry], loader: Loader) {
+  require can_store(entries, loader)
+
+  spec file = encode(entries, loader)
+  claim if loader.slot is some(slot) {
+    file.size == slot.size and every byte in unread(file, loader) { byte == slot.pad }
+  } else {
+    loaded(file, loader) == file
+  }
+
+  where_it_stops(entries, loader)
+}
+
 // ## Lemmas
+
+proof fn where_it_stops(entries: [Entry], loader: Loader) {
+  spec stored = init_table.stored_bytes(entries, loader)
+  spec file = init_table.table_bytes(entries, loader)
+  claim unread(file, loader) == init_table.padding_after(stored.size, loader)
+  claim loaded(file, loader) == stored
+
+  no_early_end(entries, loader)
+}
 
 proof fn escapes_hide_markers(payload: [u8], loader: Loader) {
   claim every byte in payload_bytes(payload, loader) {
@@ -171,7 +209,7 @@ proof fn no_early_end(entries: [Entry], loader: Loader) {
 }
 
 proof fn delays_are_in_range(entries: [Entry], loader: Loader) {
-  require can_store(entries, loader)
+  require are_allowed(entries, loader)
 
   claim every ms in entries.flat_map(delays_written) { is_in_range(ms, loader) }
 }
@@ -221,7 +259,7 @@ proof fn scan_entry(entry: Entry, rest: [u8], loader: Loader) {
 }
 
 proof fn scan_entries(entries: [Entry], rest: [u8], loader: Loader) {
-  require can_store(entries, loader)
+  require are_allowed(entries, loader)
 
   claim delays_scanned(entries_bytes(entries, loader) + rest, loader)
     == entries.flat_map(delays_written) + delays_scanned(rest, loader)
@@ -262,7 +300,7 @@ proof fn unescape_entry(entry: Entry, rest: [u8], loader: Loader) {
 }
 
 proof fn unescape_entries(entries: [Entry], rest: [u8], loader: Loader) {
-  require can_store(entries, loader)
+  require are_allowed(entries, loader)
 
   claim unescaped(entries_bytes(entries, loader) + rest, loader)
     == entries.flat_map(entry => values_written(entry, loader)) + unescaped(rest, loader)

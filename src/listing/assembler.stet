@@ -3,7 +3,7 @@
 pub module
 
 import /src/codec/description { DelayMs, Loader, standard_loader }
-import /src/codec/init_table { Entry, Payload, can_store, is_allowed }
+import /src/codec/init_table { Entry, Payload, are_allowed, is_allowed }
 import /src/dictionary/dictionary { Dictionary }
 import ./grammar { has_valid_fields, is_blank_or_comment, is_valid, spells }
 
@@ -73,7 +73,7 @@ pub fn assemble(
       and every i in 0..result.size { spells(written[i], result[i], dictionary) }
   }
 
-  claim if succeeds { can_store(result, loader) }
+  claim if succeeds { are_allowed(result, loader) }
 
   // A text is accepted if all its lines are valid. Otherwise, no wrong line goes unreported.
   claim succeeds
@@ -93,7 +93,7 @@ pub fn assemble(
         and every i in 0..entries.size { spells(done[i], entries[i], dictionary) }
     }
 
-    invariant can_store(entries, loader)
+    invariant are_allowed(entries, loader)
 
     // The errors so far are those of the lines so far.
     invariant are_errors_of(lines[..line_index], errors, dictionary, original_entries, loader)
