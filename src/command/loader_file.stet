@@ -2,7 +2,9 @@
 //
 //   marker 0x7e  # a comment
 //   escape_by xor 0x20
-import /src/codec/description { Checksum, Clash, DelayMs, DelayUnit, Loader, Settings }
+import /src/codec/description {
+  Checksum, Clash, DelayMs, DelayUnit, Loader, Settings, Slot, SlotSize,
+}
 import /src/dictionary/line_endings { with_line_feeds }
 import /src/dictionary/words
 
@@ -19,6 +21,7 @@ table Setting | form: Str {
   max_delay   | "`max_delay N`, with N from one unit to the most that the count holds, up to 65535"
   max_payload | "`max_payload N`, with N from 0 to 255"
   checksum    | "`checksum sum`, `checksum xor` or `checksum crc8`"
+  slot        | "`slot N pad B`, with N from 2 to 16777216 and B from 0 to 255"
 }
 
 pub fn parse(text: Str) -> Loader fails BadDescription {
@@ -61,6 +64,10 @@ fn with_setting(settings: Settings, setting: Setting, values: [Str]) -> Settings
     (:max_delay, [word]) => changed.max_delay = try DelayMs.of(try number(word))
     (:max_payload, [word]) => changed.max_payload = try byte(word)
     (:checksum, [word]) => changed.checksum = try Checksum.from_name(word)
+    (:slot, [size, "pad", pad]) => changed.slot = Slot {
+      size: try SlotSize.of(try number(size)),
+      pad: try byte(pad),
+    }
     else => return none
   }
 

@@ -73,6 +73,13 @@ test "a checksum is one of three" {
     == "1: expected `checksum sum`, `checksum xor` or `checksum crc8`"
 }
 
+test "a slot has a size and a padding byte" {
+  expect parse("slot 2 pad 0xff").slot == Slot { size: 2, pad: 0xff }
+  expect parse("slot 0x1000000 pad 0").slot == Slot { size: 16_777_216, pad: 0 }
+  value = each("1 pad 0", "16777217 pad 0", "24 pad 256", "24", "24 0", "24 pad", "24 pad 0 0")
+  expect mistake_in("slot {value}").starts_with("1: expected `slot N pad B`")
+}
+
 test "settings that clash are named" {
   expect mistake_in("end 0xff") == "`marker` and `end` are the same byte"
   expect mistake_in("escape 255") == "`marker` and `escape` are the same byte"

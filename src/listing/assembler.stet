@@ -3,7 +3,7 @@
 pub module
 
 import /src/codec/description { DelayMs, Loader, standard_loader }
-import /src/codec/init_table { Entry, Payload, are_allowed, is_allowed }
+import /src/codec/init_table { Entry, Payload, are_allowed, can_store, is_allowed }
 import /src/dictionary/dictionary { Dictionary }
 import ./grammar { has_valid_fields, is_blank_or_comment, is_valid, spells }
 
@@ -59,12 +59,59 @@ pub spec fn are_errors_of(
   }
 }
 
-// `original_entries` are those that the text was disassembled from.
+// `original` has the entries that the text was disassembled from.
 pub fn assemble(
   text: Str,
   dictionary: Dictionary,
-  original_entries: [Entry] = [],
+  original: [Entry] = [],
   loader: Loader = standard_loader,
+) -> List<Entry> fails InvalidText {
+  // Nothing is cut to fit: the entries are all those of the lines, and the loader can store them.
+  claim if succeeds {
+    assemble_lines(text, dictionary, original, loader) == result
+      and (result.is_empty() or can_store(result, loader))
+  }
+
+  // Wrong lines are reported first. Valid ones are only refused if they're too long for the slot.
+  claim if fails invalid {
+    (assemble_lines(text, dictionary, original, loader) fails wrong and invalid == wrong)
+      or (assemble_lines(text, dictionary, original, loader) returns entries
+        and not can_store(entries, loader)
+        and invalid.errors is [error]
+        and is_last_entry(text.lines(), error.line_index))
+  }
+
+  entries = assemble_lines(text, dictionary, original, loader)
+
+  slot = loader.slot else return entries
+  over = init_table.bytes_over(entries, loader)
+
+  // A text with no entries is never written, so it needs no room.
+  if over == 0 or entries.is_empty() { return entries }
+
+  line_index = text.lines().find_last_where(has_entry) else panic("each entry came from a line")
+  message = "with its escapes, end byte and checksum, the table is "
+    + "{over.with_noun("byte", "bytes")} over its slot of {slot.size}"
+  fail InvalidText { errors: [LineError { line_index, message }] }
+}
+
+pub spec fn is_last_entry(lines: [Str], at: Int) -> Bool {
+  0 <= at < lines.size
+    and not is_blank_or_comment(lines[at])
+    and every later in at + 1..lines.size { is_blank_or_comment(lines[later]) }
+}
+
+internal fn has_entry(line: Str) -> Bool {
+  claim result != is_blank_or_comment(line)
+
+  not line.cut('#').0.words().list().is_empty()
+}
+
+internal fn assemble_lines(
+  text: Str,
+  dictionary: Dictionary,
+  original_entries: [Entry],
+  loader: Loader,
 ) -> List<Entry> fails InvalidText {
   // Each line that isn't blank or a comment gives one entry, in order, and it's what the line says.
   spec written = grammar.entry_lines(text.lines())

@@ -1,4 +1,4 @@
-import /src/codec/description { Settings }
+import /src/codec/description { Settings, Slot }
 import ./disassembler
 
 const panel_file: [u8] = embed "../../example/panel.dict"
@@ -133,4 +133,13 @@ test "a payload's limit counts bytes before they're escaped, and its error state
   size = each(3, 256)
   expect errors_in("0x01{" 00".repeat(size)}", [], ticking)
     == ["0: the payload has {size} bytes, and at most 2 fit"]
+}
+
+test "a table that's too long for its slot gets one error, once every line is valid" {
+  slotted: Loader = Settings { slot: Slot { size: 6, pad: 0 } }
+  expect errors_in("0x11\n0x29\n", [], slotted).is_empty()
+  expect errors_in("0x11\n\n0x51 ff  # last\n# 0x29\n\n", [], slotted)
+    == ["2: with its escapes, end byte and checksum, the table is 2 bytes over its slot of 6"]
+  expect errors_in("0x11 1\n0x29\n0x29\n0x29\n", [], slotted)
+    == ["0: `1` isn't a byte: write two hex digits, as in 0f"]
 }

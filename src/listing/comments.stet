@@ -4,9 +4,9 @@ pub module
 
 import /src/codec/init_table { Entry }
 import /src/dictionary/dictionary { Dictionary }
-import ./assembler { InvalidText }
+import ./assembler { InvalidText, has_entry }
 import ./disassembler
-import ./grammar { entry_lines, is_blank_or_comment }
+import ./grammar { entry_lines }
 
 // A comments file, and the entries that its comments were written for.
 pub type Kept { pub readonly text: Text, pub readonly entries: List<Entry> }
@@ -80,10 +80,4 @@ fn relist(text: Str, entries: [Entry], dictionary: Dictionary, keeps_help: Bool)
   }
 
   relisted
-}
-
-fn has_entry(line: Str) -> Bool {
-  claim result != is_blank_or_comment(line)
-
-  not line.cut('#').0.words().list().is_empty()
 }
