@@ -167,6 +167,7 @@ pub proof fn checksum_matches(entries: [Entry], loader: Loader) {
 
   where_it_stops(entries, loader)
   no_early_end(entries, loader)
+  checksums_agree(entries_bytes(entries, loader) + [loader.end])
 }
 
 pub proof fn only_padding_is_left_unread(entries: [Entry], loader: Loader) {
@@ -191,6 +192,19 @@ proof fn where_it_stops(entries: [Entry], loader: Loader) {
   claim loaded(file, loader) == stored
 
   no_early_end(entries, loader)
+}
+
+proof fn crc_steps_agree(register: u8, byte: u8) {
+  claim shift_in(register, byte) == checksums.crc8_step(register, byte) by bits
+}
+
+proof fn checksums_agree(bytes: [u8]) {
+  claim parity(bytes) == checksums.xor_of(bytes) and crc_register(bytes) == checksums.crc8_of(bytes)
+
+  if bytes.last() is some(last) {
+    checksums_agree(bytes[..bytes.size - 1])
+    crc_steps_agree(crc_register(bytes[..bytes.size - 1]), last)
+  }
 }
 
 proof fn escapes_hide_markers(payload: [u8], loader: Loader) {
@@ -254,7 +268,11 @@ proof fn scan_entry(entry: Entry, rest: [u8], loader: Loader) {
       // This is what the escapes are for: no byte of a command is a marker.
       escapes_hide_markers(payload, loader)
     }
-    :delay(ms) => scan_past(count_bytes(u16(ms / loader.delay_unit), loader), rest, loader)
+    :delay(ms) => {
+      spec count = u16(ms / loader.delay_unit)
+      read_count(count, rest, loader)
+      scan_past(count_bytes(count, loader), rest, loader)
+    }
   }
 }
 

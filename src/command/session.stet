@@ -198,6 +198,7 @@ fn edit_until_valid(
       and text == typed
       and assembler.assemble(text, dictionary, original, loader) == result
       and grammar.entry_lines(text.lines()).size == result.size
+      and (result.is_empty() or init_table.can_store(result, loader))
   }
 
   claim is_last_typed(text)

@@ -69,6 +69,7 @@ pub fn assemble(
   // Nothing is cut to fit: the entries are all those of the lines, and the loader can store them.
   claim if succeeds {
     assemble_lines(text, dictionary, original, loader) == result
+      and result.size == grammar.entry_lines(text.lines()).size
       and (result.is_empty() or can_store(result, loader))
   }
 

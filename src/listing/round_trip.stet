@@ -69,10 +69,12 @@ proof fn lines_assemble(
 
   prove entry_lines(help + listed) == listed
 
-  if assemble(text, names, entries, loader) returns found {
+  if assembler.assemble_lines(text, names, entries, loader) returns found {
     prove every at, line in listed { found[at] == entries[at] } by {
       line_spells_one_entry(line, found[at], entries[at], names)
     }
+
+    prove found == entries
   }
 }
 
