@@ -12,10 +12,11 @@ the editor closes.
 
 The editor is the one in `VISUAL`, or else `EDITOR`, and has to wait until you close the file, as
 `code --wait` does. `-d` names your dictionary. A table has no room for comments, so `-c` names a
-file that keeps them from one edit to the next.
+file that keeps them from one edit to the next. `-l` names a description of your loader.
 
-If that file isn't blank and its entries differ from the table's, every line of it that isn't blank
-is put at the end of the text, as a comment. The file is then only rewritten if you change the text.
+If the `-c` file isn't blank and its entries differ from the table's, every line of it that isn't
+blank is put at the end of the text, as a comment. The file is then only rewritten if you change the
+text.
 
 The exit code is 0 if all went well, 1 if something wasn't saved or `show` couldn't print, and 2 if
 the command line or an input file is wrong. It's 141 if the output is a closed pipe, and 101 if an
@@ -24,7 +25,7 @@ edit's last message can't be printed. In both cases the edit itself has been sav
 ## The text
 
     SLPOUT                            # a command from the dictionary
-    delay     120 ms                  # from 1 to 65535
+    delay     120 ms                  # from 1 to 65535, or as your loader allows
     COLMOD    55  [pixel=16-bit]      # a payload in hex, and its decoded fields
     0xb1      01 2c 2d                # any command, by its code
 
@@ -63,6 +64,8 @@ Bytes count from the start of the payload, and bit 0 is the lowest.
 
 ## The table
 
+This is the format without `-l`.
+
 | Entry | Bytes |
 |-|-|
 | A command | its code, its payload's length (0 to 255), and the payload |
@@ -74,28 +77,76 @@ checksum, it's written as `FD` and then the value less `0x20`. So `FF` becomes `
 counts bytes before they're escaped. The checksum is the value that brings the sum of the stored
 bytes, up to and including `FE`, to a multiple of 256.
 
+## Describing your loader
+
+`edit`, `new` and `show` take `-l FILE` or `--loader FILE`. It has one setting to a line, in any
+order, with blank lines and `#` comments. Numbers are decimal or `0x` hex.
+
+| Setting | Meaning | If left out |
+|-|-|-|
+| `marker B`, `end B`, `escape B` | the three reserved bytes | `0xff`, `0xfe`, `0xfd` |
+| `escape_by minus B` or `escape_by xor B` | what follows the escape byte: the value less B (modulo 256), or xor B | `minus 0x20` |
+| `delay_bytes 1`, `2 big` or `2 little` | how a delay's count is stored | `2 big` |
+| `delay_unit N` | milliseconds to a count, 1 to 1000 | 1 |
+| `max_delay N` | milliseconds, from one unit to the most that the count holds, and never over 65535 | the most allowed |
+| `max_payload N` | bytes before escaping, 0 to 255 | 255 |
+| `checksum sum`, `xor` or `crc8` | see below | `sum` |
+| `slot N pad B` | the file is exactly N bytes, 2 to 16777216, filled with B after the checksum | no padding |
+
+Just the three reserved bytes are escaped. Every checksum covers the stored bytes up to and
+including the end byte. `sum` is the one above, and `xor` is their exclusive or. `crc8` has
+polynomial 0x07, starts at 0, and has no reflection or final xor. The loader stops after the
+checksum, so padding is never escaped, and may be any byte.
+
+A description is refused, with exit code 2, if a setting is unknown, repeated, malformed or out of
+range, if two reserved bytes are equal, or if one's escaped form would end in a reserved byte.
+
+Your text keeps its delays in milliseconds. It's an error if a delay is over `max_delay` or isn't a
+whole number of units, or if a payload is over `max_payload`. Once every line is valid, a table
+that's too long for the slot gets an error under its last entry. Nothing is cut, split or rounded to
+fit. A stored table that breaks the description is refused as damaged, with the offset. A comments
+file that breaks its limits just doesn't match the table.
+
+**A wrong `delay_unit` or byte order can't always be noticed.** The table doesn't record them, and
+its checksum matches either way. So it may open without complaint, show the wrong delays, and store
+the ones that you type wrongly. Check a delay that you know with `show` before you edit.
+
+To move a table to another loader, print its text with the old description, and save that with the
+new one:
+
+    out/init-table show old.bin -l old.loader -d example/panel.dict > moved.txt
+    out/init-table new new.bin -l new.loader -d example/panel.dict --from moved.txt
+
+Whatever the new loader can't take is listed as an error, for you to mend in moved.txt. To bring your
+comments along, give `show` your `-c` file, and give `new` a fresh one.
+
 ## What's proved, and what's tested
 
-Proved of the bytes, for every table:
+Proved of the bytes, for every table and every accepted description:
 - Decoding a table and encoding its entries gives the same bytes. Any entries that are encoded
   decode to the same entries. No file that fits in memory can crash the decoder.
-- A loader that takes every `FF` in the file for a delay finds just the table's delay entries, in
-  order, and each is from 1 to 65,535 ms.
+- Only a table that's within the loader's limits and fits its slot is decoded or encoded.
+- A loader that takes every marker up to the end of the checksum for a delay finds just the table's
+  delay entries, in order and to the millisecond, and each is from one unit to its maximum.
 - With the escapes undone, each command is its code, its payload's true length and its payload.
 - The checksum matches the bytes.
+- With a slot, the file is exactly that size, and only padding follows the checksum. With none,
+  nothing does.
 
-Proved of the text, for every dictionary:
-- A text is accepted just when all its lines are valid. Then each line that isn't blank or a comment
-  gives one entry, in order, with the code, payload or delay that's written on it.
-- Otherwise every line that isn't valid gets an error, and no other line does.
+Proved of the text, for every dictionary and every accepted description:
+- A text is accepted just when all its lines are valid, and its entries, if it has any, fit the
+  slot. Then each line that isn't blank or a comment gives one entry, in order, with the code,
+  payload or delay that's written on it. A line that breaks the loader's limits isn't valid.
+- Otherwise every line that isn't valid gets an error, and no other line does. If all are valid,
+  there's one error, under the last entry.
 - A table's own text, with the editor's help but no comments put back, assembles to that table.
 - A name leads to the code that it's shown for, and can't be taken for a code or a delay.
 
 Proved of an edit:
 - A table is only saved with what your latest text, or the file that `--from` names, assembled to,
-  without any error, by the dictionary that `-d` names. Only its line endings are made LF first, and
-  the `!!` lines that this run wrote taken out. Comments are only saved after the table has been
-  saved or found unchanged.
+  without any error, by the dictionary that `-d` names and for the loader that `-l` names. Only its
+  line endings are made LF first, and the `!!` lines that this run wrote taken out. Comments are
+  only saved after the table has been saved or found unchanged.
 - A table with no entries is never written.
 - A comments file that doesn't match the table is only rewritten if the editor changed the text, and
   never with `--from`.
@@ -125,6 +176,10 @@ Only tested:
   editor. The same goes for `--from`. The proofs would also hold of a command that refused every
   edit.
 - That lines which end with CR are read as lines.
+- Reading a description: what each setting sets, its default, and that just the bad ones are
+  refused, before anything is written or an editor opens.
+- That a comments file which breaks the loader's limits is still read.
+- The offset that's given for damage, and the limits and sizes that errors state.
 - Reading the dictionary's file and the comments file, and the values that are shown for fields.
 - The wording of errors, and that every `!!` line that was added comes out again.
 - That the wrong lines of a file for `--from` are printed, with their numbers and errors.
@@ -141,7 +196,7 @@ Each layer is a folder in src/, and imports only those above it here.
 
 | Folder | What it has |
 |-|-|
-| codec | entries to bytes and back |
+| codec | a loader's settings, and entries to bytes and back |
 | dictionary | names and fields |
 | listing | entries to text and back, error marks and comments |
-| command | the files and the editor |
+| command | the files, including a loader's description, and the editor |
