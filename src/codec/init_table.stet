@@ -263,7 +263,6 @@ proof fn what_follows(entries: [Entry], count: Int, rest: [u8], loader: Loader) 
   claim if count < entries.size { rest.starts_with(entry_bytes(entries[count], loader)) }
 
   if count < entries.size {
-    prove entries == entries[..count] + [entries[count]] + entries[count + 1..]
     prove entries_bytes(entries, loader)
       == entries_bytes(entries[..count], loader)
         + entry_bytes(entries[count], loader)

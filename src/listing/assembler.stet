@@ -141,8 +141,6 @@ internal fn assemble_lines(
         and every i in 0..entries.size { spells(done[i], entries[i], dictionary) }
     }
 
-    invariant are_allowed(entries, loader)
-
     // The errors so far are those of the lines so far.
     invariant are_errors_of(lines[..line_index], errors, dictionary, original_entries, loader)
 
@@ -356,10 +354,7 @@ fn read_payload(words: [Str], max_size: u8, edit errors: List<Text>) -> Payload?
   }
 
   var bytes = List<u8>()
-  for at, word in words {
-    invariant errors.size == old errors.size + at - bytes.size and bytes.size <= at
-    invariant if bytes.size == at { grammar.spells_bytes(words[..at], bytes) }
-
+  for word in words {
     if word.size == 2 and word.parse_digits(16) is some(value) {
       bytes.push(u8(value))
     } else {

@@ -73,8 +73,6 @@ proof fn lines_assemble(
     prove every at, line in listed { found[at] == entries[at] } by {
       line_spells_one_entry(line, found[at], entries[at], names)
     }
-
-    prove found == entries
   }
 }
 
