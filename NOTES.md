@@ -1,10 +1,5 @@
 # Notes
 
-## Open question
-- Should a comments file be taken if it has a line that no loader could store, such as `delay 0`,
-  `delay 70000` or a payload of 256 bytes? Without `-l` it's refused as not being a table's text, so
-  it's refused with `-l` too. One that only breaks the described loader's limits never is.
-
 ## Rules that must always hold
 These hold under every description that's accepted, with that loader's bytes and limits.
 
@@ -27,6 +22,9 @@ These hold under every description that's accepted, with that loader's bytes and
 13. With a slot, a saved table is exactly that size and has every entry that I wrote. Nothing is
     cut, split or rounded to fit.
 14. With a bad description, nothing is written and no editor opens.
+15. A setting changes no bit outside its field, and unless a later one overwrites it, the saved field
+    has the value that I gave.
+16. A line without settings means what it did before there were any.
 
 ## Other rules
 - A damaged table is refused with the offset of the damage, and is never repaired. That includes a
@@ -56,13 +54,21 @@ These hold under every description that's accepted, with that loader's bytes and
 - Fields that disagree with their hex are an error, unless they're left over from before the hex was
   edited. They count as left over if some entry with the same code showed them when the editor first
   opened. They're an error even then if the entry now equals one that the table already had.
+- On a command's line, the settings start at the first word after the command that has a `=`. A
+  setting's name ends at its first `=`, so a label may have one. A number may start with `0X`.
+- A setting grows the payload to the last of the bytes that the dictionary gives its field, even if
+  the field has no bit in that byte. It's an error if that's over the loader's `max_payload`.
+- Each wrong setting gets an error, even if a later one would overwrite it. The settings of a command
+  that isn't known aren't checked.
 - A field that the payload is too short for is shown as `?`, and isn't an error.
 - A name has letters, digits and `_`, doesn't start with a digit, and is case-sensitive. No two
   commands share a name or a code, and none is named `delay`. A dictionary's first mistake stops the
   command.
 - Without a dictionary, every command is shown by its code.
 - A missing comments file counts as empty, and one that isn't a table's text is refused. It's saved
-  after the table.
+  after the table. It may have settings, as a draft would.
+- A comments file with a line that no loader could store, such as `delay 0`, `delay 70000` or a
+  payload of 256 bytes, is refused, with or without `-l`.
 - The block for a comments file that doesn't match has the editor's help too, if the file does, as a
   draft's would. The help is never saved to a comments file, since every edit starts with it.
 - A text that differs from the opening one only in its line endings counts as left as it opened.
