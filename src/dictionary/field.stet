@@ -3,7 +3,11 @@
 //   field NAME bytes FIRST-LAST bits HIGH-LOW VALUE=LABEL...
 //
 // The bytes are read as one number, high byte first. The bits and the labels are optional.
+
+pub module
+
 import /src/codec/description { max_payload_size }
+import /src/codec/init_table { Payload }
 import ./word_lists { is_space, is_word }
 import ./words { Mistake }
 
@@ -13,10 +17,18 @@ const max_bytes = 8  // A field's bytes are read into a u64.
 data Span { low: u8, high: u8 } where low <= high
 
 pub type Field { pub readonly name: Text, bytes: Span, bits: Span, labels: Map<u64, Text> }
-  where bytes.size() <= max_bytes and bits.high < 64
+  where is_placed(bytes, bits)
   claim is_word(@name) and every _, label in @labels { is_word(label) }
 
+// A value for the field that has these bytes and bits.
+pub type Setting { bytes: Span, bits: Span, value: u64 }
+  where is_placed(bytes, bits) and value <= largest_value(bits)
+
 fn Span.size(self) -> Int { Int(@high) - @low + 1 }
+
+fn is_placed(bytes: Span, bits: Span) -> Bool {
+  bytes.high < max_payload_size and bytes.size() <= max_bytes and bits.high < bytes.size() * 8
+}
 
 // Returns NAME=VALUE, where the value is ? if the payload stops short of the field.
 pub fn Field.describe(self, payload: [u8]) -> Text {
@@ -37,6 +49,18 @@ fn largest_value(bits: Span) -> u64 {
   require bits.high < 64
 
   u64.max_value() >> (64 - bits.size())
+}
+
+// The size of the shortest payload that has the field.
+pub fn Setting.payload_size(self) -> Int { Int(@bytes.high) + 1 }
+
+pub fn Setting.apply(self, edit payload: Payload) {
+  payload.grow_to(@payload_size(), 0)
+  for at in Int(@bytes.low)..@payload_size() {
+    shift = (@bytes.high - at) * 8
+    mask = u8.wrap((largest_value(@bits) <<% @bits.low) >> shift)
+    payload[at] = (payload[at] & ~mask) | u8.wrap((@value <<% @bits.low) >> shift)
+  }
 }
 
 // The words come from a line that was cut at its comment and split at its spaces.
