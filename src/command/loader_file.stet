@@ -74,7 +74,7 @@ fn with_setting(settings: Settings, setting: Setting, values: [Str]) -> Settings
   changed
 }
 
-fn number(word: Str) -> Int? { Int.of(try (words.parse_hex(word) else word.to_u64())) }
+fn number(word: Str) -> Int? { Int.of(try words.parse_number(word)) }
 
 fn byte(word: Str) -> u8? { u8.of(try number(word)) }
 

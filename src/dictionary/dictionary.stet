@@ -5,7 +5,7 @@
 
 pub module
 
-import ./field { Field }
+import ./field { Field, Setting }
 import ./line_endings { with_line_feeds }
 import ./word_lists
 import ./words { Mistake }
@@ -42,6 +42,20 @@ pub fn Dictionary.decoded_fields(self, code: u8, payload: [u8]) -> Text {
   command = @commands.get(code) else return ""
   described = command.fields.map(known => known.describe(payload))
   described.join(" ")
+}
+
+// Reads NAME=VALUE, for a field of the command that has this code.
+pub fn Dictionary.read_setting(self, code: u8, word: Str) -> Setting fails Mistake {
+  (name, some(value)) = word.cut('=') else fail Mistake {
+    message: "`{word}` isn't a setting: write all the hex first, and then only NAME=VALUE",
+  }
+
+  if @commands.get(code) is some(command)
+      and command.fields.first_where(known => known.name == name) is some(named) {
+    return named.setting_to(value)
+  }
+
+  fail Mistake { message: "`{word}` names no field that the dictionary gives this command" }
 }
 
 // Reads a command's code, such as 0x3a.

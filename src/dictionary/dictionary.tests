@@ -1,3 +1,6 @@
+import codec
+import /src/codec/init_table { Payload }
+
 fn mistake_in(text: Str) -> Text {
   _ = parse(text) catch e { return "{e.line_number}: {e.message}" }
   "none"
@@ -57,4 +60,54 @@ test "a damaged dictionary is read or refused, and never crashes" (
   }
 
   expect not dictionary.decoded_fields(0x01, payload).has(']')
+}
+
+// ## Settings
+
+const clock = """
+  command 0xb3 CLOCK
+    field mode byte 0 bits 1-0  0=off 1=on 2=reserved 3=reserved
+    field div byte 0 bits 5-4  0=1 1=2 2=4 3=8
+    field odd byte 0  1=0x2 2=a=b 3=? 4=7 5=7
+    field wide bytes 0-7
+  command 0x11 SLPOUT
+  """
+
+// Returns the payload that the setting makes of an empty one, or what's wrong with it.
+fn set(word: Str, code: u8 = 0xb3) -> Text {
+  dictionary = parse(clock) catch e { panic("{e.message}") }
+  setting = dictionary.read_setting(code, word) catch mistake { return mistake.message }
+  var payload: Payload = []
+  setting.apply(edit payload)
+  codec.hex(payload)
+}
+
+test "a value is a label, or a number in decimal or hex" {
+  expect set("mode={each("on", "1", "01", "0x1", "0X01")}") == "01"
+  expect set("wide={each("18446744073709551615", "0xFFFFffffffffffff")}") == "ffffffffffffffff"
+  expect set("odd=a=b") == "02" and set("odd=?") == "03"
+}
+
+test "a label comes first, even one that looks like a number" {
+  expect set("div=1") == "00" and set("div=2") == "10" and set("div=8") == "30"
+  expect set("div=0x1") == "10" and set("div=3") == "30"
+  expect set("odd=0x2") == "01" and set("odd=0x02") == "02"
+}
+
+test "a value that's neither a label nor a number that fits is refused" {
+  word = "mode={each("4", "0x4", "ON", "", "-1", "+1", "0x", "1.0", "?", "=1", "8")}"
+  expect set(word) == "`{word}` needs a label of that field, or a number from 0 to 3"
+  expect set("wide={each("18446744073709551616", "0x10000000000000000")}")
+    .ends_with("a number from 0 to 18446744073709551615")
+}
+
+test "a label that two values share is refused, and their numbers aren't" {
+  word = each("mode=reserved", "odd=7")
+  expect set(word) == "`{word}` could mean several values: write a number instead"
+  expect set("mode=2") == "02" and set("mode=3") == "03"
+}
+
+test "a setting needs a field of its own command" {
+  (word, code) = each(("Mode=1", 0xb3), ("=1", 0xb3), ("mode=1", 0x11), ("mode=1", 0x12))
+  expect set(word, u8(code)) == "`{word}` names no field that the dictionary gives this command"
 }

@@ -51,6 +51,24 @@ fn largest_value(bits: Span) -> u64 {
   u64.max_value() >> (64 - bits.size())
 }
 
+// Reads the VALUE of NAME=VALUE. A label comes first, even one that looks like a number.
+pub fn Field.setting_to(self, word: Str) -> Setting fails Mistake {
+  labeled = @labels.filter_map((value, label) => if label == word { some(value) } else { none })
+  if labeled.size > 1 {
+    fail Mistake { message: "`{@name}={word}` could mean several values: write a number instead" }
+  }
+
+  number = labeled.first() else words.parse_number(word)
+  largest = largest_value(@bits)
+  if number is not some(value) or value > largest {
+    fail Mistake {
+      message: "`{@name}={word}` needs a label of that field, or a number from 0 to {largest}",
+    }
+  }
+
+  Setting { bytes: @bytes, bits: @bits, value }
+}
+
 // The size of the shortest payload that has the field.
 pub fn Setting.payload_size(self) -> Int { Int(@bytes.high) + 1 }
 
@@ -127,7 +145,7 @@ fn parse_labels(label_words: [Str], largest: u64) -> Map<u64, Text> fails Mistak
   for word in label_words {
     (digits, after) = word.cut('=')
     label = after else ""
-    number = words.parse_hex(digits) else digits.to_u64()
+    number = words.parse_number(digits)
     if number is not some(value) or label.is_empty() {
       fail Mistake { message: "expected VALUE=LABEL, but found `{word}`" }
     }

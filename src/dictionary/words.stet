@@ -1,4 +1,4 @@
-// The kinds of word in a dictionary. A loader's description has the same hex numbers.
+// The kinds of word in a dictionary. A loader's description has the same numbers.
 
 pub module
 
@@ -10,6 +10,9 @@ pub fn parse_hex(word: Str) -> u64? {
   digits = try (word.strip_prefix("0x") else word.strip_prefix("0X"))
   digits.parse_digits_u64(16)
 }
+
+// Reads a number that's decimal, or starts with 0x.
+pub fn parse_number(word: Str) -> u64? { parse_hex(word) else word.to_u64() }
 
 // A name has to be one word in a table's text, and can't look like a code.
 pub spec fn is_name(word: [u8]) -> Bool {
