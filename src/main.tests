@@ -1070,3 +1070,116 @@ test "a table moves to another loader by show and new --from" with scenarios {
     expect run_named("show moved.bin -l small.loader").stdout == shown
   })
 }
+
+// ## Settings
+
+const clock_dictionary = """
+  command 0x2a CASET
+    field start bytes 0-1
+    field end bytes 2-3
+  command 0x36 MADCTL
+    field flip_y byte 0 bit 7
+    field order byte 0 bit 3  0=RGB 1=BGR
+  command 0x3a COLMOD
+    field pixel byte 0 bits 2-0  5=16-bit 6=18-bit
+  command 0xb3 CLOCK
+    field mode byte 0 bits 1-0  0=off 1=on 2=reserved 3=reserved
+    field all byte 1
+    field div byte 1 bits 5-4  0=1 1=2 2=4 3=8
+
+  """
+
+const settings_text = """
+  COLMOD 55 pixel=18-bit
+  MADCTL 68 order=RGB flip_y=1
+  CASET end=319
+  0x2a 00 10 00 20 aa start=0x1ff
+  CLOCK div=4
+  CLOCK 01 all=255 div=0x1
+
+  """
+
+fn with_clock(scene: fn()) {
+  with_tool(() => {
+    write_file("panel.dict", clock_dictionary)
+    write_file("first.txt", settings_text)
+    expect run_named("new t.bin --from first.txt") == CommandResult { stdout: "saved t.bin\n" }
+    scene()
+  })
+}
+
+test "settings are saved, shown and kept with the comments as the resulting hex" with scenarios {
+  with_clock(() => {
+    expect run_named("show t.bin").stdout == """
+      COLMOD    56  [pixel=18-bit]
+      MADCTL    e0  [flip_y=1 order=RGB]
+      CASET     00 00 01 3f  [start=0 end=319]
+      CASET     01 ff 00 20 aa  [start=511 end=32]
+      CLOCK     00 20  [mode=off all=32 div=4]
+      CLOCK     01 df  [mode=on all=223 div=2]
+
+      """
+
+    write_file(
+      "second.txt",
+      """
+        COLMOD 56 pixel=16-bit  [pixel=18-bit]  # fewer wires
+        delay 10 ms
+        CASET 00 end=65535  [start=0 end=65535]
+
+        """,
+    )
+    expect run_named("edit t.bin --from second.txt -c notes.txt")
+      == CommandResult { stdout: "saved t.bin\n" }
+    expect read_file("notes.txt")
+      == "0x3a      55  # fewer wires\ndelay     10 ms\n0x2a      00 00 ff ff\n"
+    expect run_named("show t.bin -c notes.txt").stdout == """
+      COLMOD    55  [pixel=16-bit]  # fewer wires
+      delay     10 ms
+      CASET     00 00 ff ff  [start=0 end=65535]
+
+      """
+  })
+}
+
+test "a draft with a wrong setting is refused, and the error names the word" with scenarios {
+  (line, word) = each(
+    ("CASET end=65536", "end=65536"),
+    ("CLOCK mode=reserved", "mode=reserved"),
+    ("MADCTL 08 pixel=5", "pixel=5"),
+    ("CASET start=0 01 3f", "01"),
+  )
+  with_clock(() => {
+    write_file("wrong.txt", "{line}\n")
+    before = all_files()
+    ended = run_named("edit t.bin --from wrong.txt")
+    expect ended.exit_code == 1 and ended.stdout == ""
+    expect ended.stderr.starts_with("wrong.txt:1: {line}\n  error: `{word}` ")
+    expect all_files() == before
+  })
+}
+
+test "a wrong setting reopens the editor, and the next edit has the hex" with scenarios {
+  with_tool(() => {
+    tool = start_edit()
+    close_editor(editor_text().replace("MADCTL    08", "MADCTL    68 order=rgb"))
+    expect editor_text().contains("order=BGR]\n!! error: `order=rgb` needs a label")
+    expect table_is(example_table)
+
+    close_editor(editor_text().replace("68 order=rgb", "68 order=RGB"))
+    expect outcome(tool) == CommandResult { stdout: "saved panel.bin\n" }
+
+    again = start_edit()
+    expect editor_text().contains("MADCTL    60  [flip_y=0 flip_x=1 swap_xy=1 order=RGB]\n")
+    close_editor(editor_text().replace("MADCTL    60", "MADCTL    60 flip_x=1"))
+    expect outcome(again) == CommandResult { stdout: "panel.bin is unchanged\n" }
+  })
+}
+
+test "a draft with settings is read as a comments file" with scenarios {
+  with_clock(() => {
+    write_file("notes.txt", settings_text.replace("end=319", "end=319 # wide"))
+    expect run_named("show t.bin -c notes.txt").stdout
+      == run_named("show t.bin").stdout.replace("end=319]", "end=319]  # wide")
+  })
+}

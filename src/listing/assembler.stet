@@ -5,6 +5,7 @@ pub module
 import /src/codec/description { DelayMs, Loader, standard_loader }
 import /src/codec/init_table { Entry, Payload, are_allowed, can_store, is_allowed }
 import /src/dictionary/dictionary { Dictionary }
+import /src/dictionary/field { Setting }
 import ./grammar { has_valid_fields, is_blank_or_comment, is_valid, spells }
 
 // `line_index` counts from 0.
@@ -229,8 +230,8 @@ fn read_fields(rest: Str, edit errors: List<Text>) -> Text? {
   fields.words().list().join(" ")
 }
 
-// Only the hex is assembled, so an edit to the fields alone would be lost without a word. Fields
-// that were left as they were while the hex was edited do no harm.
+// The fields set nothing, so an edit to them alone would be lost without a word. Fields that were
+// left as they were while the payload was edited do no harm.
 fn check_fields(
   entry: Entry,
   written: Str,
@@ -299,7 +300,7 @@ fn delay_rule(loader: Loader) -> Text {
 
 fn read_command(
   name: Str,
-  byte_words: [Str],
+  words: [Str],
   names: Dictionary,
   loader: Loader,
   edit errors: List<Text>,
@@ -307,7 +308,7 @@ fn read_command(
   claim if result is some(entry) {
     entry is :command(code, payload)
       and grammar.spells_code(name, code, names)
-      and grammar.spells_bytes(byte_words, payload)
+      and grammar.spells_bytes(words, payload)
       and is_allowed(entry, loader)
       and errors.size == old errors.size
   } else {
@@ -317,7 +318,7 @@ fn read_command(
   claim every meant: Entry {
     if meant is :command(code, payload)
         and grammar.spells_code(name, code, names)
-        and grammar.spells_bytes(byte_words, payload)
+        and grammar.spells_bytes(words, payload)
         and is_allowed(meant, loader) {
       result == meant
     }
@@ -336,11 +337,16 @@ fn read_command(
     errors.push("`{name}` isn't a name in the dictionary, a code from 0x00 to 0xff, or `delay`")
   }
 
-  payload = read_payload(byte_words, loader.max_payload, edit errors)
-  :command(try code, try payload)
+  hex_count = words.find_where(word => word.has('=')) else words.size
+  hex = read_hex(words[..hex_count], loader.max_payload, edit errors)
+  settings = read_settings(words[hex_count..], try code, names, loader.max_payload, edit errors)
+
+  var payload: Payload = try hex
+  for setting in try settings { setting.apply(edit payload) }
+  :command(try code, payload)
 }
 
-fn read_payload(words: [Str], max_size: u8, edit errors: List<Text>) -> Payload? {
+fn read_hex(words: [Str], max_size: u8, edit errors: List<Text>) -> Payload? {
   claim if result is some(payload) {
     grammar.spells_bytes(words, payload)
       and payload.size <= max_size
@@ -369,6 +375,32 @@ fn read_payload(words: [Str], max_size: u8, edit errors: List<Text>) -> Payload?
 
   if bytes.size < words.size { return none }
   bytes
+}
+
+fn read_settings(
+  words: [Str],
+  code: u8,
+  names: Dictionary,
+  max_size: u8,
+  edit errors: List<Text>,
+) -> List<Setting>? {
+  var settings = List<Setting>()
+  for word in words {
+    setting = names.read_setting(code, word) catch mistake {
+      errors.push(mistake.message)
+      continue
+    }
+
+    size = setting.payload_size()
+    if size <= max_size {
+      settings.push(setting)
+    } else {
+      errors.push("`{word}` needs {size.with_noun("byte", "bytes")}, and at most {max_size} fit")
+    }
+  }
+
+  if settings.size < words.size { return none }
+  settings
 }
 
 // ## Lemmas

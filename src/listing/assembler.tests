@@ -80,6 +80,7 @@ table Piece | text: Str {
   delay     | "delay"
   number    | "12"
   unit      | "ms"
+  setting   | "pixel="
   space     | " "
   open      | "["
   close     | "]"
@@ -142,4 +143,51 @@ test "a table that's too long for its slot gets one error, once every line is va
     == ["2: with its escapes, end byte and checksum, the table is 2 bytes over its slot of 6"]
   expect errors_in("0x11 1\n0x29\n0x29\n0x29\n", [], slotted)
     == ["0: `1` isn't a byte: write two hex digits, as in 0f"]
+}
+
+// ## Settings
+
+test "settings follow the hex, if there is any, and apply from left to right" {
+  expect assemble("{each("MADCTL", "0x36")} 68 order=RGB", panel()) == [:command(0x36, [0x60])]
+  expect assemble("CASET end=319# wide", panel()) == [:command(0x2a, [0, 0, 0x01, 0x3f])]
+  expect assemble("CASET aa end=1 start=2 end=3", panel()) == [:command(0x2a, [0, 2, 0, 3])]
+}
+
+test "each wrong setting gets an error, as does each word after one that isn't one" {
+  expect errors_in("CASET 0 end=65536 pixel=5 end=1 01 x") == [
+    "0: `0` isn't a byte: write two hex digits, as in 0f",
+    "0: `end=65536` needs a label of that field, or a number from 0 to 65535",
+    "0: `pixel=5` names no field that the dictionary gives this command",
+    "0: `01` isn't a setting: write all the hex first, and then only NAME=VALUE",
+    "0: `x` isn't a setting: write all the hex first, and then only NAME=VALUE",
+  ]
+}
+
+test "a setting is only taken between a command and its fields" {
+  line = each("end=1", "SLEEP end=1", "delay 5 end=1", "CASET [start=? end=?] end=1", "0xb1 end=1")
+  expect errors_in(line).size == 1
+  expect assemble("CASET # end=1", panel()) == [:command(0x2a, [])]
+}
+
+test "the fields are checked as if the hex had been edited to the resulting payload" {
+  original: List<Entry> = [:command(0x3a, [0x55]), :command(0x3a, [0x53])]
+  expect assemble("COLMOD 55 pixel=6[pixel={each("16-bit", "18-bit")}]", panel(), original)
+    == [:command(0x3a, [0x56])]
+
+  fields = "[pixel={each("12-bit", "16-bit", "18-bit", "7")}]"
+  for value in 0..8 {
+    expect errors_in("COLMOD 55 pixel={value} {fields}", original)
+      == errors_in("COLMOD 5{value} {fields}", original)
+  }
+
+  expect errors_in("COLMOD 55 pixel=12-bit [pixel=16-bit]", original).size == 1
+}
+
+test "a setting can't grow a payload past the loader's limit, or a table past its slot" {
+  expect assemble("CASET start=1", panel(), [], ticking) == [:command(0x2a, [0, 1])]
+  expect errors_in("CASET end=1", [], ticking) == ["0: `end=1` needs 4 bytes, and at most 2 fit"]
+  expect errors_in("CASET 00 00 00 start=1", [], ticking)
+    == ["0: the payload has 3 bytes, and at most 2 fit"]
+  expect errors_in("CASET end=255", [], Settings { slot: Slot { size: 8, pad: 0 } })
+    == ["0: with its escapes, end byte and checksum, the table is 1 byte over its slot of 8"]
 }
