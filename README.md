@@ -28,10 +28,12 @@ edit's last message can't be printed. In both cases the edit itself has been sav
     delay     120 ms                  # from 1 to 65535, or as your loader allows
     COLMOD    55  [pixel=16-bit]      # a payload in hex, and its decoded fields
     0xb1      01 2c 2d                # any command, by its code
+    MADCTL    68 order=RGB            # a setting, which makes this 60
 
-Add, remove and reorder lines as you like. To change a field, edit the hex. You can delete the old
-fields beside it, or leave them, unless the entry now equals one that the table already had. Two
-entries of one command can pass each other's fields as left over, so check the hex that you edit.
+Add, remove and reorder lines as you like. To change a field, edit the hex or add a setting. You can
+delete the old `[fields]` beside it, or leave them, unless the entry now equals one that the table
+already had. Two entries of one command can pass each other's fields as left over, so check the hex
+that you edit.
 
 If the text has errors, nothing is saved, and the editor reopens with each error under its line, on
 a line that starts with `!!`. You needn't delete those. But one that you've changed, or that's from
@@ -39,6 +41,25 @@ another run, is an error until you fix or delete it. To give up, delete every li
 without touching the errors, or make it exit with a failure, as vim's `:cq` does. A text with no
 entries gives up too, unless the table is already empty. If text that you typed can't be saved, it's
 put in a temporary file, which is your draft, and you're told where.
+
+## Setting a field
+
+After a command's hex, if it has any, and before any `[fields]`, a line may have settings. Each is
+one word, `NAME=VALUE`, for a field that the dictionary gives that command.
+
+    COLMOD 55 pixel=18-bit    # COLMOD 56
+    CASET end=319             # CASET 00 00 01 3f
+    0x2a 00 10 end=0x1ff      # CASET 00 10 01 ff
+
+VALUE is one of the field's labels, or else a number, decimal or `0x` hex. A label comes first, even
+one that looks like a number. Names and labels are case-sensitive. Just that field's bits change,
+and a payload that stops short of the field grows with `00` bytes. Settings apply from left to
+right, so where two share bits, the later one wins. The `[fields]` set nothing, and are checked
+against the resulting payload.
+
+It's an error if the command has no such field, if the value is neither a label nor a number that
+fits, if two of the field's values share the label, or if hex follows a setting. Settings aren't
+kept: `show`, the next edit and the comments file give the resulting hex.
 
 ## Resuming a draft
 

@@ -91,3 +91,16 @@ test "no comment, however odd, changes the table that the editor opens on" (
   expect assembler.assemble(unedited, panel(), entries) == entries
   for note in notes { expect unedited.count(note) == 1 }
 }
+
+test "the help shows a setting, and isn't kept even from a draft that's older than that line" {
+  older_help = """
+    # One entry to a line: a command's name or code and its payload in hex, or `delay 120 ms`.
+    # The [fields] are decoded from the hex, so edit the hex. Lengths, escapes and the
+    # checksum are worked out for you. To give up and leave the table alone, delete every line.
+    # A table has no room for your comments, so they're only kept if you run with --comments FILE.
+
+    """
+  expect disassembler.header.contains("MADCTL 68 order=RGB")
+  expect to_keep("{each(older_help, disassembler.header)}delay 5\n", [:delay(5)])
+    == "delay     5 ms\n"
+}
