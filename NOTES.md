@@ -54,8 +54,7 @@ These hold under every description that's accepted, with that loader's bytes and
 - Fields that disagree with their hex are an error, unless they're left over from before the hex was
   edited. They count as left over if some entry with the same code showed them when the editor first
   opened. They're an error even then if the entry now equals one that the table already had.
-- On a command's line, the settings start at the first word after the command that has a `=`. A
-  setting's name ends at its first `=`, so a label may have one. A number may start with `0X`.
+- A setting's name ends at its first `=`, so a label may have one. A number may start with `0X`.
 - A setting grows the payload to the last of the bytes that the dictionary gives its field, even if
   the field has no bit in that byte. It's an error if that's over the loader's `max_payload`.
 - Each wrong setting gets an error, even if a later one would overwrite it. The settings of a command

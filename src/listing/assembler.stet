@@ -337,7 +337,8 @@ fn read_command(
     errors.push("`{name}` isn't a name in the dictionary, a code from 0x00 to 0xff, or `delay`")
   }
 
-  hex_count = words.find_where(word => word.has('=')) else words.size
+  // No setting is as short as a byte, and searching each byte for a = would slow a long payload.
+  hex_count = words.find_where(word => word.size > 2 and word.has('=')) else words.size
   hex = read_hex(words[..hex_count], loader.max_payload, edit errors)
   settings = read_settings(words[hex_count..], try code, names, loader.max_payload, edit errors)
 

@@ -163,6 +163,11 @@ test "each wrong setting gets an error, as does each word after one that isn't o
   ]
 }
 
+test "half a setting is an error that names the word" {
+  word = each("=", "=1", "a=", "end=", "=319", "end")
+  expect errors_in("CASET 00 {word}") is [error] and error.starts_with("0: `{word}` ")
+}
+
 test "a setting is only taken between a command and its fields" {
   line = each("end=1", "SLEEP end=1", "delay 5 end=1", "CASET [start=? end=?] end=1", "0xb1 end=1")
   expect errors_in(line).size == 1
