@@ -19,6 +19,7 @@ data Span { low: u8, high: u8 } where low <= high
 pub type Field { pub readonly name: Text, bytes: Span, bits: Span, labels: Map<u64, Text> }
   where is_placed(bytes, bits)
   claim is_word(@name) and every _, label in @labels { is_word(label) }
+  claim every value, _ in @labels { value <= largest_value(@bits) }
 
 // A value for the field that has these bytes and bits.
 pub type Setting { bytes: Span, bits: Span, value: u64 }
@@ -38,21 +39,40 @@ pub fn Field.describe(self, payload: [u8]) -> Text {
   if @labels.get(value) is some(label) { "{@name}={label}" } else { "{@name}={value}" }
 }
 
-fn Field.value_in(self, payload: [u8]) -> u64? {
+pub fn Field.value_in(self, payload: [u8]) -> u64? {
+  claim (result is not none) == (@bytes.high < payload.size)
+  claim if result is some(value) {
+    every k in 0..64 {
+      has_bit(value, k) == (k < @bits.size() and is_set_from(payload, @bytes.high, @bits.low + k))
+    }
+  }
+
   var number = u64(0)
-  for byte in try payload.slice(@bytes.low, Int(@bytes.high) + 1) { number = (number << 8) | byte }
+  for done, byte in try payload.slice(@bytes.low, Int(@bytes.high) + 1) {
+    invariant every k in 0..64 {
+      has_bit(number, k) == (k < done * 8 and is_set_from(payload, @bytes.low + done - 1, k))
+    }
+
+    number = (number << 8) | byte
+  }
 
   (number >> @bits.low) & largest_value(@bits)
 }
 
 fn largest_value(bits: Span) -> u64 {
   require bits.high < 64
+  claim result == (1 << bits.size()) - 1
 
   u64.max_value() >> (64 - bits.size())
 }
 
 // Reads the VALUE of NAME=VALUE. A label comes first, even one that looks like a number.
 pub fn Field.setting_to(self, word: Str) -> Setting fails Mistake {
+  claim if succeeds { @spells_setting(word, result) }
+  claim every meant: Setting {
+    if @spells_setting(word, meant) { succeeds and result == meant }
+  }
+
   labeled = @labels.filter_map((value, label) => if label == word { some(value) } else { none })
   if labeled.size > 1 {
     fail Mistake { message: "`{@name}={word}` could mean several values: write a number instead" }
@@ -73,12 +93,21 @@ pub fn Field.setting_to(self, word: Str) -> Setting fails Mistake {
 pub fn Setting.payload_size(self) -> Int { Int(@bytes.high) + 1 }
 
 pub fn Setting.apply(self, edit payload: Payload) {
+  claim @turns(old payload, payload)
+
   payload.grow_to(@payload_size(), 0)
-  for at in Int(@bytes.low)..@payload_size() {
-    shift = (@bytes.high - at) * 8
-    mask = u8.wrap((largest_value(@bits) <<% @bits.low) >> shift)
-    payload[at] = (payload[at] & ~mask) | u8.wrap((@value <<% @bits.low) >> shift)
+  for at in Int(@bytes.low)..@payload_size() { payload[at] = @applied_to_byte(at, payload[at]) }
+}
+
+fn Setting.applied_to_byte(self, at: Int, byte: u8) -> u8 {
+  require @bytes.low <= at <= @bytes.high
+  claim every bit in 0..8 {
+    has_bit(result, bit) == if @covers(at, bit) { @gives(at, bit) } else { has_bit(byte, bit) }
   }
+
+  shift = (@bytes.high - at) * 8
+  mask = u8.wrap((largest_value(@bits) <<% @bits.low) >> shift)
+  (byte & ~mask) | u8.wrap((@value <<% @bits.low) >> shift)
 }
 
 // The words come from a line that was cut at its comment and split at its spaces.
@@ -138,7 +167,7 @@ fn parse_span(word: Str, limit: u8) -> Span? {
 fn parse_labels(label_words: [Str], largest: u64) -> Map<u64, Text> fails Mistake {
   proved require are_split(label_words)
   claim if succeeds {
-    every _, label in result { is_word(label) }
+    every value, label in result { is_word(label) and value <= largest }
   }
 
   var labels = Map<u64, Text>()
@@ -162,4 +191,72 @@ fn parse_labels(label_words: [Str], largest: u64) -> Map<u64, Text> fails Mistak
   }
 
   labels
+}
+
+// ## What a setting means
+
+// True if NAME=`word` stands for `setting`.
+pub spec fn Field.spells_setting(self, word: [u8], setting: Setting) -> Bool {
+  setting.is_for(self)
+    and if any _, label in @labels { label == word } {
+      @labels.has(setting.value)
+        and every value, label in @labels { (label == word) == (value == setting.value) }
+    } else {
+      words.spells_number(word, setting.value)
+    }
+}
+
+pub spec fn Setting.is_for(self, field: Field) -> Bool {
+  @bytes == field.bytes and @bits == field.bits
+}
+
+// Which bit of the value belongs in this bit of the payload's byte `at`.
+spec fn Setting.place_of(self, at: Int, bit: Int) -> Int {
+  (@bytes.high - at) * 8 + bit - @bits.low
+}
+
+pub spec fn Setting.covers(self, at: Int, bit: Int) -> Bool {
+  0 <= @place_of(at, bit) < @bits.size()
+}
+
+pub spec fn Setting.gives(self, at: Int, bit: Int) -> Bool { has_bit(@value, @place_of(at, bit)) }
+
+// A byte that the payload doesn't have counts as 00.
+pub spec fn is_bit_set(payload: [u8], at: Int, bit: Int) -> Bool {
+  0 <= at < payload.size and has_bit(payload[at], bit)
+}
+
+pub spec fn Setting.turns(self, before: [u8], after: [u8]) -> Bool {
+  after.size == max(before.size, @bytes.high + 1) and every at in 0..after.size, bit in 0..8 {
+    is_bit_set(after, at, bit)
+      == if @covers(at, bit) { @gives(at, bit) } else { is_bit_set(before, at, bit) }
+  }
+}
+
+// Bit `k` of a number whose lowest byte is at `last`.
+spec fn is_set_from(payload: [u8], last: Int, k: Int) -> Bool {
+  is_bit_set(payload, last - k / 8, k % 8)
+}
+
+// ## Lemmas
+
+// A field that has a setting's bits reads as its value.
+pub proof fn reads_back(field: Field, setting: Setting, payload: Payload) {
+  require setting.is_for(field) and setting.payload_size() <= payload.size
+  require every at in 0..payload.size, bit in 0..8 {
+    if setting.covers(at, bit) { is_bit_set(payload, at, bit) == setting.gives(at, bit) }
+  }
+
+  claim field.value_in(payload) == setting.value
+
+  if field.value_in(payload) is some(value) {
+    prove every k in 0..64 { has_bit(value, k) == has_bit(setting.value, k) }
+    same_bits(value, setting.value)
+  }
+}
+
+pub proof fn same_bits(one: u64, other: u64) {
+  require every k in 0..64 { has_bit(one, k) == has_bit(other, k) }
+
+  claim one == other by bits
 }

@@ -12,7 +12,19 @@ pub fn parse_hex(word: Str) -> u64? {
 }
 
 // Reads a number that's decimal, or starts with 0x.
-pub fn parse_number(word: Str) -> u64? { parse_hex(word) else word.to_u64() }
+pub fn parse_number(word: Str) -> u64? {
+  claim every number: u64 { (result == number) == spells_number(word, number) }
+
+  parse_hex(word) else word.to_u64()
+}
+
+pub spec fn spells_number(word: [u8], number: Int) -> Bool {
+  is_hex = word.starts_with("0x") or word.starts_with("0X")
+  (digits, radix) = if is_hex { (word[2..], 16) } else { (word, 10) }
+  digits.size > 0
+    and (every digit in digits { digit_of(digit) < radix })
+    and value_of_digits(digits, radix) == number
+}
 
 // A name has to be one word in a table's text, and can't look like a code.
 pub spec fn is_name(word: [u8]) -> Bool {
