@@ -46,6 +46,11 @@ pub fn Dictionary.decoded_fields(self, code: u8, payload: [u8]) -> Text {
 
 // Reads NAME=VALUE, for a field of the command that has this code.
 pub fn Dictionary.read_setting(self, code: u8, word: Str) -> Setting fails Mistake {
+  claim if succeeds { @spells_setting(code, word, result) }
+  claim every meant: Setting {
+    if @spells_setting(code, word, meant) { succeeds and result == meant }
+  }
+
   (name, some(value)) = word.cut('=') else fail Mistake {
     message: "`{word}` isn't a setting: write all the hex first, and then only NAME=VALUE",
   }
@@ -56,6 +61,18 @@ pub fn Dictionary.read_setting(self, code: u8, word: Str) -> Setting fails Mista
   }
 
   fail Mistake { message: "`{word}` names no field that the dictionary gives this command" }
+}
+
+// The field that has this name in the command that has this code.
+pub spec fn Dictionary.field_named(self, code: u8, name: [u8]) -> Field? {
+  command = try @commands.get(code)
+  command.fields[try command.fields.find_where(known => known.name == name)]
+}
+
+pub spec fn Dictionary.spells_setting(self, code: u8, word: [u8], setting: Setting) -> Bool {
+  word.cut('=') is (name, some(value))
+    and @field_named(code, name) is some(named)
+    and named.spells_setting(value, setting)
 }
 
 // Reads a command's code, such as 0x3a.

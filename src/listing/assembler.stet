@@ -7,6 +7,7 @@ import /src/codec/init_table { Entry, Payload, are_allowed, can_store, is_allowe
 import /src/dictionary/dictionary { Dictionary }
 import /src/dictionary/field { Setting }
 import ./grammar { has_valid_fields, is_blank_or_comment, is_valid, spells }
+import ./setting_rules
 
 // `line_index` counts from 0.
 pub data LineError { line_index: Int, message: Text }
@@ -308,7 +309,7 @@ fn read_command(
   claim if result is some(entry) {
     entry is :command(code, payload)
       and grammar.spells_code(name, code, names)
-      and grammar.spells_bytes(words, payload)
+      and grammar.spells_payload(words, payload, code, names)
       and is_allowed(entry, loader)
       and errors.size == old errors.size
   } else {
@@ -318,7 +319,7 @@ fn read_command(
   claim every meant: Entry {
     if meant is :command(code, payload)
         and grammar.spells_code(name, code, names)
-        and grammar.spells_bytes(words, payload)
+        and grammar.spells_payload(words, payload, code, names)
         and is_allowed(meant, loader) {
       result == meant
     }
@@ -337,14 +338,68 @@ fn read_command(
     errors.push("`{name}` isn't a name in the dictionary, a code from 0x00 to 0xff, or `delay`")
   }
 
+  payload = read_payload(words, code, names, loader.max_payload, edit errors)
+  :command(try code, try payload)
+}
+
+// With no code, there are no fields to check the settings against.
+fn read_payload(
+  words: [Str],
+  code: u8?,
+  names: Dictionary,
+  max_size: u8,
+  edit errors: List<Text>,
+) -> Payload? {
+  claim errors.size >= old errors.size
+  claim if code is some(known) {
+    if result is some(payload) {
+      grammar.spells_payload(words, payload, known, names)
+        and payload.size <= max_size
+        and errors.size == old errors.size
+    } else {
+      errors.size > old errors.size
+    }
+  }
+
+  claim every meant: Payload {
+    if code is some(known)
+        and grammar.spells_payload(words, meant, known, names)
+        and meant.size <= max_size {
+      result == meant
+    }
+  }
+
   // No setting is as short as a byte, and searching each byte for a = would slow a long payload.
   hex_count = words.find_where(word => word.size > 2 and word.has('=')) else words.size
-  hex = read_hex(words[..hex_count], loader.max_payload, edit errors)
-  settings = read_settings(words[hex_count..], try code, names, loader.max_payload, edit errors)
+  hex = read_hex(words[..hex_count], max_size, edit errors)
+  known = try code
+  settings = read_settings(words[hex_count..], known, names, max_size, edit errors)
+  prove every bytes: Payload, meant: List<Setting> {
+    if grammar.spells_parts(words, bytes, meant, known, names) { bytes.size == hex_count }
+  } by {
+    setting_rules.hex_ends_at_first_setting(words, bytes, meant, known, names)
+  }
 
-  var payload: Payload = try hex
-  for setting in try settings { setting.apply(edit payload) }
-  :command(try code, payload)
+  payload = with_settings(try hex, try settings)
+  prove every meant: Payload {
+    if grammar.spells_payload(words, meant, known, names) { meant == payload }
+  } by {
+    setting_rules.spell_one_payload(words, meant, payload, known, names)
+  }
+
+  payload
+}
+
+fn with_settings(take payload: Payload, settings: [Setting]) -> Payload {
+  claim grammar.are_applied(settings, old payload, result)
+
+  for done, setting in settings {
+    invariant grammar.are_applied(settings[..done], old payload, payload)
+
+    setting.apply(edit payload)
+  }
+
+  payload
 }
 
 fn read_hex(words: [Str], max_size: u8, edit errors: List<Text>) -> Payload? {
@@ -385,6 +440,21 @@ fn read_settings(
   max_size: u8,
   edit errors: List<Text>,
 ) -> List<Setting>? {
+  claim if result is some(settings) {
+    grammar.spells_settings(words, settings, code, names)
+      and (every setting in settings { setting.payload_size() <= max_size })
+      and errors.size == old errors.size
+  } else {
+    errors.size > old errors.size
+  }
+
+  claim every meant: List<Setting> {
+    if grammar.spells_settings(words, meant, code, names)
+        and every setting in meant { setting.payload_size() <= max_size } {
+      result == meant
+    }
+  }
+
   var settings = List<Setting>()
   for word in words {
     setting = names.read_setting(code, word) catch mistake {

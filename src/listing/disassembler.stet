@@ -12,6 +12,7 @@ import /src/codec/init_table { Entry, Payload }
 import /src/dictionary/dictionary { Dictionary }
 import /src/dictionary/word_lists { is_plain, is_word }
 import ./grammar
+import ./setting_rules
 
 const name_width = 9
 
@@ -94,6 +95,7 @@ fn command_line(code: u8, payload: Payload, dictionary: Dictionary) -> Text {
     prove line + "  [" + fields + "]" == line + "  " + ['['] + (fields + "]")
     cut_join(fields, ']', [])
     word_lists.add_spaces(line, "  ")
+    setting_rules.hex_spells_payload(line.word_list()[1..], payload, code, dictionary)
   }
 
   if fields.is_empty() { line } else { "{line}  [{fields}]" }

@@ -4,8 +4,9 @@
 pub module
 
 import /src/codec/description { Loader }
-import /src/codec/init_table { Entry, is_allowed }
+import /src/codec/init_table { Entry, Payload, is_allowed }
 import /src/dictionary/dictionary { Dictionary }
+import /src/dictionary/field { Setting, is_bit_set }
 
 pub spec fn as_text(lines: [[u8]]) -> [u8] { lines.flat_map(line => line + "\n") }
 
@@ -23,7 +24,7 @@ pub spec fn spells(line: [u8], entry: Entry, names: Dictionary) -> Bool {
     :delay(ms) => words[0] == "delay" and spells_wait(words[1..], ms)
     :command(code, payload) => words[0] != "delay"
       and spells_code(words[0], code, names)
-      and spells_bytes(words[1..], payload)
+      and spells_payload(words[1..], payload, code, names)
   }
 }
 
@@ -46,6 +47,60 @@ pub spec fn spells_bytes(words: [[u8]], bytes: [u8]) -> Bool {
   words.size == bytes.size and every i in 0..words.size {
     words[i].size == 2 and words[i].parse_digits(16) == Int(bytes[i])
   }
+}
+
+// The hex, if there is any, and then any settings.
+pub spec fn spells_payload(words: [[u8]], payload: [u8], code: u8, names: Dictionary) -> Bool {
+  opaque
+
+  any hex: Payload, settings: List<Setting> {
+    spells_parts(words, hex, settings, code, names) and are_applied(settings, hex, payload)
+  }
+}
+
+pub spec fn spells_parts(
+  words: [[u8]],
+  hex: [u8],
+  settings: [Setting],
+  code: u8,
+  names: Dictionary,
+) -> Bool {
+  hex.size <= words.size
+    and spells_bytes(words[..hex.size], hex)
+    and spells_settings(words[hex.size..], settings, code, names)
+}
+
+pub spec fn spells_settings(
+  words: [[u8]],
+  settings: [Setting],
+  code: u8,
+  names: Dictionary,
+) -> Bool {
+  words.size == settings.size
+    and every i in 0..words.size { names.spells_setting(code, words[i], settings[i]) }
+}
+
+// True if `payload` is what the settings make of `hex`.
+pub spec fn are_applied(settings: [Setting], hex: [u8], payload: [u8]) -> Bool {
+  payload.size == size_after(settings, hex) and every at in 0..payload.size, bit in 0..8 {
+    is_bit_set(payload, at, bit) == is_set_after(settings, hex, at, bit)
+  }
+}
+
+// The payload grows only as far as some setting needs.
+pub spec fn size_after(settings: [Setting], hex: [u8]) -> Int {
+  claim result >= hex.size and every setting in settings { result >= setting.payload_size() }
+  claim result == hex.size or any setting in settings { result == setting.payload_size() }
+
+  last = settings.last() else return hex.size
+  max(size_after(settings[..settings.size - 1], hex), last.payload_size())
+}
+
+// The last setting that has a bit decides it.
+pub spec fn is_set_after(settings: [Setting], hex: [u8], at: Int, bit: Int) -> Bool {
+  last = settings.last() else return is_bit_set(hex, at, bit)
+  if last.covers(at, bit) { return last.gives(at, bit) }
+  is_set_after(settings[..settings.size - 1], hex, at, bit)
 }
 
 // ## Which lines are errors

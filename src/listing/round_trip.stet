@@ -6,6 +6,7 @@ import ./assembler { assemble }
 import ./disassembler { disassemble, header, is_line_for, is_whole_line }
 import ./error_marks { Marks }
 import ./grammar { as_text, entry_lines, is_blank_or_comment, is_valid, spells }
+import ./setting_rules
 
 // This is the path that the text takes through an editor that leaves it alone.
 pub proof fn unchanged_text_gives_the_same_entries(
@@ -93,4 +94,10 @@ pub proof fn line_spells_one_entry(line: [u8], one: Entry, other: Entry, names: 
   require spells(line, one, names) and spells(line, other, names)
 
   claim one == other
+
+  if one is :command(code, payload) and other is :command(other_code, other_payload) {
+    prove code == other_code
+    words = line.cut('#').0.cut('[').0.word_list()
+    setting_rules.spell_one_payload(words[1..], payload, other_payload, code, names)
+  }
 }

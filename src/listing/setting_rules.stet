@@ -1,0 +1,91 @@
+// What follows from the grammar's account of settings. The assembler is proved to agree with that,
+// so these hold of every line that's saved.
+import /src/codec/init_table { Payload }
+import /src/dictionary/dictionary { Dictionary }
+import /src/dictionary/field { Field, Setting, is_bit_set }
+import ./grammar { are_applied, is_set_after, spells_bytes, spells_parts, spells_payload }
+
+// A line without settings means just its hex.
+pub proof fn no_setting_means_hex(words: [[u8]], payload: Payload, code: u8, names: Dictionary) {
+  require every word in words { not word.has('=') }
+
+  claim spells_payload(words, payload, code, names) == spells_bytes(words, payload)
+
+  if spells_bytes(words, payload) { hex_spells_payload(words, payload, code, names) }
+  prove every hex: Payload, settings: List<Setting> {
+    if spells_parts(words, hex, settings, code, names) and are_applied(settings, hex, payload) {
+      hex == payload and settings.size == 0
+    }
+  } by {
+    hex_ends_at_first_setting(words, hex, settings, code, names)
+    have_one_result(settings, hex, hex, payload)
+  }
+}
+
+// ## Lemmas
+
+pub proof fn hex_spells_payload(words: [[u8]], payload: Payload, code: u8, names: Dictionary) {
+  require spells_bytes(words, payload)
+
+  claim spells_payload(words, payload, code, names)
+
+  parts_spell_payload(words, payload, [], payload, code, names)
+}
+
+proof fn parts_spell_payload(
+  words: [[u8]],
+  hex: Payload,
+  settings: List<Setting>,
+  payload: [u8],
+  code: u8,
+  names: Dictionary,
+) {
+  require spells_parts(words, hex, settings, code, names) and are_applied(settings, hex, payload)
+
+  claim spells_payload(words, payload, code, names)
+}
+
+pub proof fn hex_ends_at_first_setting(
+  words: [[u8]],
+  hex: [u8],
+  settings: [Setting],
+  code: u8,
+  names: Dictionary,
+) {
+  require spells_parts(words, hex, settings, code, names)
+
+  claim every at, word in words { (word.size > 2 and word.has('=')) == (at >= hex.size) }
+}
+
+pub proof fn have_one_result(settings: [Setting], hex: [u8], one: [u8], other: [u8]) {
+  require are_applied(settings, hex, one) and are_applied(settings, hex, other)
+
+  claim one == other
+
+  prove every at in 0..one.size { one[at] == other[at] } by {
+    prove every bit in 0..8 { is_bit_set(one, at, bit) == is_bit_set(other, at, bit) }
+    field.same_bits(one[at], other[at])
+  }
+}
+
+pub proof fn spell_one_payload(words: [[u8]], one: [u8], other: [u8], code: u8, names: Dictionary) {
+  require spells_payload(words, one, code, names) and spells_payload(words, other, code, names)
+
+  claim one == other
+
+  prove every hex: Payload, settings: List<Setting>, other_hex: Payload, others: List<Setting> {
+    if spells_parts(words, hex, settings, code, names)
+        and are_applied(settings, hex, one)
+        and spells_parts(words, other_hex, others, code, names)
+        and are_applied(others, other_hex, other) {
+      one == other
+    }
+  } by {
+    hex_ends_at_first_setting(words, hex, settings, code, names)
+    hex_ends_at_first_setting(words, other_hex, others, code, names)
+    prove hex.size == other_hex.size
+    prove hex == other_hex
+    prove settings == others
+    have_one_result(settings, hex, one, other)
+  }
+}
