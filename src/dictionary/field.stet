@@ -22,7 +22,7 @@ pub type Field { pub readonly name: Text, bytes: Span, bits: Span, labels: Map<u
   claim every value, _ in @labels { value <= largest_value(@bits) }
 
 // A value for the field that has these bytes and bits.
-pub type Setting { bytes: Span, bits: Span, value: u64 }
+pub type Setting { bytes: Span, bits: Span, pub readonly value: u64 }
   where is_placed(bytes, bits) and value <= largest_value(bits)
 
 fn Span.size(self) -> Int { Int(@high) - @low + 1 }

@@ -22,7 +22,55 @@ pub proof fn no_setting_means_hex(words: [[u8]], payload: Payload, code: u8, nam
   }
 }
 
+// A bit that's in no setting's field is as the hex has it, or 0 if the payload grew to have it.
+pub proof fn other_bits_are_kept(settings: [Setting], hex: [u8], payload: [u8], at: Int, bit: Int) {
+  require are_applied(settings, hex, payload) and 0 <= at < payload.size and 0 <= bit < 8
+  require every setting in settings { not setting.covers(at, bit) }
+
+  claim has_bit(payload[at], bit) == (at < hex.size and has_bit(hex[at], bit))
+
+  later_ones_keep_bit(settings, 0, hex, at, bit)
+}
+
+// A field reads as the value that it was given, unless a later setting shares a bit with it.
+pub proof fn field_has_its_value(
+  settings: [Setting],
+  index: Int,
+  named: Field,
+  hex: [u8],
+  payload: Payload,
+) {
+  require are_applied(settings, hex, payload)
+  require 0 <= index < settings.size and settings[index].is_for(named)
+  require every later in index + 1..settings.size, at in 0..payload.size, bit in 0..8 {
+    not (settings[index].covers(at, bit) and settings[later].covers(at, bit))
+  }
+
+  claim named.value_in(payload) == settings[index].value
+
+  setting = settings[index]
+  prove every at in 0..payload.size, bit in 0..8 {
+    if setting.covers(at, bit) { is_bit_set(payload, at, bit) == setting.gives(at, bit) }
+  } by {
+    later_ones_keep_bit(settings, index + 1, hex, at, bit)
+  }
+
+  field.reads_back(named, setting, payload)
+}
+
 // ## Lemmas
+
+proof fn later_ones_keep_bit(settings: [Setting], count: Int, hex: [u8], at: Int, bit: Int) {
+  require 0 <= count <= settings.size
+  require every later in count..settings.size { not settings[later].covers(at, bit) }
+  decreases settings.size
+
+  claim is_set_after(settings, hex, at, bit) == is_set_after(settings[..count], hex, at, bit)
+
+  if count < settings.size {
+    later_ones_keep_bit(settings[..settings.size - 1], count, hex, at, bit)
+  }
+}
 
 pub proof fn hex_spells_payload(words: [[u8]], payload: Payload, code: u8, names: Dictionary) {
   require spells_bytes(words, payload)
