@@ -60,7 +60,7 @@ expect_text "$draft" OOPS
 
 # The draft is resumed once it's mended, but never saved over, even through a link.
 expect_exit 1 "$PROGRAM" edit panel.bin --from "$draft"
-expect_text err ':16: OOPS'
+expect_text err ':17: OOPS'
 sed 's/OOPS/0x13/' "$draft" > mended.txt
 expect_exit 0 "$PROGRAM" edit panel.bin --from mended.txt
 expect_text out 'saved panel.bin'
