@@ -160,6 +160,10 @@ Proved of the text, for every dictionary and every accepted description:
   payload or delay that's written on it. A line that breaks the loader's limits isn't valid.
 - Otherwise every line that isn't valid gets an error, and no other line does. If all are valid,
   there's one error, under the last entry.
+- A command's payload is its hex with its settings applied from left to right, and grows only as far
+  as they need. With no setting, it's just the hex. A line with a wrong setting isn't valid.
+- A setting changes no bit outside its field. Unless a later one shares a bit with it, the field
+  then holds the label's value or the number that was given.
 - A table's own text, with the editor's help but no comments put back, assembles to that table.
 - A name leads to the code that it's shown for, and can't be taken for a code or a delay.
 
@@ -188,7 +192,8 @@ and so that the editor never leads to a table being written unless you changed i
 
 Where the proofs stop:
 - The loader is a model of the format above, in src/codec/loader.stet. What a line means, and which
-  lines are valid, is defined in src/listing/grammar.stet.
+  lines are valid, is defined in src/listing/grammar.stet, and what one setting means is defined in
+  src/dictionary/.
 - They don't cover a kill, a power cut or running out of memory. One of those between the editor's
   closing and the save loses your text. So does a failing disk, if standard error fails as well.
 
@@ -202,7 +207,9 @@ Only tested:
 - That a comments file which breaks the loader's limits is still read.
 - The offset that's given for damage, and the limits and sizes that errors state.
 - Reading the dictionary's file and the comments file, and the values that are shown for fields.
-- The wording of errors, and that every `!!` line that was added comes out again.
+- The wording of errors, including the word that a setting's error names, and that every `!!` line
+  that was added comes out again.
+- That the comments file has a setting's resulting hex, and not the setting.
 - That the wrong lines of a file for `--from` are printed, with their numbers and errors.
 - Keeping comments, and putting them back in their places. That includes every line of a comments
   file that doesn't match, and leaving that file alone if only the text's line endings changed.
@@ -218,6 +225,6 @@ Each layer is a folder in src/, and imports only those above it here.
 | Folder | What it has |
 |-|-|
 | codec | a loader's settings, and entries to bytes and back |
-| dictionary | names and fields |
+| dictionary | names, fields and settings for them |
 | listing | entries to text and back, error marks and comments |
 | command | the files, including a loader's description, and the editor |
