@@ -251,12 +251,5 @@ pub proof fn reads_back(field: Field, setting: Setting, payload: Payload) {
 
   if field.value_in(payload) is some(value) {
     prove every k in 0..64 { has_bit(value, k) == has_bit(setting.value, k) }
-    same_bits(value, setting.value)
   }
-}
-
-pub proof fn same_bits(one: u64, other: u64) {
-  require every k in 0..64 { has_bit(one, k) == has_bit(other, k) }
-
-  claim one == other by bits
 }

@@ -109,11 +109,6 @@ pub proof fn have_one_result(settings: [Setting], hex: [u8], one: [u8], other: [
   require are_applied(settings, hex, one) and are_applied(settings, hex, other)
 
   claim one == other
-
-  prove every at in 0..one.size { one[at] == other[at] } by {
-    prove every bit in 0..8 { is_bit_set(one, at, bit) == is_bit_set(other, at, bit) }
-    field.same_bits(one[at], other[at])
-  }
 }
 
 pub proof fn spell_one_payload(words: [[u8]], one: [u8], other: [u8], code: u8, names: Dictionary) {
