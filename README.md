@@ -147,8 +147,8 @@ Proved of the bytes, for every table and every accepted description:
 - Decoding a table and encoding its entries gives the same bytes. Any entries that are encoded
   decode to the same entries. No file that fits in memory can crash the decoder.
 - Only a table that's within the loader's limits and fits its slot is decoded or encoded.
-- A loader that takes every marker up to the end of the checksum for a delay finds just the table's
-  delay entries, in order and to the millisecond, and each is from one unit to its maximum.
+- The loader finds just the table's delays, in order and to the millisecond, even if it takes every
+  marker byte before the padding for one. Each is from one unit to the loader's maximum.
 - With the escapes undone, each command is its code, its payload's true length and its payload.
 - The checksum matches the bytes.
 - With a slot, the file is exactly that size, and only padding follows the checksum. With none,
@@ -164,14 +164,15 @@ Proved of the text, for every dictionary and every accepted description:
   as they need. With no setting, it's just the hex. A line with a wrong setting isn't valid.
 - A setting changes no bit outside its field. Unless a later one shares a bit with it, the field
   then holds the label's value or the number that was given.
-- A table's own text, with the editor's help but no comments put back, assembles to that table.
+- Without `-c`, the text that the editor opens on assembles to the table that it came from.
 - A name leads to the code that it's shown for, and can't be taken for a code or a delay.
 
 Proved of an edit:
-- A table is only saved with what your latest text, or the file that `--from` names, assembled to,
-  without any error, by the dictionary that `-d` names and for the loader that `-l` names. Only its
-  line endings are made LF first, and the `!!` lines that this run wrote taken out. Comments are
-  only saved after the table has been saved or found unchanged.
+- A table is only saved if your latest text, or the `--from` file, has no error. It then holds what
+  that text assembles to, with your `-d` dictionary and your `-l` loader. The text is taken as it
+  is, but for its line endings and the `!!` lines that this run wrote.
+- Comments are only saved after the table has been saved or found unchanged.
+- Without `--from`, a table is only written if the editor changed its text.
 - A table with no entries is never written.
 - A comments file that doesn't match the table is only rewritten if the editor changed the text, and
   never with `--from`.
@@ -180,21 +181,21 @@ Proved of an edit:
 - "saved" is only said once that save has succeeded. "is unchanged" is only said once the file has
   been read again, and held just the bytes that your text assembles to.
 - If the editor reopens, it's on your latest text, with each error under its line.
-- If the command fails after you've saved a text in the editor, the last such text has been put in
-  a file, or sent to standard error if that failed too. That leaves out the `!!` lines that this
-  run wrote, and a text that's blank or that you hadn't changed. What an editor wrote before it
-  failed is kept as well.
-- No index or conversion in this project's code can crash it, and so lose your text.
+- If the command fails, the last text that it read back from the editor is put in a file, or sent to
+  standard error if that fails too. That leaves out the `!!` lines that this run wrote, and a text
+  that's blank or that you hadn't changed. What an editor wrote before it failed is kept as well.
+- This project's code can't crash on an index out of range, or on converting a number.
 
 Checked on every edit, before the editor opens: the text, with any comments put back, assembles to
-the table by the same steps as a text that you've edited. It's proved that this check isn't skipped,
-and so that the editor never leads to a table being written unless you changed its text.
+the table. If it didn't, the command would crash there, with nothing written. It's proved that this
+check isn't skipped.
 
 Where the proofs stop:
 - The loader is a model of the format above, in src/codec/loader.stet. What a line means, and which
   lines are valid, is defined in src/listing/grammar.stet, and what one setting means is defined in
   src/dictionary/.
-- They don't cover a kill, a power cut or running out of memory. One of those between the editor's
+- A valid line may have left-over `[fields]`, so it isn't proved that they match your hex.
+- A kill, a power cut or running out of memory isn't covered. One of those between the editor's
   closing and the save loses your text. So does a failing disk, if standard error fails as well.
 
 Only tested:
@@ -205,8 +206,10 @@ Only tested:
 - Reading a description: what each setting sets, its default, and that just the bad ones are
   refused, before anything is written or an editor opens.
 - That a comments file which breaks the loader's limits is still read.
+- What `show` prints.
 - The offset that's given for damage, and the limits and sizes that errors state.
-- Reading the dictionary's file and the comments file, and the values that are shown for fields.
+- Reading the dictionary's file, including which bytes, bits and labels it gives each field.
+- Reading the comments file, and the values that are shown for fields.
 - The wording of errors, including the word that a setting's error names, and that every `!!` line
   that was added comes out again.
 - That the comments file has a setting's resulting hex, and not the setting.
