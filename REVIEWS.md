@@ -42,3 +42,47 @@ These all follow the written rules, but could hurt without a warning. The worst 
 One more is only a nuisance. A draft with `COLMOD 55 pixel=18-bit [pixel=16-bit]` is saved by
 `edit --from` the first time, but refused the second, and as a `-c` file, since its `[fields]` no
 longer count as left over.
+
+## 2027-01-07, at 27eff62 (a second look)
+
+**No bug found.**
+
+### What I tried, on the release build, where the review above didn't look
+- Bad input: 5,000 random descriptions, most of them wrong, and 4,460 tables, most of them damaged,
+  against a reader of my own. Every refusal and every offset agreed.
+- Garbled text: 2,500 each of dictionaries, comments files and drafts, with control characters,
+  Unicode spaces, stray brackets and stale `!!` lines. None crashed it, and the editor and `--from`
+  always saved the same bytes.
+- Histories: 60 runs of 25 steps on one comments file, with and without `-c` and `-d`, with error
+  rounds, failed editors, `--from` and a second table. No comment was lost or doubled.
+- Permissions: a table, comments file, folder or `TMPDIR` that can't be written or read, and a limit
+  on file size. A saved table keeps its owner and extended attributes.
+- Failing calls: 951 two-round edits, each with a file call made to fail by strace. The table was
+  always the old one or the new one, and the typed text and the old comments were always kept.
+- The terminal: Ctrl-Z, `bg` and `fg` in vim, a start in the background, ed, closed standard
+  streams, an ignored SIGCHLD, and options that are joined, repeated or misspelled.
+- Size: a dictionary of 510,000 fields and 65,536 labels, a million errors in one round, and 20 MB
+  of random bytes as a draft. None took over 4 s.
+
+### For the owner to decide
+No written rule forbids these, but they could hurt without a warning. The worst is first.
+
+1. **Forgetting `-l` can save a table that the loader misreads.** With `marker 0x7e`, a table of
+   `0x11` and `0x29` is valid under the usual loader too. Edit it without `-l`, and add
+   `0x51 7e 01 02`. It's saved with the 7e unescaped, which the device would take for a delay.
+   Likewise, if a loader differs only in its limits, every table of its opens without `-l`, and
+   `delay 9000` is saved though `max_delay` is 500. README.md only warns of a wrong unit or byte order.
+2. **Resuming a draft undoes the change that it was refused for.** Someone adds `0x21` while my
+   editor is open, so my edit is refused, and I'm given a draft. `edit --from` with that draft says
+   "saved", and their `0x21` is gone. README.md doesn't say to merge the two first.
+3. **A `#` inside a word starts a comment.** With `field in byte 0 0=port#1 1=port#2`, the
+   dictionary is accepted, with just the label `0=port`. `SRC in=port#2` then stores 00, not 01.
+4. **A script as the editor can be reopened forever.** On the example table,
+   `EDITOR='sed -i s/16-bit/18-bit/'` changes the `[fields]`, and then each round's own `!!` line, so
+   the errors never count as untouched. It ran 733 rounds in 5 s, printing nothing, and a like run
+   was still going after 10 minutes. The table wasn't harmed.
+5. **`new --from` overwrites a `-c` file that has only comments,** since its entries, none, match
+   those of a table that doesn't exist yet. It's like the first review's gap 3.
+
+One more is only a nuisance. If the table is saved but its comments aren't, as with a read-only `-c`
+file, the draft can't be resumed with that file, which no longer matches. A fresh `-c` name is needed.
