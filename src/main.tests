@@ -1183,3 +1183,22 @@ test "a draft with settings is read as a comments file" with scenarios {
       == run_named("show t.bin").stdout.replace("end=319]", "end=319]  # wide")
   })
 }
+
+// ## Fields
+
+test "fields with no hex behind them aren't saved" with scenarios {
+  (line, decoded) = each(
+    ("COLMOD [pixel=16-bit]", "pixel=?"),
+    ("CASET 00 01 3f [start=0 end=319]", "start=1 end=?"),
+  )
+  with_tool(() => {
+    tool = start_edit()
+    close_editor("{editor_text()}{line}\n")
+    expect tool.wait_for_exit(5s) is none and table_is(example_table)
+    expect editor_text().contains("\n{line}\n!! error: this entry decodes to [{decoded}]")
+
+    close_editor(editor_text().replace(line, "COLMOD [pixel=?]"))
+    expect outcome(tool) == CommandResult { stdout: "saved panel.bin\n" }
+    expect run_named("show panel.bin").stdout.ends_with("DISPON\nCOLMOD  [pixel=?]\n")
+  })
+}
