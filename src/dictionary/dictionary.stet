@@ -75,6 +75,14 @@ pub spec fn Dictionary.spells_setting(self, code: u8, word: [u8], setting: Setti
     and named.spells_setting(value, setting)
 }
 
+// The word is NAME=VALUE, for a field that the payload stops short of. A ? is no value.
+pub spec fn Dictionary.is_value_without_hex(self, code: u8, payload: [u8], word: [u8]) -> Bool {
+  word.cut('=') is (name, some(value))
+    and value != "?"
+    and @field_named(code, name) is some(named)
+    and payload.size <= named.last_byte()
+}
+
 // Reads a command's code, such as 0x3a.
 pub fn parse_code(word: Str) -> u8? { u8.of(try words.parse_hex(word)) }
 

@@ -206,6 +206,8 @@ pub spec fn Field.spells_setting(self, word: [u8], setting: Setting) -> Bool {
     }
 }
 
+pub spec fn Field.last_byte(self) -> Int { @bytes.high }
+
 pub spec fn Setting.is_for(self, field: Field) -> Bool {
   @bytes == field.bytes and @bits == field.bits
 }
