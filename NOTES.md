@@ -24,7 +24,8 @@ These hold under every description that's accepted, with that loader's bytes and
 14. With a bad description, nothing is written and no editor opens.
 15. A setting changes no bit outside its field, and unless a later one overwrites it, the saved field
     has the value that I gave.
-16. A line without settings means what it did before there were any.
+16. A valid line without settings stores what it did before there were any.
+17. Nothing is saved while `[fields]` give a value to a field that the payload doesn't reach.
 
 ## Other rules
 - A damaged table is refused with the offset of the damage, and is never repaired. That includes a
@@ -59,7 +60,8 @@ These hold under every description that's accepted, with that loader's bytes and
   the field has no bit in that byte. It's an error if that's over the loader's `max_payload`.
 - Each wrong setting gets an error, even if a later one would overwrite it. The settings of a command
   that isn't known aren't checked.
-- A field that the payload is too short for is shown as `?`, and isn't an error.
+- A field that the payload is too short for is shown as `?`, and isn't an error. In `[fields]`, a `?`
+  gives no value, even if the field has that label.
 - A name has letters, digits and `_`, doesn't start with a digit, and is case-sensitive. No two
   commands share a name or a code, and none is named `delay`. A dictionary's first mistake stops the
   command.

@@ -32,8 +32,9 @@ edit's last message can't be printed. In both cases the edit itself has been sav
 
 Add, remove and reorder lines as you like. To change a field, edit the hex or add a setting. You can
 delete the old `[fields]` beside it, or leave them, unless the entry now equals one that the table
-already had. Two entries of one command can pass each other's fields as left over, so check the hex
-that you edit.
+already had, or they give a value to a field that the payload is now too short for. So
+`COLMOD [pixel=16-bit]` is an error, and `COLMOD [pixel=?]` isn't. Two entries of one command can
+pass each other's fields as left over, so check the hex that you edit.
 
 If the text has errors, nothing is saved, and the editor reopens with each error under its line, on
 a line that starts with `!!`. You needn't delete those. But one that you've changed, or that's from
@@ -164,6 +165,7 @@ Proved of the text, for every dictionary and every accepted description:
   as they need. With no setting, it's just the hex. A line with a wrong setting isn't valid.
 - A setting changes no bit outside its field. Unless a later one shares a bit with it, the field
   then holds the label's value or the number that was given.
+- No text is accepted whose `[fields]` give a value to a field that the payload doesn't reach.
 - Without `-c`, the text that the editor opens on assembles to the table that it came from.
 - A name leads to the code that it's shown for, and can't be taken for a code or a delay.
 

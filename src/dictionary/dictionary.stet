@@ -20,6 +20,12 @@ pub type Dictionary { commands: Map<u8, Command>, codes: Map<Text, u8> }
   }
   // A name can't be taken for anything else in a table's text.
   claim every name, _ in @codes { words.is_name(name) and name != "delay" }
+  // No two of a command's fields share a name.
+  claim every _, command in @commands {
+    every j, later in command.fields {
+      every i in 0..j { command.fields[i].name != later.name }
+    }
+  }
 
 pub data InvalidLine { line_number: Int, message: Text }
 
@@ -38,10 +44,33 @@ pub fn Dictionary.code_of(self, name: Str) -> u8? { @codes.get(name) }
 pub fn Dictionary.decoded_fields(self, code: u8, payload: [u8]) -> Text {
   // The fields can be put between brackets and read back.
   claim word_lists.is_plain(result) and result.word_list().join(" ") == result
+  claim @are_values_in_hex(code, payload, result)
 
   command = @commands.get(code) else return ""
   described = command.fields.map(known => known.describe(payload))
+  prove described.join(" ").word_list() == described
+  prove every at, word in described { not @is_value_without_hex(code, payload, word) } by {
+    prove command.fields.find_where(known => known.name == command.fields[at].name) == at
+  }
+
   described.join(" ")
+}
+
+// True if the payload reaches every field that's given a value in `written`, as in "start=0 end=?".
+pub fn Dictionary.has_hex_for(self, code: u8, payload: [u8], written: Str) -> Bool {
+  claim result == @are_values_in_hex(code, payload, written)
+
+  command = @commands.get(code) else return true
+  given = written.words().list()
+  prove every word in given {
+    @is_value_without_hex(code, payload, word) == any known in command.fields {
+      payload.size <= known.last_byte() and known.is_given_by(word)
+    }
+  }
+
+  command.fields.all(known => {
+    known.value_in(payload) is not none or not given.any(word => known.is_given_by(word))
+  })
 }
 
 // Reads NAME=VALUE, for a field of the command that has this code.
@@ -81,6 +110,10 @@ pub spec fn Dictionary.is_value_without_hex(self, code: u8, payload: [u8], word:
     and value != "?"
     and @field_named(code, name) is some(named)
     and payload.size <= named.last_byte()
+}
+
+pub spec fn Dictionary.are_values_in_hex(self, code: u8, payload: [u8], fields: [u8]) -> Bool {
+  every word in fields.word_list() { not @is_value_without_hex(code, payload, word) }
 }
 
 // Reads a command's code, such as 0x3a.

@@ -18,7 +18,8 @@ data Span { low: u8, high: u8 } where low <= high
 
 pub type Field { pub readonly name: Text, bytes: Span, bits: Span, labels: Map<u64, Text> }
   where is_placed(bytes, bits)
-  claim is_word(@name) and every _, label in @labels { is_word(label) }
+  claim is_word(@name) and not @name.has('=')
+  claim every _, label in @labels { is_word(label) }
   claim every value, _ in @labels { value <= largest_value(@bits) }
 
 // A value for the field that has these bytes and bits.
@@ -34,9 +35,17 @@ fn is_placed(bytes: Span, bits: Span) -> Bool {
 // Returns NAME=VALUE, where the value is ? if the payload stops short of the field.
 pub fn Field.describe(self, payload: [u8]) -> Text {
   claim is_word(result)
+  claim result.cut('=') is (name, some(shown))
+    and name == @name
+    and if payload.size <= @last_byte() { shown == "?" }
 
   value = @value_in(payload) else return "{@name}=?"
   if @labels.get(value) is some(label) { "{@name}={label}" } else { "{@name}={value}" }
+}
+
+// True if the word is this field's NAME=VALUE, with a value other than ?.
+pub fn Field.is_given_by(self, word: Str) -> Bool {
+  word.cut('=') is (name, some(value)) and name == @name and value != "?"
 }
 
 pub fn Field.value_in(self, payload: [u8]) -> u64? {

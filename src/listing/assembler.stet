@@ -232,7 +232,7 @@ fn read_fields(rest: Str, edit errors: List<Text>) -> Text? {
 }
 
 // The fields set nothing, so an edit to them alone would be lost without a word. Fields that were
-// left as they were while the payload was edited do no harm.
+// left as they were while the payload was edited do no harm, so long as it still reaches them.
 fn check_fields(
   entry: Entry,
   written: Str,
@@ -245,10 +245,13 @@ fn check_fields(
     == old errors.size + Int(not grammar.are_fields_of(written, entry, dictionary, original.listed))
 
   decoded = fields_of(entry, dictionary)
-  is_left_over = entry is :command(code, _)
+  if written == decoded { return }
+
+  is_left_over = entry is :command(code, payload)
     and original.fields.has((code, written))
     and not original.entries.has(entry)
-  if written != decoded and not is_left_over {
+    and dictionary.has_hex_for(code, payload, written)
+  if not is_left_over {
     errors.push(
       "this entry decodes to [{decoded}]: edit the hex, or delete the fields if it's right"
     )

@@ -117,6 +117,23 @@ test "fields that only another command showed aren't taken for left over" {
   ]
 }
 
+test "fields are only left over if the resulting payload reaches each that has a value" {
+  original: List<Entry> = [:command(0x2a, [0, 0, 1, 0x3f]), :command(0x2a, [0, 0])]
+  size = each(0..=5)
+  hex = " 07".repeat(size)
+  expect errors_in("CASET{hex} [start=0 end=319]", original).is_empty() == (size >= 4)
+  expect errors_in("CASET{hex} [start=0 end=?]", original).is_empty() == (size >= 2)
+  expect errors_in("CASET{hex} start=9 [start=0 end=319]", original).is_empty() == (size >= 4)
+  expect errors_in("CASET{hex} end=9 [start=0 end=319]", original).is_empty()
+}
+
+test "only a ? by itself is no value, even where it's a label" {
+  names = dictionary.parse("command 0x01 A\nfield a byte 0\nfield b byte 1 1=? 2=b=? 3=??")
+  original: List<Entry> = [:command(1, [0, 1]), :command(1, [0, 2]), :command(1, [0, 3])]
+  expect assemble("A 07 [a=0 b=?]", names, original) == [:command(1, [7])]
+  expect assemble("A 07 [a=0 b={each("b=?", "??")}]", names, original) fails InvalidText { .. }
+}
+
 // ## Other loaders
 
 const ticking: Loader = Settings { delay_unit: 10, max_delay: 5005, max_payload: 2 }

@@ -3,12 +3,21 @@ import /src/codec/description { Loader }
 import /src/codec/init_table { Entry }
 import /src/dictionary/dictionary { Dictionary }
 import ./assembler { assemble }
-import ./grammar { entry_lines }
+import ./grammar { entry_lines, has_valid_fields, is_valid, spells }
+import ./round_trip
 
 // No line gives a value to a field that its payload doesn't reach.
 pub proof fn every_value_has_hex(text: Str, names: Dictionary, original: [Entry], loader: Loader) {
   claim if assemble(text, names, original, loader) returns entries {
     every at, line in entry_lines(text.lines()) { has_hex_for_values(line, entries[at], names) }
+  }
+
+  if assemble(text, names, original, loader) returns entries {
+    prove every at, line in entry_lines(text.lines()) {
+      has_hex_for_values(line, entries[at], names)
+    } by {
+      valid_line_has_hex(line, entries[at], names, original, loader)
+    }
   }
 }
 
@@ -17,5 +26,34 @@ spec fn has_hex_for_values(line: [u8], entry: Entry, names: Dictionary) -> Bool 
   bracketed = line.cut('#').0.cut('[').1 else return true
   every word in bracketed.cut(']').0.word_list() {
     not names.is_value_without_hex(code, payload, word)
+  }
+}
+
+// ## Lemmas
+
+proof fn valid_line_has_hex(
+  line: [u8],
+  entry: Entry,
+  names: Dictionary,
+  original: [Entry],
+  loader: Loader,
+) {
+  require is_valid(line, names, original, loader) and spells(line, entry, names)
+
+  claim has_hex_for_values(line, entry, names)
+
+  prove every other: Entry {
+    if spells(line, other, names) { other == entry }
+  } by {
+    round_trip.line_spells_one_entry(line, other, entry, names)
+  }
+
+  prove has_valid_fields(line, entry, names, original) by {
+    unfold is_valid(line, names, original, loader)
+  }
+
+  if line.cut('#').0.cut('[').1 is some(bracketed) {
+    written = bracketed.cut(']').0.word_list()
+    prove written.join(" ").word_list() == written
   }
 }

@@ -140,9 +140,10 @@ pub spec fn are_fields_of(
   original: [Entry],
 ) -> Bool {
   fields_shown(entry, names) == fields
-    or (entry is :command(code, _)
+    or (entry is :command(code, payload)
       and were_shown_for(code, fields, original, names)
-      and not original.has(entry))
+      and not original.has(entry)
+      and names.are_values_in_hex(code, payload, fields))
 }
 
 pub spec fn were_shown_for(code: u8, fields: [u8], entries: [Entry], names: Dictionary) -> Bool {
