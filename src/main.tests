@@ -1202,3 +1202,28 @@ test "fields with no hex behind them aren't saved" with scenarios {
     expect run_named("show panel.bin").stdout.ends_with("DISPON\nCOLMOD  [pixel=?]\n")
   })
 }
+
+// ## A table that changes meanwhile
+
+// Checks that the command gave up because `table_file` changed, and returns its draft's name.
+fn refused_draft(process: scenarios.HostProcess, table_file: Str) -> Text {
+  ended = outcome(process)
+  (message, draft) = ended.stderr.trim().cut_text(". Your text is in ")
+  expect ended.exit_code == 1
+  expect message == "init-table: not saved: {table_file} changed while you were editing it"
+  draft else panic("the text was kept")
+}
+
+test "resuming a draft doesn't undo the change that it was refused for" with scenarios {
+  with_tool(() => {
+    tool = start_edit()
+    mine = "{editor_text()}NORON\n"
+    write_file("theirs.txt", "{editor_text()}0x21\n")
+    expect run_named("edit panel.bin --from theirs.txt").exit_code == 0
+    close_editor(mine)
+
+    draft = refused_draft(tool, "panel.bin")
+    expect run_named("edit panel.bin --from {draft}").exit_code == 1
+    expect run_command("show panel.bin").stdout.ends_with("0x29\n0x21\n")
+  })
+}
