@@ -1227,3 +1227,50 @@ test "resuming a draft doesn't undo the change that it was refused for" with sce
     expect run_command("show panel.bin").stdout.ends_with("0x29\n0x21\n")
   })
 }
+
+// What someone else does to work/t.bin while the editor is open.
+type Meanwhile = created | rewritten | removed | removed_with_folder | replaced_by_folder
+
+fn do_meanwhile(event: Meanwhile) {
+  scenarios.remove_file("work/t.bin")
+  match event {
+    :created | :rewritten => write_file("work/t.bin", init_table.encode([:command(0x21, [])]))
+    :removed => {}
+    :removed_with_folder =>
+      scenarios.main_host().edit_disk((edit disk) => { _ = disk.folders.swap_remove("work") })
+    :replaced_by_folder => write_file("work/t.bin/inner", "")
+  }
+}
+
+test "however the table changes meanwhile, the draft has the whole text, and has to be merged" (
+  added: List<init_table.Entry>,
+  had_errors: Bool,
+) with scenarios {
+  event = each(Meanwhile.all)
+  listed = disassembler.disassemble([:command(0x11, [])] + added, Dictionary.new())
+  mine = "{disassembler.header}{listed}# mine\n"
+  with_tool(() => {
+    write_file("work/t.bin", init_table.encode([:command(0x11, [])]))
+    if event is :created { scenarios.remove_file("work/t.bin") }
+    tool = start_command("{if event is :created { "new" } else { "edit" }} work/t.bin -c t.txt")
+    if had_errors { close_editor("OOPS\n") }
+    _ = editor_file()
+    do_meanwhile(event)
+    close_editor(mine)
+
+    draft = refused_draft(tool, "work/t.bin")
+    (first_line, rest) = (read_file(draft) else "").cut('\n')
+    expect rest == mine
+    expect first_line.starts_with("!! The table changed")
+      and first_line.contains("Merge")
+      and first_line.contains("delete this line")
+
+    before = all_files()
+    refused = run_command("{each("edit panel.bin", "new other.bin")} --from {draft}")
+    expect refused.exit_code == 1 and refused.stderr.starts_with("{draft}:1: {first_line}\n")
+    expect all_files() == before
+
+    write_file(draft, mine)
+    expect run_command("edit panel.bin --from {draft}").stdout == "saved panel.bin\n"
+  })
+}
