@@ -37,10 +37,12 @@ These hold under every description that's accepted, with that loader's bytes and
 - A text with no entries never gets the slot's error, even if an empty table wouldn't fit.
 - If the entries haven't changed, the table's file isn't rewritten.
 - If the table's file changes or is removed while the editor is open, the edit is refused, even if it
-  changed no entry. Neither the table nor its comments are saved.
+  changed no entry. Neither the table nor its comments are saved. Removing its folder, or putting a
+  folder in its place, counts too. There's no draft if the text was left as it opened.
 - An editor that fails after writing its file may have cut it short, so the text from the round
   before is kept too, and both files are named.
-- Text that can't be saved or put in a temporary file is printed on standard error.
+- Text that can't be saved or put in a temporary file is printed on standard error, with any `!!`
+  line that its draft would start with.
 - The file for `--from` is read as the editor's is, with the same line endings, bytes that aren't
   UTF-8 and left-over fields. It's refused if a link makes it the table or the comments file.
 - `edit` needs a table that exists, and `new` needs a name that's free.

@@ -73,6 +73,11 @@ it has errors, nothing is saved, and each wrong line is printed with its number 
 `!!` line is one, so delete those. The command is refused if the draft is also the table or the `-c`
 file, or if the `-c` file isn't blank and its entries differ from the table's.
 
+If your edit was refused because the table changed, appeared or was removed meanwhile, the draft
+starts with a `!!` line that says so. Merge that change into your text, and then delete the line.
+**`--from` replaces the whole table, and can't notice a change that was made after the draft was.**
+Compare an old draft with `show` first.
+
 ## The dictionary
 
     command 0x2a CASET
@@ -186,6 +191,7 @@ Proved of an edit:
 - If the command fails, the last text that it read back from the editor is put in a file, or sent to
   standard error if that fails too. That leaves out the `!!` lines that this run wrote, and a text
   that's blank or that you hadn't changed. What an editor wrote before it failed is kept as well.
+  Nothing is added to the text, except the `!!` line if the table was found to have changed.
 - This project's code can't crash on an index out of range, or on converting a number.
 
 Checked on every edit, before the editor opens: the text, with any comments put back, assembles to
@@ -221,7 +227,7 @@ Only tested:
 - That the table and comments files are the ones on the command line, and that a failure's message
   names the file with your text. That includes the editor's own file, if it can't be read back.
 - That a crash or a failing disk leaves the old table or the new one, and that a change made
-  meanwhile isn't overwritten.
+  meanwhile is found, and isn't overwritten by that edit or by its draft as it stands.
 
 ## The code
 

@@ -251,13 +251,17 @@ test "closing the editor without touching the errors gives up" with scenarios {
   })
 }
 
+const merge_line =
+  "!! The table changed while you were editing it. Merge that change, and then delete this line.\n"
+
 test "a change made while the editor is open isn't overwritten" with scenarios {
   with_tool(() => {
     tool = start_edit()
     _ = editor_file()
     write_file("panel.bin", [0xfe, 0x02])
     close_editor("DISPON\n")
-    expect draft_after(tool, "panel.bin changed while you were editing it") == "DISPON\n"
+    expect draft_after(tool, "panel.bin changed while you were editing it")
+      == "{merge_line}DISPON\n"
     expect table_is([0xfe, 0x02])
   })
 }
@@ -268,7 +272,8 @@ test "a table that changed while the editor was open isn't called unchanged" wit
     commented = "{editor_text()}# checked on the bench\n"
     write_file("panel.bin", [0xfe, 0x02])
     close_editor(commented)
-    expect draft_after(tool, "panel.bin changed while you were editing it") == commented
+    expect draft_after(tool, "panel.bin changed while you were editing it")
+      == merge_line + commented
     expect table_is([0xfe, 0x02]) and read_file("panel.txt") is none
   })
 }
@@ -1272,5 +1277,24 @@ test "however the table changes meanwhile, the draft has the whole text, and has
 
     write_file(draft, mine)
     expect run_command("edit panel.bin --from {draft}").stdout == "saved panel.bin\n"
+  })
+}
+
+test "a new table's missing folder isn't taken for a change" with scenarios {
+  with_tool(() => {
+    tool = start_command("new none/t.bin")
+    close_editor("0x11\n")
+    expect draft_after(tool, "none/t.bin: no such file or folder") == "0x11\n"
+  })
+}
+
+test "a refused text that has to be printed has the same first line as its draft" with scenarios {
+  with_tool(() => {
+    tool = start_edit()
+    _ = editor_file()
+    write_file("panel.bin", [0xfe, 0x02])
+    close_editor(typed_line)
+    scenarios.main_host().edit_disk((edit disk) => disk.free_bytes = 0)
+    expect outcome(tool).stderr.contains("so here it is:\n{merge_line}{typed_line}")
   })
 }

@@ -19,6 +19,10 @@ import ./storage { BadInput, NotSaved, OpenComments, OpenTable }
 const no_entries = "the text has no entries"
 const errors_untouched = "the editor closed with the errors untouched"
 
+// Starts a draft that would undo someone's change. Like any `!!` line, it's an error.
+const merge_line =
+  "!! The table changed while you were editing it. Merge that change, and then delete this line.\n"
+
 pub type Outcome = saved | unchanged
 
 // Returns the table's text, with any comments that were kept for it.
@@ -63,7 +67,7 @@ pub fn edit_table(opened: OpenTable, kept: OpenComments?, dictionary: Dictionary
   // unless it's blank or is the one that they started with.
   claim if fails stopped {
     after open_editor(_, _) returned text {
-      is_rescued(text, stopped.draft)
+      is_rescued(if stopped.has_table_changed { merge_line + text } else { text }, stopped.draft)
         or was_more_typed()
         or text.is_blank()
         or text == opening_text(opened, kept, dictionary)
@@ -86,7 +90,8 @@ pub fn edit_table(opened: OpenTable, kept: OpenComments?, dictionary: Dictionary
     outcome
   } catch stopped {
     if text == opening { fail stopped }
-    fail NotSaved { ..stopped, draft: rescue(text) }
+    drafted = if stopped.has_table_changed { merge_line + text } else { text }
+    fail NotSaved { ..stopped, draft: rescue(drafted) }
   }
 }
 
@@ -292,7 +297,7 @@ spec fn names_editors_draft(stopped: NotSaved) -> Bool {
 }
 
 // The text is in the file `draft`, or that couldn't be written and it was printed.
-spec fn is_rescued(text: Str, draft: Path?) -> Bool {
+spec fn is_rescued(text: [u8], draft: Path?) -> Bool {
   (any storage.save_draft(drafted) returned path { drafted == text and draft == path })
     or any io.print_error(printed) returned _ { printed.ends_with(text) }
 }

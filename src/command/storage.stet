@@ -19,7 +19,12 @@ pub data BadInput { message: Text }
 
 // `draft` is the file that has the engineer's text, if they had changed it. `editors_draft` has
 // what an editor wrote before it failed, which is newer but may be cut short.
-pub data NotSaved { reason: Text, draft: Path? = none, editors_draft: Path? = none }
+pub data NotSaved {
+  reason: Text,
+  draft: Path? = none,
+  editors_draft: Path? = none,
+  has_table_changed: Bool = false,  // or appeared, or been removed, since it was read
+}
 
 // A table as it was when it was read.
 pub type OpenTable {
@@ -107,7 +112,7 @@ pub fn OpenTable.save(self, entries: [Entry]) fails NotSaved {
 
   bytes = init_table.encode(entries, @loader)
   @snapshot.replace_if_unchanged(@path, bytes, new_file_mode) catch e {
-    if e.reason is :changed { fail @changed_meanwhile() }
+    if @is_change(e) { fail @changed_meanwhile() }
 
     // The last step of a save, which is a sync, can fail with the new file already in place.
     is_in_place = (io.read(@path) == bytes) catch _ { false }
@@ -137,14 +142,24 @@ pub fn OpenTable.keep(self) fails NotSaved {
     io.sync_parent(@path)
     io.read(@path) == @snapshot.bytes
   } catch e {
-    if e.reason is :missing { false } else { fail NotSaved { reason: "{e.unquoted()}" } }
+    if @is_change(e) { false } else { fail NotSaved { reason: "{e.unquoted()}" } }
   }
 
   if not is_same { fail @changed_meanwhile() }
 }
 
+// True if the error shows that the path no longer has what was read there. A new table's folder may
+// have been missing all along.
+fn OpenTable.is_change(self, error: io.Error) -> Bool {
+  match error.reason {
+    :changed | :is_folder => true
+    :missing | :not_folder => not @is_new()
+    else => false
+  }
+}
+
 fn OpenTable.changed_meanwhile(self) -> NotSaved {
-  NotSaved { reason: "{@path} changed while you were editing it" }
+  NotSaved { reason: "{@path} changed while you were editing it", has_table_changed: true }
 }
 
 pub fn open_comments(path: Path, dictionary: Dictionary) -> OpenComments fails BadInput {
