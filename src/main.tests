@@ -1298,3 +1298,21 @@ test "a refused text that has to be printed has the same first line as its draft
     expect outcome(tool).stderr.contains("so here it is:\n{merge_line}{typed_line}")
   })
 }
+
+// ## Comments and --from
+
+fn would_lose(comment: Str, kept: Str = "c.txt", draft: Str = "d.txt") -> Text {
+  "{kept} has a comment that isn't in {draft}, and would be lost: `{comment}`"
+}
+
+test "--from doesn't erase the comments that its draft lacks" with scenarios {
+  (command, kept) = each(("edit t.bin", "0x11  # why\n"), ("new n.bin", "# why\n"))
+  with_tool(() => {
+    write_file("t.bin", init_table.encode([:command(0x11, [])]))
+    write_file("c.txt", kept)
+    write_file("d.txt", run_named("show t.bin").stdout)
+    before = all_files()
+    expect run_named("{command} --from d.txt -c c.txt") == refusal(would_lose("why"))
+    expect all_files() == before
+  })
+}
