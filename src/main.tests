@@ -1316,3 +1316,51 @@ test "--from doesn't erase the comments that its draft lacks" with scenarios {
     expect all_files() == before
   })
 }
+
+table Note | text: Str {
+  empty    | ""
+  word     | "why"
+  longer   | "why not"
+  capital  | "Why"
+  nested   | "0x11 # why"
+  help     | "The [fields] are decoded from the hex, so edit the hex. Lengths, escapes and the"
+}
+
+data NoteLine { note: Note, is_beside_entry: Bool, is_spaced: Bool }
+
+fn text_with(lines: [NoteLine]) -> Text {
+  var text = ""
+  for line in lines {
+    if line.is_beside_entry { text.add("0x11") }
+    text.add(if line.is_spaced { "\t#  {line.note.text} \t\n" } else { "# {line.note.text}\n" })
+  }
+
+  text
+}
+
+test "--from keeps every comment, or quotes the first that it would lose and writes nothing" (
+  kept: List<NoteLine>,
+  drafted: List<NoteLine>,
+) with scenarios {
+  ending = each("\n", "\r\n", "\r")
+  entries: List<init_table.Entry> =
+    List.filled(kept.count(line => line.is_beside_entry), :command(0x11, []))
+  notes = kept.map(line => line.note).filter(note => note is not :empty | :help)
+  with_tool(() => {
+    if not entries.is_empty() { write_file("t.bin", init_table.encode(entries)) }
+    write_file("c.txt", text_with(kept).replace("\n", ending))
+    write_file("d.txt", "{text_with(drafted)}0x11\n")
+    before = all_files()
+    ended =
+      run_command("{if entries.is_empty() { "new" } else { "edit" }} t.bin --from d.txt -c c.txt")
+    if notes.first_where(note => not drafted.any(line => line.note == note)) is some(lost) {
+      expect ended == refusal(would_lose(lost.text)) and all_files() == before
+    } else {
+      expect ended.exit_code == 0
+      saved = read_file("c.txt") else ""
+      for note in notes {
+        expect saved.lines().any(line => line.cut('#').1?.trim() == note.text)
+      }
+    }
+  })
+}

@@ -113,6 +113,9 @@ pub fn resume(
       and (file.contents.text.is_blank() or file.contents.entries == opened.entries)
   }
 
+  // The comments file loses no comment.
+  claim before OpenComments.save(file, saved) { file.contents.are_all_in(saved.line_list()) }
+
   claim if fails BadInput(_) {
     OpenTable.save never called and OpenComments.save never called
   }

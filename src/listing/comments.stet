@@ -6,7 +6,7 @@ import /src/codec/init_table { Entry }
 import /src/dictionary/dictionary { Dictionary }
 import ./assembler { InvalidText, has_entry }
 import ./disassembler
-import ./grammar { entry_lines }
+import ./grammar { comment_of, entry_lines, has_comment }
 
 // A comments file, and the entries that its comments were written for.
 pub type Kept { pub readonly text: Text, pub readonly entries: List<Entry> }
@@ -33,6 +33,15 @@ pub fn read(text: Str, dictionary: Dictionary) -> Kept fails InvalidText {
 // True for a draft, another table's comments, or those of a table that has changed without them.
 pub fn Kept.is_mismatched(self, entries: [Entry]) -> Bool {
   not @text.is_blank() and @entries != entries
+}
+
+// Each of these comments is on one of the lines, unless it's empty or is the editor's help.
+pub spec fn Kept.are_all_in(self, lines: [[u8]]) -> Bool {
+  every line in @text.lines() {
+    comment_of(line).size == 0
+      or has_comment(disassembler.header.lines(), comment_of(line))
+      or has_comment(lines, comment_of(line))
+  }
 }
 
 // Returns the text of `entries`, with these comments.

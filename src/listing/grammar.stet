@@ -12,6 +12,13 @@ pub spec fn as_text(lines: [[u8]]) -> [u8] { lines.flat_map(line => line + "\n")
 
 pub spec fn is_blank_or_comment(line: [u8]) -> Bool { line.cut('#').0.word_list().size == 0 }
 
+// What follows the line's first #, without the spaces at its ends. It's empty if there's no #.
+pub spec fn comment_of(line: [u8]) -> [u8] { (line.cut('#').1 else "").trim() }
+
+pub spec fn has_comment(lines: [[u8]], comment: [u8]) -> Bool {
+  any line in lines { comment_of(line) == comment }
+}
+
 pub spec fn entry_lines(lines: [[u8]]) -> [[u8]] {
   lines.filter(line => not is_blank_or_comment(line))
 }
