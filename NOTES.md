@@ -26,6 +26,7 @@ These hold under every description that's accepted, with that loader's bytes and
     has the value that I gave.
 16. A valid line without settings stores what it did before there were any.
 17. Nothing is saved while `[fields]` give a value to a field that the payload doesn't reach.
+18. With `--from`, no comment in my comments file is lost.
 
 ## Other rules
 - A damaged table is refused with the offset of the damage, and is never repaired. That includes a
@@ -45,6 +46,9 @@ These hold under every description that's accepted, with that loader's bytes and
   line that its draft would start with.
 - The file for `--from` is read as the editor's is, with the same line endings, bytes that aren't
   UTF-8 and left-over fields. It's refused if a link makes it the table or the comments file.
+- With `--from`, a comment has to be the whole of one in the draft, and once is enough however often
+  the comments file has it. One that reads like a line of the help counts as the help. A missing
+  comment is reported before the draft's errors, and after a mismatch, in the same message.
 - `edit` needs a table that exists, and `new` needs a name that's free.
 - A blank text gives up with "the text was emptied", even for a table that's already empty. A blank
   file for `--from` does too, with "the text has no entries".

@@ -73,6 +73,11 @@ it has errors, nothing is saved, and each wrong line is printed with its number 
 `!!` line is one, so delete those. The command is refused if the draft is also the table or the `-c`
 file, or if the `-c` file isn't blank and its entries differ from the table's.
 
+It's also refused, with exit code 2 and nothing written, if the `-c` file has a comment that's
+nowhere in the draft, and the first such comment is quoted. A comment is what follows a line's first
+`#`. Spaces at its ends don't matter, and it may move to any line. Empty comments and the editor's
+help don't count. To drop or reword a comment, use the editor, or change the `-c` file first.
+
 If your edit was refused because the table changed, appeared or was removed meanwhile, the draft
 starts with a `!!` line that says so. Merge that change into your text, and then delete the line.
 **`--from` replaces the whole table, and can't notice a change that was made after the draft was.**
@@ -185,6 +190,8 @@ Proved of an edit:
   never with `--from`.
 - With `--from`, no editor is run and no draft is made. The table and the comments are only saved
   after a check that each is another file than the one you resume.
+- With `--from`, a comments file is only saved with every comment that it had, apart from empty ones
+  and the editor's help.
 - "saved" is only said once that save has succeeded. "is unchanged" is only said once the file has
   been read again, and held just the bytes that your text assembles to.
 - If the editor reopens, it's on your latest text, with each error under its line.
@@ -222,8 +229,10 @@ Only tested:
   that was added comes out again.
 - That the comments file has a setting's resulting hex, and not the setting.
 - That the wrong lines of a file for `--from` are printed, with their numbers and errors.
-- Keeping comments, and putting them back in their places. That includes every line of a comments
-  file that doesn't match, and leaving that file alone if only the text's line endings changed.
+- That `--from` writes nothing if a comment would be lost, and which one it quotes.
+- Keeping the editor's comments, and putting comments back in their places. That includes every line
+  of a comments file that doesn't match, and leaving that file alone if only the text's line endings
+  changed.
 - That the table and comments files are the ones on the command line, and that a failure's message
   names the file with your text. That includes the editor's own file, if it can't be read back.
 - That a crash or a failing disk leaves the old table or the new one, and that a change made

@@ -806,6 +806,7 @@ test "a draft with no entries gives up, and no draft is made of it" with scenari
 }
 
 test "--from is refused if it can't be read, or if something would be lost" with scenarios {
+  mismatch = "draft.txt doesn't match the table, and would be overwritten"
   (command, message) = each(
     ("edit panel.bin --from none.txt", "none.txt: no such file or folder"),
     ("edit panel.bin --from panel.bin", "panel.bin can't be both the draft and the table"),
@@ -815,17 +816,20 @@ test "--from is refused if it can't be read, or if something would be lost" with
     ),
     (
       "edit panel.bin --from first.txt -c draft.txt",
-      "draft.txt doesn't match the table, and would be overwritten",
+      "{mismatch}. {would_lose("porch", "draft.txt", "first.txt")}",
     ),
     (
       "new other.bin --from first.txt -c draft.txt",
-      "draft.txt doesn't match the table, and would be overwritten",
+      "{mismatch}. {would_lose("porch", "draft.txt", "first.txt")}",
     ),
+    ("edit panel.bin --from copy.txt -c draft.txt", mismatch),
+    ("new other.bin --from copy.txt -c draft.txt", mismatch),
     ("new panel.bin --from first.txt", "panel.bin already exists"),
   )
   with_tool(() => {
     write_file("first.txt", first_text)
     write_file("draft.txt", later_text)
+    write_file("copy.txt", later_text)
     before = all_files()
     expect run_named(command) == refusal(message)
     expect all_files() == before
@@ -1314,6 +1318,14 @@ test "--from doesn't erase the comments that its draft lacks" with scenarios {
     before = all_files()
     expect run_named("{command} --from d.txt -c c.txt") == refusal(would_lose("why"))
     expect all_files() == before
+  })
+}
+
+test "a comment that would be lost is reported before a draft's other faults" with scenarios {
+  with_tool(() => {
+    write_file("c.txt", "{disassembler.header}# why\n")
+    write_file("d.txt", each("", "OOPS\n", "why\n"))
+    expect run_command("new n.bin --from d.txt -c c.txt") == refusal(would_lose("why"))
   })
 }
 

@@ -124,11 +124,7 @@ pub fn resume(
   storage.check_apart(draft, opened.path, "the table")
   if kept is some(file) {
     storage.check_apart(draft, file.path, "the comments file")
-
-    // With no editor to show its lines in, they'd be lost unseen.
-    if file.contents.is_mismatched(opened.entries) {
-      fail BadInput { message: "{file.path} doesn't match the table, and would be overwritten" }
-    }
+    check_nothing_is_lost(file, opened.entries, draft, text)
   }
 
   if text.is_blank() { fail NotSaved { reason: no_entries } }
@@ -140,6 +136,21 @@ pub fn resume(
   outcome = save_or_keep(opened, entries)
   if kept is some(file) { file.save(comments.to_keep(text, entries)) }
   outcome
+}
+
+// With no editor to show a comments file's lines in, they'd be lost unseen.
+fn check_nothing_is_lost(file: OpenComments, entries: [Entry], draft: Path, text: Str)
+    fails BadInput {
+  var reasons = List<Text>()
+  if file.contents.is_mismatched(entries) {
+    reasons.push("{file.path} doesn't match the table, and would be overwritten")
+  }
+
+  if file.contents.first_missing_from(text) is some(comment) {
+    reasons.push("{file.path} has a comment that isn't in {draft}, and would be lost: `{comment}`")
+  }
+
+  if not reasons.is_empty() { fail BadInput { message: reasons.join(". ") } }
 }
 
 fn save_or_keep(opened: OpenTable, entries: [Entry]) -> Outcome fails NotSaved {

@@ -6,7 +6,7 @@ import /src/codec/init_table { Entry }
 import /src/dictionary/dictionary { Dictionary }
 import ./assembler { InvalidText, has_entry }
 import ./disassembler
-import ./grammar { comment_of, entry_lines, has_comment }
+import ./grammar { as_text, comment_of, entry_lines, has_comment }
 
 // A comments file, and the entries that its comments were written for.
 pub type Kept { pub readonly text: Text, pub readonly entries: List<Entry> }
@@ -17,6 +17,7 @@ pub type Kept { pub readonly text: Text, pub readonly entries: List<Entry> }
 pub fn to_keep(text: Str, entries: [Entry]) -> Text {
   require text.lines().count(has_entry) == entries.size
   proved require entry_lines(text.lines()).size == entries.size
+  claim has_comments_of(result.line_list(), text.lines())
 
   relist(text, entries, Dictionary.new(), keeps_help: false)
 }
@@ -36,12 +37,48 @@ pub fn Kept.is_mismatched(self, entries: [Entry]) -> Bool {
 }
 
 // Each of these comments is on one of the lines, unless it's empty or is the editor's help.
-pub spec fn Kept.are_all_in(self, lines: [[u8]]) -> Bool {
-  every line in @text.lines() {
+pub spec fn Kept.are_all_in(self, lines: [[u8]]) -> Bool { has_comments_of(lines, @text.lines()) }
+
+spec fn has_comments_of(lines: [[u8]], earlier: [[u8]]) -> Bool {
+  every line in earlier {
     comment_of(line).size == 0
       or has_comment(disassembler.header.lines(), comment_of(line))
       or has_comment(lines, comment_of(line))
   }
+}
+
+// Returns the first of these comments that would be lost if `text` took their place.
+pub fn Kept.first_missing_from(self, text: Str) -> Text? {
+  claim (result is none) == @are_all_in(text.lines())
+
+  help = comments_in(disassembler.header)
+  present = comments_in(text)
+  for line in @text.lines() {
+    comment = comment_on(line)
+    if not (comment.is_empty() or help.has(comment) or present.has(comment)) { return comment }
+  }
+
+  none
+}
+
+fn comments_in(text: Str) -> Set<Text> {
+  claim every comment: Text { result.has(comment) == has_comment(text.lines(), comment) }
+
+  var found = Set<Text>()
+  lines = text.lines()
+  for at, line in lines {
+    invariant every comment: Text { found.has(comment) == has_comment(lines[..at], comment) }
+
+    found.add(comment_on(line))
+  }
+
+  found
+}
+
+fn comment_on(line: Str) -> Str {
+  claim result == comment_of(line)
+
+  (line.cut('#').1 else "").trim()
 }
 
 // Returns the text of `entries`, with these comments.
@@ -69,24 +106,72 @@ pub fn Kept.restore(self, entries: [Entry], dictionary: Dictionary) -> Text {
 // Writes each entry afresh, and keeps the comments and blank lines.
 fn relist(text: Str, entries: [Entry], dictionary: Dictionary, keeps_help: Bool) -> Text {
   proved require entry_lines(text.lines()).size == entries.size
+  claim has_comments_of(result.line_list(), text.lines())
 
   help_lines = disassembler.header.lines()
   var relisted = "", next = 0
+  spec var written: [[u8]] = []
   lines = text.lines()
   for at, line in lines {
     invariant 0 <= next <= entry_lines(lines[..at]).size
+    invariant relisted == as_text(written) and every done in written { not done.has('\n') }
+    invariant has_comments_of(written, lines[..at])
 
     if not keeps_help and help_lines.has(line) { continue }
     if not has_entry(line) {
       relisted.add(line)
+      spec written = written + [line.bytes]
     } else {
-      relisted.add(disassembler.entry_line(entries[next], dictionary))
-      if line.cut('#').1 is some(words) { relisted.add("  #{words}") }
+      fresh = with_comment_of(line, disassembler.entry_line(entries[next], dictionary))
+      relisted.add(fresh)
+      spec written = written + [fresh.bytes]
       next += 1
     }
 
     relisted.push('\n')
   }
 
+  proof comments_read_back(written)
   relisted
+}
+
+fn with_comment_of(line: Str, take fresh: Text) -> Text {
+  proved require not fresh.has('#') and not fresh.has('\n') and not line.has('\n')
+  claim comment_of(result) == comment_of(line) and not result.has('\n')
+
+  if line.cut('#').1 is some(words) {
+    proof cut_join(fresh + "  ", '#', words)
+    fresh.add("  #{words}")
+  }
+
+  fresh
+}
+
+// ## Lemmas
+
+// A line that ends with CR loses it when it's read back, but that's only a space to its comment.
+proof fn comments_read_back(lines: [[u8]]) {
+  require every line in lines { not line.has('\n') }
+  decreases lines.size
+
+  claim as_text(lines).line_list().size == lines.size
+  claim every at, line in lines {
+    comment_of(as_text(lines).line_list()[at]) == comment_of(line)
+  }
+
+  if lines.first() is some(line) {
+    prove lines == [line] + lines[1..]
+    prove as_text(lines) == line + "\n" + as_text(lines[1..])
+    comments_read_back(lines[1..])
+    if line.last() == '\r' { return_ends_no_comment(line[..line.size - 1]) }
+  }
+}
+
+proof fn return_ends_no_comment(line: [u8]) {
+  claim comment_of(line + "\r") == comment_of(line)
+
+  if line.cut('#').1 is some(words) {
+    prove (line + "\r").cut('#').1 == words + "\r"
+    prove (words + "\r").trim() == words.trim()
+  }
 }

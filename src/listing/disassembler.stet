@@ -62,7 +62,7 @@ pub fn disassemble(entries: [Entry], dictionary: Dictionary) -> Text {
 }
 
 internal fn entry_line(entry: Entry, dictionary: Dictionary) -> Text {
-  claim is_line_for(result, entry, dictionary)
+  claim is_line_for(result, entry, dictionary) and not result.has('#')
 
   match entry {
     :command(code, payload) => command_line(code, payload, dictionary)
@@ -85,7 +85,7 @@ fn delay_line(ms: DelayMs) -> Text {
 }
 
 fn command_line(code: u8, payload: Payload, dictionary: Dictionary) -> Text {
-  claim is_line_for(result, :command(code, payload), dictionary)
+  claim is_line_for(result, :command(code, payload), dictionary) and not result.has('#')
 
   line = hex_line(name_for(code, dictionary), payload)
   fields = dictionary.decoded_fields(code, payload)
