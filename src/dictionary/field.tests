@@ -19,6 +19,18 @@ test "a value is shown by its label if it has one, and as ? if it's missing" {
   expect shown("a bytes 0-1", [1]) == "a=?" and shown("a byte 3", []) == "a=?"
 }
 
+test "a value with no label is shown in hex if its number is another value's label" {
+  div = "div byte 0 bits 2-0 0=1 1=2 2=4 3=8"
+  expect shown(div, [2]) == "div=4" and shown(div, [4]) == "div=0x4" and shown(div, [5]) == "div=5"
+  expect shown("a byte 0 0=10 1=0xa", [10]) == "a=0x0a"
+  expect shown("a byte 0 0=10 1=0xa 2=0x0a 3=0x000a", [10]) == "a=0x00a"
+  expect shown("a byte 0 0=10 1=0xA 2=0Xa 3=011", [10]) == "a=0xa"
+  expect shown("a byte 0 0=011 1=0xb", [11]) == "a=11"
+  expect shown("a byte 0 1=0", [0]) == "a=0x0"
+  expect shown("a bytes 0-7 0=18446744073709551615 1=0xffffffffffffffff", [0xff; 8])
+    == "a=0x0ffffffffffffffff"
+}
+
 test "matches a reading of one bit at a time" (payload: [u8; 8]) {
   for high in 0..64 {
     var expected = u64(0)
