@@ -39,6 +39,13 @@ pub fn Field.describe(self, payload: [u8]) -> Text {
     and name == @name
     and if payload.size <= @last_byte() { shown == "?" }
 
+  // What's shown can be copied into a setting, and never stands for another value there.
+  claim if @value_in(payload) is some(value) and result.cut('=').1 is some(shown) {
+    every setting: Setting {
+      if @spells_setting(shown, setting) { setting.value == value }
+    }
+  }
+
   value = @value_in(payload) else return "{@name}=?"
   if @labels.get(value) is some(label) { "{@name}={label}" } else { "{@name}={value}" }
 }
