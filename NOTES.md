@@ -1,5 +1,10 @@
 # Notes
 
+## Open question
+- Should a dictionary be refused if it has the label `?`? That's also how a field that the payload
+  doesn't reach is shown, so with `3=?`, copying its `?` into a setting stores 3. For now the label is
+  allowed, and a missing field counts as having no value for rules 17 and 19.
+
 ## Rules that must always hold
 These hold under every description that's accepted, with that loader's bytes and limits.
 
@@ -27,6 +32,7 @@ These hold under every description that's accepted, with that loader's bytes and
 16. A valid line without settings stores what it did before there were any.
 17. Nothing is saved while `[fields]` give a value to a field that the payload doesn't reach.
 18. With `--from`, no comment in my comments file is lost.
+19. The value that's shown for a field, written as a setting, stores that same value or is an error.
 
 ## Other rules
 - A damaged table is refused with the offset of the damage, and is never repaired. That includes a

@@ -62,6 +62,10 @@ It's an error if the command has no such field, if the value is neither a label 
 fits, if two of the field's values share the label, or if hex follows a setting. Settings aren't
 kept: `show`, the next edit and the comments file give the resulting hex.
 
+You can copy a value from the `[fields]` into a setting. One that has no label is shown in decimal,
+or in hex if that would be one of the field's labels. With `0=1 1=2 2=4 3=8`, 2 is shown as `4`, and
+4 as `0x4`. If that's a label too, it's `0x04`, and so on.
+
 ## Resuming a draft
 
 Mend the draft in any editor, and give it to `edit` or `new` with `--from`:
@@ -175,6 +179,8 @@ Proved of the text, for every dictionary and every accepted description:
   as they need. With no setting, it's just the hex. A line with a wrong setting isn't valid.
 - A setting changes no bit outside its field. Unless a later one shares a bit with it, the field
   then holds the label's value or the number that was given.
+- The value that's shown for a field that the payload reaches, written as a setting, gives that same
+  value or is an error.
 - No text is accepted whose `[fields]` give a value to a field that the payload doesn't reach.
 - Without `-c`, the text that the editor opens on assembles to the table that it came from.
 - A name leads to the code that it's shown for, and can't be taken for a code or a delay.
@@ -224,7 +230,7 @@ Only tested:
 - What `show` prints.
 - The offset that's given for damage, and the limits and sizes that errors state.
 - Reading the dictionary's file, including which bytes, bits and labels it gives each field.
-- Reading the comments file, and the values that are shown for fields.
+- Reading the comments file, and whether a field's value is shown by its label, in decimal or in hex.
 - The wording of errors, including the word that a setting's error names, and that every `!!` line
   that was added comes out again.
 - That the comments file has a setting's resulting hex, and not the setting.

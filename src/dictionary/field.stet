@@ -16,11 +16,17 @@ const max_bytes = 8  // A field's bytes are read into a u64.
 // Both ends are included.
 data Span { low: u8, high: u8 } where low <= high
 
-pub type Field { pub readonly name: Text, bytes: Span, bits: Span, labels: Map<u64, Text> }
-  where is_placed(bytes, bits)
+pub type Field {
+  pub readonly name: Text,
+  bytes: Span,
+  bits: Span,
+  labels: Map<u64, Text>,
+  used_labels: Set<Text>,  // so that showing a value needn't search the labels
+} where is_placed(bytes, bits)
   claim is_word(@name) and not @name.has('=')
   claim every _, label in @labels { is_word(label) }
   claim every value, _ in @labels { value <= largest_value(@bits) }
+  claim every _, label in @labels { @used_labels.has(label) }
 
 // A value for the field that has these bytes and bits.
 pub type Setting { bytes: Span, bits: Span, pub readonly value: u64 }
@@ -47,7 +53,25 @@ pub fn Field.describe(self, payload: [u8]) -> Text {
   }
 
   value = @value_in(payload) else return "{@name}=?"
-  if @labels.get(value) is some(label) { "{@name}={label}" } else { "{@name}={value}" }
+  if @labels.get(value) is some(label) { "{@name}={label}" } else { "{@name}={@number_for(value)}" }
+}
+
+// A setting takes a label before a number, so this is written as no label is.
+fn Field.number_for(self, value: u64) -> Text {
+  claim is_word(result) and words.spells_number(result, value) and not @used_labels.has(result)
+
+  in_decimal = "{value}"
+  if not @used_labels.has(in_decimal) { return in_decimal }
+
+  var digits = value.hex(1)
+  while @used_labels.has("0x{digits}") {
+    invariant is_word(digits) and words.spells_number("0x" + digits, value)
+    decreases @used_labels.keys().sum(label => label.size) - digits.size
+
+    digits = value.hex(digits.size + 1)
+  }
+
+  "0x{digits}"
 }
 
 // True if the word is this field's NAME=VALUE, with a value other than ?.
@@ -151,7 +175,8 @@ pub fn parse(line: [Str]) -> Field fails Mistake {
     label_words = label_words[2..]
   }
 
-  Field { name, bytes, bits, labels: parse_labels(label_words, largest_value(bits)) }
+  labels = parse_labels(label_words, largest_value(bits))
+  Field { name, bytes, bits, labels, used_labels: Set.of(labels.values()) }
 }
 
 fn parse_bytes(word: Str) -> Span fails Mistake {
