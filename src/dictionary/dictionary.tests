@@ -47,6 +47,16 @@ test "a field needs a command, and a name of its own" {
     == "3: A already has a field named a"
 }
 
+test "a # right after a label is refused" {
+  (labels, word) = each(
+    ("0=port#1 1=port#2", "0=port#"),
+    ("0=RD 1=CS#", "1=CS#"),
+    ("bit 0 1=on# a comment", "1=on#"),
+  )
+  expect mistake_in("command 0x10 SRC\n  field in byte 0 {labels}")
+    == "2: `{word}`: a label can't have #, and a comment after one needs a space before it"
+}
+
 test "a damaged dictionary is read or refused, and never crashes" (
   position: u16,
   byte: u8,
