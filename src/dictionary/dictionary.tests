@@ -57,6 +57,47 @@ test "a # right after a label is refused" {
     == "2: `{word}`: a label can't have #, and a comment after one needs a space before it"
 }
 
+table LabelPiece | text: Str | is_allowed: Bool {
+  letters        | "CS"      | true
+  digit          | "1"       | true
+  equals         | "="       | true
+  accent         | "é"       | true
+  hash           | "#"       | false
+  open           | "["       | false
+  close          | "]"       | false
+}
+
+test "each label is read as it's written, or the dictionary is refused" (
+  labels: List<(LabelPiece, List<LabelPiece>)>,
+) {
+  space = each(" ", "\t", "\r", "\u{c}")
+  comment = each("", "{space}#", "{space}#0=a#b")
+  pieces = labels.map(((first, rest)) => [first] + rest)
+  written = pieces.map(label => label.map(piece => piece.text).join(""))
+  var line = "field a bytes 0-1"
+  for value, label in written { line.add("{space}{value}={label}") }
+
+  is_valid = pieces.all(label => label.all(piece => piece.is_allowed))
+  dictionary = parse("command 0x01 A\n{line}{comment}\n") catch e {
+    expect not is_valid and e.line_number == 2
+    return
+  }
+
+  for value, label in written {
+    expect dictionary.decoded_fields(0x01, u16(value).be_bytes()) == "a={label}"
+  }
+}
+
+test "any other # starts a comment" {
+  dictionary = parse("""
+    command 0x01 A#0=x
+      field a byte 0#0=x
+      field b byte 0 bit 1# 0=x
+      #field c byte 0 0=x#1
+    """)
+  expect dictionary.decoded_fields(0x01, [0]) == "a=0 b=0"
+}
+
 test "a damaged dictionary is read or refused, and never crashes" (
   position: u16,
   byte: u8,
