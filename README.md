@@ -96,7 +96,8 @@ Compare an old draft with `show` first.
     command 0x3a COLMOD
       field pixel byte 0 bits 2-0  5=16-bit 6=18-bit
 
-Bytes count from the start of the payload, and bit 0 is the lowest.
+Bytes count from the start of the payload, and bit 0 is the lowest. A label can't have a `#`, so a
+dictionary is refused if one directly follows a label, as in `0=CS#`. Any other `#` starts a comment.
 
 ## The table
 

@@ -122,15 +122,27 @@ pub fn parse_code(word: Str) -> u8? { u8.of(try words.parse_hex(word)) }
 pub fn parse(text: Str) -> Dictionary fails InvalidLine {
   var dictionary = Dictionary.new(), latest_code: u8? = none
   for index, line in with_line_feeds(text).lines() {
-    line_words = line.cut('#').0.words().list()
-    proof word_lists.words_lack(line.cut('#').0, '#')
+    (content, comment) = line.cut('#')
+    line_words = content.words().list()
+    proof word_lists.words_lack(content, '#')
     {
       match line_words {
         [] => {}
         ["command", code, name] => latest_code = dictionary.add_command(code, name)
         ["field", ..] => {
           code = latest_code else fail Mistake { message: "a field has to follow its command" }
-          dictionary.add_field(code, field.parse(line_words[1..]))
+          added = field.parse(line_words[1..])
+
+          // Labels end the line, and a # that touches one may be meant as part of it.
+          last_word = line_words[line_words.size - 1]
+          if added.has_labels() and comment is not none and content.ends_with(last_word) {
+            fail Mistake {
+              message: "`{last_word}#`: a label can't have #, "
+                + "and a comment after one needs a space before it",
+            }
+          }
+
+          dictionary.add_field(code, added)
         }
         else => fail Mistake { message: "expected `command CODE NAME` or `field NAME byte N`" }
       }

@@ -38,6 +38,8 @@ fn is_placed(bytes: Span, bits: Span) -> Bool {
   bytes.high < max_payload_size and bytes.size() <= max_bytes and bits.high < bytes.size() * 8
 }
 
+pub fn Field.has_labels(self) -> Bool { not @labels.is_empty() }
+
 // Returns NAME=VALUE, where the value is ? if the payload stops short of the field.
 pub fn Field.describe(self, payload: [u8]) -> Text {
   claim is_word(result)
