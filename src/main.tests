@@ -1376,3 +1376,106 @@ test "--from keeps every comment, or quotes the first that it would lose and wri
     }
   })
 }
+
+// ## All of those checks on one table
+
+const gain_dictionary = """
+  command 0x11 SLPOUT# a comment
+  command 0x2a CASET
+    field start bytes 0-1
+    field end bytes 2-3
+  command 0x3a COLMOD
+    field pixel byte 0 bits 2-0  5=16-bit 6=18-bit #two of them
+  command 0xb3 CLOCK
+    field div byte 0 bits 2-0  0=1 1=2 2=4 3=8
+  command 0xb4 GAIN
+    field level byte 0  0=10 1=0xa
+
+  """
+
+const gain_text = """
+  SLPOUT # wake up
+  COLMOD 55
+  CASET 00 00 01 3f
+  CLOCK 02
+  CLOCK 04
+  CLOCK 05
+  GAIN 0a
+  CASET 00 10 [start=16 end=?]
+
+  """
+
+fn with_gain(scene: fn()) {
+  with_tool(() => {
+    write_file("panel.dict", gain_dictionary)
+    write_file("first.txt", gain_text)
+    expect run_named("new t.bin --from first.txt -c notes.txt")
+      == CommandResult { stdout: "saved t.bin\n" }
+    scene()
+  })
+}
+
+test "shown values can be copied into settings, and comments can move" with scenarios {
+  with_gain(() => {
+    expect run_named("show t.bin -c notes.txt").stdout == """
+      SLPOUT  # wake up
+      COLMOD    55  [pixel=16-bit]
+      CASET     00 00 01 3f  [start=0 end=319]
+      CLOCK     02  [div=4]
+      CLOCK     04  [div=0x4]
+      CLOCK     05  [div=5]
+      GAIN      0a  [level=0x0a]
+      CASET     00 10  [start=16 end=?]
+
+      """
+
+    write_file(
+      "moved.txt",
+      """
+        #wake up
+        SLPOUT
+        COLMOD 55 # and one more
+        CASET 00 00 01 3f
+        CLOCK div=4
+        CLOCK div=0x4 [div=0x4]
+        CLOCK div=5
+        GAIN level=0x0a [level=0x0a]
+        CASET start=16
+
+        """,
+    )
+    expect run_named("edit t.bin --from moved.txt -c notes.txt")
+      == CommandResult { stdout: "t.bin is unchanged\n" }
+  })
+}
+
+test "what would save the wrong thing is refused, with nothing written" with scenarios {
+  (command, exit_code, start) = each(
+    ("edit t.bin --from bare.txt -d panel.dict", 1, "bare.txt:9: COLMOD [pixel=16-bit]\n"),
+    ("edit t.bin --from short.txt -d panel.dict", 1, "short.txt:3: CASET 00 01 3f ["),
+    ("edit t.bin --from alike.txt -d panel.dict", 1, "alike.txt:5: CLOCK 04 [div=4]\n"),
+    (
+      "edit t.bin --from plain.txt -c notes.txt -d panel.dict",
+      2,
+      "init-table: {would_lose("wake up", "notes.txt", "plain.txt")}\n",
+    ),
+    (
+      "new n.bin --from first.txt -c head.txt -d panel.dict",
+      2,
+      "init-table: {would_lose("datasheet rev C", "head.txt", "first.txt")}\n",
+    ),
+    ("show t.bin -d pins.dict", 2, "init-table: pins.dict:2: `0=port#`: "),
+  )
+  with_gain(() => {
+    write_file("bare.txt", "{gain_text}COLMOD [pixel=16-bit]\n")
+    write_file("short.txt", gain_text.replace("00 00 01 3f", "00 01 3f [start=0 end=319]"))
+    write_file("alike.txt", gain_text.replace("CLOCK 04", "CLOCK 04 [div=4]"))
+    write_file("plain.txt", "SLPOUT # sleep out\nCOLMOD 56\n")
+    write_file("head.txt", "# datasheet rev C\n")
+    write_file("pins.dict", "command 0x10 SRC\n  field in byte 0  0=port#1 1=port#2\n")
+    before = all_files()
+    ended = run_command(command)
+    expect ended.exit_code == exit_code and ended.stdout == "" and ended.stderr.starts_with(start)
+    expect all_files() == before
+  })
+}

@@ -70,3 +70,10 @@ refused = resume("X" + line for line in lines)
 assert refused.returncode == 1 and refused.stderr.count("\n  error: `X") == 100_000
 assert resume(lines).stdout == "saved large.bin\n"
 assert Path("large.bin").read_bytes() == table(entries)
+
+# Every line gets a comment. They can all move, but none can be left out.
+notes = [f"# note {n}" for n in range(len(lines))]
+assert resume(map(str.__add__, lines, notes)).stdout == "large.bin is unchanged\n"
+assert resume(lines + notes[::-1]).stdout == "large.bin is unchanged\n"
+refused = resume(lines + notes[1:])
+assert refused.returncode == 2 and refused.stderr.endswith("`note 0`\n")

@@ -1,6 +1,7 @@
 #!/usr/bin/env python3
 # Gives the built program, $PROGRAM, a long text of settings for random fields. It has to save the
-# same table and comments as for the hex from a model, which is written from README.md.
+# same table and comments as for the hex from a model, which is written from README.md, and
+# show the same values as the model.
 import os
 import random
 import subprocess
@@ -49,6 +50,16 @@ class Field:
         number += (value - (number >> shift) % (self.largest + 1)) << shift
         return number.to_bytes(len(grown), "big")
 
+    def shown(self, payload):
+        if len(payload) <= self.last:
+            return "?"
+        number = int.from_bytes(payload[self.first : self.last + 1], "big")
+        value = (number >> self.low) & self.largest
+        if value in self.labels:
+            return self.labels[value]
+        forms = [str(value), *(f"0x{'0' * zeros}{value:x}" for zeros in range(len(self.labels)))]
+        return next(form for form in forms if form not in self.labels.values())
+
 
 def save(name, lines):
     Path(f"{name}.txt").write_text("\n".join(lines), encoding="utf-8")
@@ -64,7 +75,7 @@ for code, fields in enumerate(commands):
     dictionary += [f"command {code:#x} C{code}", *(field.line() for field in fields)]
 Path("fields.dict").write_text("\n".join(dictionary), encoding="utf-8")
 
-valid, as_hex, wrong, wrong_words = [], [], [], []
+valid, as_hex, as_shown, wrong, wrong_words = [], [], [], [], []
 for _ in range(100_000):
     code = random.randrange(256)
     payload = random.randbytes(random.choice([0, 1, 2, 5, 12, 255]))
@@ -84,12 +95,19 @@ for _ in range(100_000):
     else:
         valid.append(line)
         as_hex.append(f"{code:#x} {payload.hex(' ')}")
+        decoded = [f"{field.name}={field.shown(payload)}" for field in commands[code]]
+        as_shown.append(" ".join(decoded))
 
 assert len(valid) > 50_000 and len(wrong) > 10_000
 assert save("settings", valid).stdout == "saved settings.bin\n"
 assert save("hex", as_hex).stdout == "saved hex.bin\n"
 assert Path("settings.bin").read_bytes() == Path("hex.bin").read_bytes()
 assert Path("settings.kept").read_bytes() == Path("hex.kept").read_bytes()
+
+show = [os.environ["PROGRAM"], "show", "hex.bin", "-d", "fields.dict"]
+shown = subprocess.run(show, capture_output=True, encoding="utf-8").stdout
+assert [line.split("[")[1][:-1] for line in shown.splitlines()] == as_shown
+assert "=0x0 " in shown and "=0x01 " in shown  # Neither is a label, so both rules were reached.
 
 refused = save("wrong", wrong)
 named = [line.split("`")[1] for line in refused.stderr.splitlines() if line.startswith("  error: ")]
