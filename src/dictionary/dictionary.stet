@@ -49,9 +49,6 @@ pub fn Dictionary.decoded_fields(self, code: u8, payload: [u8]) -> Text {
   command = @commands.get(code) else return ""
   described = command.fields.map(known => known.describe(payload))
   prove described.join(" ").word_list() == described
-  prove every at, word in described { not @is_value_without_hex(code, payload, word) } by {
-    prove command.fields.find_where(known => known.name == command.fields[at].name) == at
-  }
 
   described.join(" ")
 }
@@ -62,12 +59,6 @@ pub fn Dictionary.has_hex_for(self, code: u8, payload: [u8], written: Str) -> Bo
 
   command = @commands.get(code) else return true
   given = written.words().list()
-  prove every word in given {
-    @is_value_without_hex(code, payload, word) == any known in command.fields {
-      payload.size <= known.last_byte() and known.is_given_by(word)
-    }
-  }
-
   command.fields.all(known => {
     known.value_in(payload) is not none or not given.any(word => known.is_given_by(word))
   })

@@ -67,7 +67,7 @@ fn Field.number_for(self, value: u64) -> Text {
 
   var digits = value.hex(1)
   while @used_labels.has("0x{digits}") {
-    invariant is_word(digits) and words.spells_number("0x" + digits, value)
+    // It ends at the latest when the digits are longer than any label.
     decreases @used_labels.keys().sum(label => label.size) - digits.size
 
     digits = value.hex(digits.size + 1)

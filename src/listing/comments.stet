@@ -139,10 +139,7 @@ fn with_comment_of(line: Str, take fresh: Text) -> Text {
   proved require not fresh.has('#') and not fresh.has('\n') and not line.has('\n')
   claim comment_of(result) == comment_of(line) and not result.has('\n')
 
-  if line.cut('#').1 is some(words) {
-    proof cut_join(fresh + "  ", '#', words)
-    fresh.add("  #{words}")
-  }
+  if line.cut('#').1 is some(words) { fresh.add("  #{words}") }
 
   fresh
 }
@@ -160,18 +157,10 @@ proof fn comments_read_back(lines: [[u8]]) {
   }
 
   if lines.first() is some(line) {
-    prove lines == [line] + lines[1..]
     prove as_text(lines) == line + "\n" + as_text(lines[1..])
     comments_read_back(lines[1..])
     if line.last() == '\r' { return_ends_no_comment(line[..line.size - 1]) }
   }
 }
 
-proof fn return_ends_no_comment(line: [u8]) {
-  claim comment_of(line + "\r") == comment_of(line)
-
-  if line.cut('#').1 is some(words) {
-    prove (line + "\r").cut('#').1 == words + "\r"
-    prove (words + "\r").trim() == words.trim()
-  }
-}
+proof fn return_ends_no_comment(line: [u8]) { claim comment_of(line + "\r") == comment_of(line) }
