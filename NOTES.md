@@ -2,8 +2,8 @@
 
 ## Open question
 - Should a dictionary be refused if it has the label `?`? That's also how a field that the payload
-  doesn't reach is shown, so with `3=?`, copying its `?` into a setting stores 3. For now the label is
-  allowed, and a missing field counts as having no value for rules 17 and 19.
+  doesn't reach is shown, so with `3=?`, copying its `?` into a setting stores 3. For now the label
+  is allowed, and a missing field counts as having no value for rules 17 and 19.
 
 ## Rules that must always hold
 These hold under every description that's accepted, with that loader's bytes and limits.
@@ -43,9 +43,9 @@ These hold under every description that's accepted, with that loader's bytes and
   be a whole number of units.
 - A text with no entries never gets the slot's error, even if an empty table wouldn't fit.
 - If the entries haven't changed, the table's file isn't rewritten.
-- If the table's file changes or is removed while the editor is open, the edit is refused, even if it
-  changed no entry. Neither the table nor its comments are saved. Removing its folder, or putting a
-  folder in its place, counts too. There's no draft if the text was left as it opened.
+- If the table's file changes or is removed while the editor is open, the edit is refused, even if
+  it changed no entry. Neither the table nor its comments are saved. Removing its folder, or putting
+  a folder in its place, counts too. There's no draft if the text was left as it opened.
 - An editor that fails after writing its file may have cut it short, so the text from the round
   before is kept too, and both files are named.
 - Text that can't be saved or put in a temporary file is printed on standard error, with any `!!`
@@ -66,14 +66,15 @@ These hold under every description that's accepted, with that loader's bytes and
 - A payload byte is exactly two hex digits, in either case. A delay's `ms` is optional.
 - Fields that disagree with their hex are an error, unless they're left over from before the hex was
   edited. They count as left over if some entry with the same code showed them when the editor first
-  opened. They're an error even then if the entry now equals one that the table already had.
+  opened. They're an error even then if the entry now equals one that the table already had, or is
+  too short for a field that they give a value to.
 - A setting's name ends at its first `=`, so a label may have one. A number may start with `0X`.
 - A setting grows the payload to the last of the bytes that the dictionary gives its field, even if
   the field has no bit in that byte. It's an error if that's over the loader's `max_payload`.
 - Each wrong setting gets an error, even if a later one would overwrite it. The settings of a command
   that isn't known aren't checked.
-- A field that the payload is too short for is shown as `?`, and isn't an error. In `[fields]`, a `?`
-  gives no value, even if the field has that label.
+- A field that the payload is too short for is shown as `?`, and isn't an error. In `[fields]`, a
+  `?` gives no value, even if the field has that label.
 - A name has letters, digits and `_`, doesn't start with a digit, and is case-sensitive. No two
   commands share a name or a code, and none is named `delay`. A dictionary's first mistake stops the
   command.

@@ -97,7 +97,8 @@ Compare an old draft with `show` first.
       field pixel byte 0 bits 2-0  5=16-bit 6=18-bit
 
 Bytes count from the start of the payload, and bit 0 is the lowest. A label can't have a `#`, so a
-dictionary is refused if one directly follows a label, as in `0=CS#`. Any other `#` starts a comment.
+dictionary is refused if one directly follows a label, as in `0=CS#`. Any other `#` starts a
+comment.
 
 ## The table
 
@@ -230,8 +231,10 @@ Only tested:
 - That a comments file which breaks the loader's limits is still read.
 - What `show` prints.
 - The offset that's given for damage, and the limits and sizes that errors state.
-- Reading the dictionary's file, including which bytes, bits and labels it gives each field.
-- Reading the comments file, and whether a field's value is shown by its label, in decimal or in hex.
+- Reading the dictionary's file, including which bytes, bits and labels it gives each field, and
+  refusing a `#` that follows a label.
+- Reading the comments file, and whether a field's value is shown by its label, in decimal or in
+  hex.
 - The wording of errors, including the word that a setting's error names, and that every `!!` line
   that was added comes out again.
 - That the comments file has a setting's resulting hex, and not the setting.
