@@ -67,17 +67,17 @@ table LabelPiece | text: Str | is_allowed: Bool {
   close          | "]"       | false
 }
 
-test "each label is read as it's written, or the dictionary is refused" (
-  labels: List<(LabelPiece, List<LabelPiece>)>,
-) {
+type Label = List<LabelPiece> where 1 <= it.size <= 4
+type Labels = List<Label> where it.size <= 4
+
+test "each label is read as it's written, or the dictionary is refused" (labels: Labels) {
   space = each(" ", "\t", "\r", "\u{c}")
   comment = each("", "{space}#", "{space}#0=a#b")
-  pieces = labels.map(((first, rest)) => [first] + rest)
-  written = pieces.map(label => label.map(piece => piece.text).join(""))
+  written = labels.map(label => label.map(piece => piece.text).join(""))
   var line = "field a bytes 0-1"
   for value, label in written { line.add("{space}{value}={label}") }
 
-  is_valid = pieces.all(label => label.all(piece => piece.is_allowed))
+  is_valid = labels.all(label => label.all(piece => piece.is_allowed))
   dictionary = parse("command 0x01 A\n{line}{comment}\n") catch e {
     expect not is_valid and e.line_number == 2
     return
