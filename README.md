@@ -66,6 +66,9 @@ You can copy a value from the `[fields]` into a setting. One that has no label i
 or in hex if that would be one of the field's labels. With `0=1 1=2 2=4 3=8`, 2 is shown as `4`, and
 4 as `0x4`. If that's a label too, it's `0x04`, and so on.
 
+A field that the payload doesn't reach is shown as `?`, which isn't an error. **A label may be `?`
+too, and then the two look alike.** As a setting, `?` stores that label's value.
+
 ## Resuming a draft
 
 Mend the draft in any editor, and give it to `edit` or `new` with `--from`:
