@@ -1479,3 +1479,91 @@ test "what would save the wrong thing is refused, with nothing written" with sce
     expect all_files() == before
   })
 }
+
+// ## Odd but valid input
+
+const odd_dictionary = """
+  command 0x10 SRC
+    field in byte 0  3=?
+  command 0x11 SLPOUT
+  command 0x2a CASET
+    field start bytes 0-1
+    field end bytes 2-3
+
+  """
+
+const odd_text = "\u{feff}# power up\r0X11\rdelay 6ms # settle\r0xFF FD fe Ff\rSRC\rSRC in=?\r"
+const plain_text = "0x11\ndelay 6\n0xff fd fe ff\n0x10\n0x10 03\n"
+
+test "a draft may have odd spellings, and a ? as a setting stores that label's value"
+    with scenarios {
+  with_tool(() => {
+    write_file("panel.dict", odd_dictionary)
+    write_file("first.txt", odd_text)
+    expect run_named("new t.bin --from first.txt -c notes.txt")
+      == CommandResult { stdout: "saved t.bin\n" }
+    expect run_named("show t.bin -c notes.txt") == CommandResult {
+      stdout: """
+        # power up
+        SLPOUT
+        delay     6 ms  # settle
+        0xff      fd fe ff
+        SRC  [in=?]
+        SRC       03  [in=?]
+
+        """,
+    }
+
+    write_file("plain.txt", plain_text)
+    expect run_command("edit t.bin --from plain.txt")
+      == CommandResult { stdout: "t.bin is unchanged\n" }
+  })
+}
+
+test "an indented line of the help is shown as a comment, but --from needn't keep it"
+    with scenarios {
+  whole =
+    "# One entry to a line: a command's name or code and its payload in hex, or `delay 120 ms`.\n"
+  indented =
+    "  # The [fields] are decoded from the hex, so edit the hex. Lengths, escapes and the\n"
+  listed = "0x11\ndelay     6 ms\n0xff      fd fe ff\n0x10\n0x10      03\n"
+  with_tool(() => {
+    write_file("plain.txt", plain_text)
+    write_file("helped.txt", "{whole}{indented}{plain_text}")
+    expect run_command("new t.bin --from plain.txt").exit_code == 0
+    expect run_command("show t.bin -c helped.txt") == CommandResult { stdout: indented + listed }
+    expect run_command("edit t.bin --from plain.txt -c helped.txt")
+      == CommandResult { stdout: "t.bin is unchanged\n" }
+    expect read_file("helped.txt") == listed
+  })
+}
+
+test "a comments file with a line that no loader could store is refused" with scenarios {
+  with_tool(() => {
+    write_file("zero.txt", "0x11 # wake\ndelay 0\n")
+    expect run_command("show panel.bin -c zero.txt") == refusal(
+      "zero.txt isn't a file of comments: on line 2, "
+        + "a delay is a whole number of milliseconds from 1 to 65535, as in `delay 120 ms`"
+    )
+  })
+}
+
+test "a draft's setting can't grow a payload past the loader's limit" with scenarios {
+  with_tool(() => {
+    write_file("t.bin", init_table.encode([:command(0x11, [])]))
+    write_file("short.loader", "max_payload 3\n")
+    write_file("grow.txt", "CASET end=1\n")
+    before = all_files()
+    expect run_named("edit t.bin --from grow.txt -l short.loader") == CommandResult {
+      exit_code: 1,
+      stderr: """
+        grow.txt:1: CASET end=1
+          error: `end=1` needs 4 bytes, and at most 3 fit
+        init-table: not saved: grow.txt has 1 error
+
+        """,
+    }
+
+    expect all_files() == before
+  })
+}
