@@ -23,8 +23,13 @@ fn fake_editor(_program: Str) -> u8 {
   }
 }
 
-fn with_tool(scene: fn()) {
-  files: [(Str, [u8])] = [
+// Runs the scene on a machine that has the example's files, and then these, which may replace them.
+fn with_tool(
+  files: [(Str, Str)] = [],
+  editor: concurrent fn(Str) -> u8 = fake_editor,
+  scene: fn(),
+) {
+  example: [(Str, [u8])] = [
     ("panel.bin", example_table),
     ("panel.dict", example_dictionary),
     ("drafts/keep", ""),
@@ -34,9 +39,12 @@ fn with_tool(scene: fn()) {
     main,
     autostart: false,
     settings: settings,
-    files: files,
-    other_programs: fake_editor,
-    scene,
+    files: example,
+    other_programs: editor,
+    () => {
+      for (name, contents) in files { write_file(name, contents) }
+      scene()
+    },
   )
 }
 
@@ -73,13 +81,22 @@ fn refusal(message: Str) -> CommandResult {
   CommandResult { exit_code: 2, stderr: "init-table: {message}\n" }
 }
 
-// Checks that the command gave up for this reason, and returns the text that it kept.
-fn draft_after(process: scenarios.HostProcess, reason: Str) -> Text? {
+// Checks that the command gave up for this reason, and returns the name of its draft.
+fn draft_name(process: scenarios.HostProcess, reason: Str) -> Text {
   ended = outcome(process)
   expect ended.exit_code == 1 and ended.stdout == ""
-  (message, draft) = ended.stderr.trim().cut_text(". Your text is in ")
+  (message, draft) = cut_at_draft(ended)
   expect message == "init-table: not saved: {reason}"
-  read_file(try draft)
+  draft else panic("the text was kept")
+}
+
+fn draft_text(process: scenarios.HostProcess, reason: Str) -> Text? {
+  read_file(draft_name(process, reason))
+}
+
+// Returns why the command gave up, and where it says that the text is.
+fn cut_at_draft(ended: CommandResult) -> (Str, Str?) {
+  ended.stderr.trim().cut_text(". Your text is in ")
 }
 
 test "show prints a line for each entry, with names and fields" with scenarios {
@@ -246,7 +263,7 @@ test "closing the editor without touching the errors gives up" with scenarios {
     tool = start_edit()
     close_editor("SLEEP\n")
     close_editor(editor_text())
-    expect draft_after(tool, "the editor closed with the errors untouched") == "SLEEP\n"
+    expect draft_text(tool, "the editor closed with the errors untouched") == "SLEEP\n"
     expect table_is(example_table)
   })
 }
@@ -254,14 +271,15 @@ test "closing the editor without touching the errors gives up" with scenarios {
 const merge_line =
   "!! The table changed while you were editing it. Merge that change, and then delete this line.\n"
 
+fn changed_meanwhile(table_file: Str) -> Text { "{table_file} changed while you were editing it" }
+
 test "a change made while the editor is open isn't overwritten" with scenarios {
   with_tool(() => {
     tool = start_edit()
     _ = editor_file()
     write_file("panel.bin", [0xfe, 0x02])
     close_editor("DISPON\n")
-    expect draft_after(tool, "panel.bin changed while you were editing it")
-      == "{merge_line}DISPON\n"
+    expect draft_text(tool, changed_meanwhile("panel.bin")) == "{merge_line}DISPON\n"
     expect table_is([0xfe, 0x02])
   })
 }
@@ -272,8 +290,7 @@ test "a table that changed while the editor was open isn't called unchanged" wit
     commented = "{editor_text()}# checked on the bench\n"
     write_file("panel.bin", [0xfe, 0x02])
     close_editor(commented)
-    expect draft_after(tool, "panel.bin changed while you were editing it")
-      == merge_line + commented
+    expect draft_text(tool, changed_meanwhile("panel.bin")) == merge_line + commented
     expect table_is([0xfe, 0x02]) and read_file("panel.txt") is none
   })
 }
@@ -284,7 +301,7 @@ test "a table that was removed while the editor was open isn't called unchanged"
     text = editor_text()
     scenarios.remove_file("panel.bin")
     close_editor(text)
-    expect outcome(tool) == not_saved("panel.bin changed while you were editing it")
+    expect outcome(tool) == not_saved(changed_meanwhile("panel.bin"))
   })
 }
 
@@ -305,7 +322,7 @@ test "a text with no entries gives up" with scenarios {
   with_tool(() => {
     erased = start_command("edit panel.bin -c panel.txt")
     close_editor("{disassembler.header}# start again\n")
-    expect draft_after(erased, "the text has no entries") == "{disassembler.header}# start again\n"
+    expect draft_text(erased, "the text has no entries") == "{disassembler.header}# start again\n"
     expect table_is(example_table)
 
     untouched = start_command("new other.bin -c panel.txt")
@@ -361,7 +378,7 @@ test "comments that can't be saved are kept in a draft" with scenarios {
     close_editor("0x29  # mine\n")
     reason =
       "the comments, though the table is up to date (panel.txt: it has changed since it was read)"
-    expect draft_after(tool, reason) == "0x29  # mine\n"
+    expect draft_text(tool, reason) == "0x29  # mine\n"
     expect table_is([0x29, 0, 0xfe, 0xd9]) and read_file("panel.txt") == "# a colleague's\n"
   })
 }
@@ -376,12 +393,12 @@ test "typed text is kept when the editor fails, in that round or a later one" wi
   with_tool(() => {
     first = start_edit()
     close_editor("DISPON\n", exit_code: 1)
-    expect draft_after(first, "the editor exited with 1") == "DISPON\n"
+    expect draft_text(first, "the editor exited with 1") == "DISPON\n"
 
     second = start_edit()
     close_editor("SLEEP\n")
     close_editor(editor_text(), exit_code: 1)
-    expect draft_after(second, "the editor exited with 1") == "SLEEP\n"
+    expect draft_text(second, "the editor exited with 1") == "SLEEP\n"
     expect table_is(example_table)
   })
 }
@@ -398,23 +415,11 @@ fn appending_editor(_program: Str) -> u8 {
   }
 }
 
-fn with_editor(editor: concurrent fn(Str) -> u8, scene: fn()) {
-  files: [(Str, [u8])] = [("panel.bin", example_table), ("drafts/keep", "")]
-  settings: [Str] = ["EDITOR=fake", "TMPDIR=drafts"]
-  scenarios.run(
-    main,
-    autostart: false,
-    settings: settings,
-    files: files,
-    other_programs: editor,
-    scene,
-  )
-}
-
 test "whatever fails, the table is the old one or the new one" with scenarios {
-  with_editor(appending_editor, () => scenarios.check_all_or_nothing("edit panel.bin", reads: [
-    "show panel.bin",
-  ]))
+  with_tool(
+    editor: appending_editor,
+    () => scenarios.check_all_or_nothing("edit panel.bin", reads: ["show panel.bin"]),
+  )
 }
 
 const typed_line = "0x13  # typed\n"
@@ -447,7 +452,7 @@ test "wherever the disk fails, typed text is saved or the engineer is told where
   command = each("edit panel.bin", "new other.bin")
   working_calls = each(0..=most_disk_calls)
   later_failures = each(0, most_disk_calls)  // The disk fails once, or from then on.
-  with_editor(typing_editor, () => {
+  with_tool(editor: typing_editor, () => {
     // `simulate` would also break standard error, and then the text has nowhere left to go.
     fail_disk_calls([working_calls] + List.filled(later_failures, 0))
     ended = run_command("{command} -c panel.txt")
@@ -481,7 +486,7 @@ test "a draft outlasts a power cut" with scenarios {
     tool = start_edit()
     close_editor("SLEEP\n")
     close_editor(editor_text())
-    draft = outcome(tool).stderr.trim().cut_text(". Your text is in ").1 else ""
+    draft = draft_name(tool, "the editor closed with the errors untouched")
     scenarios.power_loss()
     expect read_file(draft) == "SLEEP\n"
   })
@@ -492,7 +497,7 @@ test "emptying the text in a later round keeps what was typed before" with scena
     tool = start_edit()
     close_editor("SLEEP\n")
     close_editor(editor_text().replace("\nSLEEP\n", "\n"))  // Only the marks are left.
-    expect draft_after(tool, "the text was emptied") == "SLEEP\n"
+    expect draft_text(tool, "the text was emptied") == "SLEEP\n"
   })
 }
 
@@ -504,7 +509,7 @@ test "an editor that fails as it writes doesn't cost the text of the round befor
     close_editor(written, exit_code: 1)
     ended = outcome(tool)
     expect ended.exit_code == 1 and leads_to_typed_line(ended.stderr)
-    named = ended.stderr.cut_text(". Your text is in ").1 else ""
+    named = cut_at_draft(ended).1 else ""
     expect read_file(named.cut_text(", and the version before it in ").0) == written
     expect table_is(example_table)
   })
@@ -512,7 +517,7 @@ test "an editor that fails as it writes doesn't cost the text of the round befor
 
 test "two commands at once act as if one ran after the other" with scenarios {
   second = each("edit panel.bin", "show panel.bin")
-  with_editor(appending_editor, () => {
+  with_tool(editor: appending_editor, () => {
     scenarios.check_concurrent("edit panel.bin", second, reads: ["show panel.bin"], busy: [
       "changed while",
     ])
@@ -585,8 +590,7 @@ test "every line is kept with its error, unless the program wrote it so in this 
     }
 
     close_editor(editor_text())
-    expect draft_after(tool, "the editor closed with the errors untouched")
-      == "{typed.join("\n")}\n"
+    expect draft_text(tool, "the editor closed with the errors untouched") == "{typed.join("\n")}\n"
     expect table_is(example_table)
   })
 }
@@ -599,7 +603,7 @@ test "a mark from another run is an error, even if this run goes on to write the
     close_editor("{stale}DISPON\n")
     expect editor_text().starts_with("{stale}{stale}!! error: ")
     close_editor(editor_text())
-    expect draft_after(left, "the editor closed with the errors untouched") == "{stale}DISPON\n"
+    expect draft_text(left, "the editor closed with the errors untouched") == "{stale}DISPON\n"
     expect table_is(example_table)
 
     deleted = start_edit()
@@ -687,7 +691,7 @@ test "a comments file that doesn't match the table loses nothing" (lines: List<K
 const first_text = "SLPOUT\ndelay 120 ms\nCOLMOD 55\n"
 const later_text = "SLPOUT\ndelay 120 ms\n\n# porch\n0xb2 0c ff\nCOLMOD 66 # more color\n"
 
-fn run_named(command: Str) -> CommandResult { run_command("{command} -d panel.dict") }
+fn run_with_dictionary(command: Str) -> CommandResult { run_command("{command} -d panel.dict") }
 
 // Every file on the machine, so that a test can see that none was changed or made.
 fn all_files() -> Map<Text, List<u8>> {
@@ -700,8 +704,9 @@ test "a draft is saved or found unchanged, and its comments are kept" with scena
   with_tool(() => {
     write_file("first.txt", first_text)
     write_file("draft.txt", later_text)
-    expect run_named("new t.bin --from first.txt") == CommandResult { stdout: "saved t.bin\n" }
-    expect run_named("show t.bin -c draft.txt").stdout == """
+    expect run_with_dictionary("new t.bin --from first.txt")
+      == CommandResult { stdout: "saved t.bin\n" }
+    expect run_with_dictionary("show t.bin -c draft.txt").stdout == """
       SLPOUT
       delay     120 ms
       COLMOD    55  [pixel=16-bit]
@@ -715,9 +720,9 @@ test "a draft is saved or found unchanged, and its comments are kept" with scena
 
       """
 
-    expect run_named("edit t.bin --from draft.txt -c notes.txt")
+    expect run_with_dictionary("edit t.bin --from draft.txt -c notes.txt")
       == CommandResult { stdout: "saved t.bin\n" }
-    expect run_named("show t.bin -c notes.txt").stdout == """
+    expect run_with_dictionary("show t.bin -c notes.txt").stdout == """
       SLPOUT
       delay     120 ms
 
@@ -726,7 +731,7 @@ test "a draft is saved or found unchanged, and its comments are kept" with scena
       COLMOD    66  [pixel=18-bit]  # more color
 
       """
-    expect run_named("edit t.bin --from draft.txt")
+    expect run_with_dictionary("edit t.bin --from draft.txt")
       == CommandResult { stdout: "t.bin is unchanged\n" }
     expect read_file("draft.txt") == later_text and read_file("editor.file") is none
   })
@@ -747,7 +752,7 @@ test "a draft saves what the same text would in the editor" (
   with_tool(() => {
     write_file("other.bin", example_table)
     write_file("draft.txt", saved)
-    expect run_named("edit other.bin --from draft.txt -c other.txt").exit_code == 0
+    expect run_with_dictionary("edit other.bin --from draft.txt -c other.txt").exit_code == 0
 
     tool = start_command("edit panel.bin -d panel.dict -c panel.txt")
     write_file(editor_file(), saved)
@@ -774,7 +779,7 @@ test "a draft's wrong lines are shown with their numbers, and nothing is written
         """,
     )
     before = all_files()
-    expect run_named("{command} --from draft.txt -c panel.txt") == CommandResult {
+    expect run_with_dictionary("{command} --from draft.txt -c panel.txt") == CommandResult {
       exit_code: 1,
       stderr: """
         draft.txt:2: !! error: `SLPOUTX` isn't a name in the dictionary, a code from 0x00 to 0xff, or `delay` delay 120 ms
@@ -799,7 +804,7 @@ test "a draft with no entries gives up, and no draft is made of it" with scenari
   with_tool(() => {
     write_file("empty.txt", text)
     before = all_files()
-    expect run_named("{command} --from empty.txt -c panel.txt")
+    expect run_with_dictionary("{command} --from empty.txt -c panel.txt")
       == not_saved("the text has no entries")
     expect all_files() == before
   })
@@ -831,7 +836,7 @@ test "--from is refused if it can't be read, or if something would be lost" with
     write_file("draft.txt", later_text)
     write_file("copy.txt", later_text)
     before = all_files()
-    expect run_named(command) == refusal(message)
+    expect run_with_dictionary(command) == refusal(message)
     expect all_files() == before
   })
 }
@@ -839,7 +844,7 @@ test "--from is refused if it can't be read, or if something would be lost" with
 test "show doesn't take --from" with scenarios {
   with_tool(() => {
     write_file("first.txt", first_text)
-    refused = run_named("show panel.bin --from first.txt")
+    refused = run_with_dictionary("show panel.bin --from first.txt")
     expect refused.exit_code == 2 and refused.stdout == ""
     expect refused.stderr.contains("--from is only for edit and new")
   })
@@ -975,19 +980,16 @@ const rom_table = "\u{11}\u{0}~}^\u{0}:\u{1}UQ\u{2}}^\u{1}|\u{7f}~~~~~~~~"
 const fitting_text = "SLPOUT\ndelay 5000 ms\nCOLMOD 66\n0xb1 7e ff fe 7d\ndelay 10 ms\n0x51 01\n"
 const one_over = "with its escapes, end byte and checksum, the table is 1 byte over its slot of 24"
 
-fn with_rom(scene: fn()) {
-  with_tool(() => {
-    write_file("rom.loader", rom_loader)
-    write_file("panel.bin", rom_table)
-    write_file("panel.dict", rom_dictionary)
-    scene()
-  })
-}
+const rom_files: List<(Str, Str)> = [
+  ("rom.loader", rom_loader),
+  ("panel.bin", rom_table),
+  ("panel.dict", rom_dictionary),
+]
 
-fn run_for_rom(command: Str) -> CommandResult { run_named("{command} -l rom.loader") }
+fn run_for_rom(command: Str) -> CommandResult { run_with_dictionary("{command} -l rom.loader") }
 
 test "a padded table is shown, and keeps its bytes if its text is left alone" with scenarios {
-  with_rom(() => {
+  with_tool(rom_files, () => {
     expect run_for_rom("show panel.bin") == CommandResult {
       stdout: "SLPOUT\ndelay     1260 ms\nCOLMOD    55  [pixel=16-bit]\n0x51      7e 01\n",
     }
@@ -1007,7 +1009,7 @@ test "a draft is never rounded or cut to fit" with scenarios {
     ),
     (fitting_text.replace("0x51 01", "0x51 7c"), "6: 0x51 7c\n  error: {one_over}"),
   )
-  with_rom(() => {
+  with_tool(rom_files, () => {
     write_file("draft.txt", text)
     before = all_files()
     expect run_for_rom("edit panel.bin --from draft.txt") == CommandResult {
@@ -1021,7 +1023,7 @@ test "a draft is never rounded or cut to fit" with scenarios {
 
 test "an exact fit is saved, and comments that break the limits just don't match it"
     with scenarios {
-  with_rom(() => {
+  with_tool(rom_files, () => {
     write_file("fits.txt", fitting_text)
     write_file("old.txt", "SLPOUT # wake up\ndelay 6005 ms # for the old loader\n")
     write_file("long.txt", "0xb2{" 00".repeat(30)}\n")
@@ -1049,7 +1051,7 @@ test "an exact fit is saved, and comments that break the limits just don't match
 }
 
 test "the slot's error reopens the editor, under the last entry" with scenarios {
-  with_rom(() => {
+  with_tool(rom_files, () => {
     tool = start_command("edit panel.bin -d panel.dict -l rom.loader")
     close_editor("{fitting_text.replace("0x51 01", "0x51 7c")}# done\n")
     expect editor_text().ends_with("0x51 7c\n!! error: {one_over}\n# done\n")
@@ -1071,12 +1073,12 @@ test "a slot that's too small for even an empty table doesn't stop the editor" w
 }
 
 test "a table moves to another loader by show and new --from" with scenarios {
-  with_rom(() => {
+  with_tool(rom_files, () => {
     write_file("small.loader", small_loader)
     shown = run_for_rom("show panel.bin").stdout
     write_file("moved.txt", shown)
-    expect run_named("new moved.bin --from moved.txt -l small.loader").exit_code == 0
-    expect run_named("show moved.bin -l small.loader").stdout == shown
+    expect run_with_dictionary("new moved.bin --from moved.txt -l small.loader").exit_code == 0
+    expect run_with_dictionary("show moved.bin -l small.loader").stdout == shown
   })
 }
 
@@ -1108,18 +1110,18 @@ const settings_text = """
 
   """
 
-fn with_clock(scene: fn()) {
-  with_tool(() => {
-    write_file("panel.dict", clock_dictionary)
-    write_file("first.txt", settings_text)
-    expect run_named("new t.bin --from first.txt") == CommandResult { stdout: "saved t.bin\n" }
-    scene()
-  })
+// Makes `dictionary` the dictionary, and creates t.bin from `text`, which is left in first.txt.
+fn create_table(dictionary: Str, text: Str, options: Str = "") {
+  write_file("panel.dict", dictionary)
+  write_file("first.txt", text)
+  expect run_with_dictionary("new t.bin --from first.txt {options}")
+    == CommandResult { stdout: "saved t.bin\n" }
 }
 
 test "settings are saved, shown and kept with the comments as the resulting hex" with scenarios {
-  with_clock(() => {
-    expect run_named("show t.bin").stdout == """
+  with_tool(() => {
+    create_table(clock_dictionary, settings_text)
+    expect run_with_dictionary("show t.bin").stdout == """
       COLMOD    56  [pixel=18-bit]
       MADCTL    e0  [flip_y=1 order=RGB]
       CASET     00 00 01 3f  [start=0 end=319]
@@ -1138,11 +1140,11 @@ test "settings are saved, shown and kept with the comments as the resulting hex"
 
         """,
     )
-    expect run_named("edit t.bin --from second.txt -c notes.txt")
+    expect run_with_dictionary("edit t.bin --from second.txt -c notes.txt")
       == CommandResult { stdout: "saved t.bin\n" }
     expect read_file("notes.txt")
       == "0x3a      55  # fewer wires\ndelay     10 ms\n0x2a      00 00 ff ff\n"
-    expect run_named("show t.bin -c notes.txt").stdout == """
+    expect run_with_dictionary("show t.bin -c notes.txt").stdout == """
       COLMOD    55  [pixel=16-bit]  # fewer wires
       delay     10 ms
       CASET     00 00 ff ff  [start=0 end=65535]
@@ -1158,10 +1160,11 @@ test "a draft with a wrong setting is refused, and the error names the word" wit
     ("MADCTL 08 pixel=5", "pixel=5"),
     ("CASET start=0 01 3f", "01"),
   )
-  with_clock(() => {
+  with_tool(() => {
+    create_table(clock_dictionary, settings_text)
     write_file("wrong.txt", "{line}\n")
     before = all_files()
-    ended = run_named("edit t.bin --from wrong.txt")
+    ended = run_with_dictionary("edit t.bin --from wrong.txt")
     expect ended.exit_code == 1 and ended.stdout == ""
     expect ended.stderr.starts_with("wrong.txt:1: {line}\n  error: `{word}` ")
     expect all_files() == before
@@ -1186,10 +1189,11 @@ test "a wrong setting reopens the editor, and the next edit has the hex" with sc
 }
 
 test "a draft with settings is read as a comments file" with scenarios {
-  with_clock(() => {
+  with_tool(() => {
+    create_table(clock_dictionary, settings_text)
     write_file("notes.txt", settings_text.replace("end=319", "end=319 # wide"))
-    expect run_named("show t.bin -c notes.txt").stdout
-      == run_named("show t.bin").stdout.replace("end=319]", "end=319]  # wide")
+    expect run_with_dictionary("show t.bin -c notes.txt").stdout
+      == run_with_dictionary("show t.bin").stdout.replace("end=319]", "end=319]  # wide")
   })
 }
 
@@ -1208,31 +1212,22 @@ test "fields with no hex behind them aren't saved" with scenarios {
 
     close_editor(editor_text().replace(line, "COLMOD [pixel=?]"))
     expect outcome(tool) == CommandResult { stdout: "saved panel.bin\n" }
-    expect run_named("show panel.bin").stdout.ends_with("DISPON\nCOLMOD  [pixel=?]\n")
+    expect run_with_dictionary("show panel.bin").stdout.ends_with("DISPON\nCOLMOD  [pixel=?]\n")
   })
 }
 
 // ## A table that changes meanwhile
-
-// Checks that the command gave up because `table_file` changed, and returns its draft's name.
-fn refused_draft(process: scenarios.HostProcess, table_file: Str) -> Text {
-  ended = outcome(process)
-  (message, draft) = ended.stderr.trim().cut_text(". Your text is in ")
-  expect ended.exit_code == 1
-  expect message == "init-table: not saved: {table_file} changed while you were editing it"
-  draft else panic("the text was kept")
-}
 
 test "resuming a draft doesn't undo the change that it was refused for" with scenarios {
   with_tool(() => {
     tool = start_edit()
     mine = "{editor_text()}NORON\n"
     write_file("theirs.txt", "{editor_text()}0x21\n")
-    expect run_named("edit panel.bin --from theirs.txt").exit_code == 0
+    expect run_with_dictionary("edit panel.bin --from theirs.txt").exit_code == 0
     close_editor(mine)
 
-    draft = refused_draft(tool, "panel.bin")
-    expect run_named("edit panel.bin --from {draft}").exit_code == 1
+    draft = draft_name(tool, changed_meanwhile("panel.bin"))
+    expect run_with_dictionary("edit panel.bin --from {draft}").exit_code == 1
     expect run_command("show panel.bin").stdout.ends_with("0x29\n0x21\n")
   })
 }
@@ -1267,7 +1262,7 @@ test "however the table changes meanwhile, the draft has the whole text, and has
     do_meanwhile(event)
     close_editor(mine)
 
-    draft = refused_draft(tool, "work/t.bin")
+    draft = draft_name(tool, changed_meanwhile("work/t.bin"))
     (first_line, rest) = (read_file(draft) else "").cut('\n')
     expect rest == mine
     expect first_line.starts_with("!! The table changed")
@@ -1288,7 +1283,7 @@ test "a new table's missing folder isn't taken for a change" with scenarios {
   with_tool(() => {
     tool = start_command("new none/t.bin")
     close_editor("0x11\n")
-    expect draft_after(tool, "none/t.bin: no such file or folder") == "0x11\n"
+    expect draft_text(tool, "none/t.bin: no such file or folder") == "0x11\n"
   })
 }
 
@@ -1314,9 +1309,9 @@ test "--from doesn't erase the comments that its draft lacks" with scenarios {
   with_tool(() => {
     write_file("t.bin", init_table.encode([:command(0x11, [])]))
     write_file("c.txt", kept)
-    write_file("d.txt", run_named("show t.bin").stdout)
+    write_file("d.txt", run_with_dictionary("show t.bin").stdout)
     before = all_files()
-    expect run_named("{command} --from d.txt -c c.txt") == refusal(would_lose("why"))
+    expect run_with_dictionary("{command} --from d.txt -c c.txt") == refusal(would_lose("why"))
     expect all_files() == before
   })
 }
@@ -1405,19 +1400,10 @@ const gain_text = """
 
   """
 
-fn with_gain(scene: fn()) {
-  with_tool(() => {
-    write_file("panel.dict", gain_dictionary)
-    write_file("first.txt", gain_text)
-    expect run_named("new t.bin --from first.txt -c notes.txt")
-      == CommandResult { stdout: "saved t.bin\n" }
-    scene()
-  })
-}
-
 test "shown values can be copied into settings, and comments can move" with scenarios {
-  with_gain(() => {
-    expect run_named("show t.bin -c notes.txt").stdout == """
+  with_tool(() => {
+    create_table(gain_dictionary, gain_text, "-c notes.txt")
+    expect run_with_dictionary("show t.bin -c notes.txt").stdout == """
       SLPOUT  # wake up
       COLMOD    55  [pixel=16-bit]
       CASET     00 00 01 3f  [start=0 end=319]
@@ -1444,7 +1430,7 @@ test "shown values can be copied into settings, and comments can move" with scen
 
         """,
     )
-    expect run_named("edit t.bin --from moved.txt -c notes.txt")
+    expect run_with_dictionary("edit t.bin --from moved.txt -c notes.txt")
       == CommandResult { stdout: "t.bin is unchanged\n" }
   })
 }
@@ -1466,7 +1452,8 @@ test "what would save the wrong thing is refused, with nothing written" with sce
     ),
     ("show t.bin -d pins.dict", 2, "init-table: pins.dict:2: `0=port#`: "),
   )
-  with_gain(() => {
+  with_tool(() => {
+    create_table(gain_dictionary, gain_text, "-c notes.txt")
     write_file("bare.txt", "{gain_text}COLMOD [pixel=16-bit]\n")
     write_file("short.txt", gain_text.replace("00 00 01 3f", "00 01 3f [start=0 end=319]"))
     write_file("alike.txt", gain_text.replace("CLOCK 04", "CLOCK 04 [div=4]"))
@@ -1498,11 +1485,8 @@ const plain_text = "0x11\ndelay 6\n0xff fd fe ff\n0x10\n0x10 03\n"
 test "a draft may have odd spellings, and a ? as a setting stores that label's value"
     with scenarios {
   with_tool(() => {
-    write_file("panel.dict", odd_dictionary)
-    write_file("first.txt", odd_text)
-    expect run_named("new t.bin --from first.txt -c notes.txt")
-      == CommandResult { stdout: "saved t.bin\n" }
-    expect run_named("show t.bin -c notes.txt") == CommandResult {
+    create_table(odd_dictionary, odd_text, "-c notes.txt")
+    expect run_with_dictionary("show t.bin -c notes.txt") == CommandResult {
       stdout: """
         # power up
         SLPOUT
@@ -1554,7 +1538,7 @@ test "a draft's setting can't grow a payload past the loader's limit" with scena
     write_file("short.loader", "max_payload 3\n")
     write_file("grow.txt", "CASET end=1\n")
     before = all_files()
-    expect run_named("edit t.bin --from grow.txt -l short.loader") == CommandResult {
+    expect run_with_dictionary("edit t.bin --from grow.txt -l short.loader") == CommandResult {
       exit_code: 1,
       stderr: """
         grow.txt:1: CASET end=1
