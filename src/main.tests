@@ -10,7 +10,7 @@ const example_table: [u8] = embed "../example/panel.bin"
 const example_dictionary: [u8] = embed "../example/panel.dict"
 
 // The editor notes the name of its file, and waits for the test to edit it and choose an exit code.
-fn fake_editor(_program: Str) -> u8 {
+pub fn fake_editor(_program: Str) -> u8 {
   {
     file = Env.get("APP_FILE") else panic("`user` passes the file in this variable")
     io.save("editor.file", "{file}")
@@ -24,7 +24,7 @@ fn fake_editor(_program: Str) -> u8 {
 }
 
 // Runs the scene on a machine that has the example's files, and then these, which may replace them.
-fn with_tool(
+pub fn with_tool(
   files: [(Str, Str)] = [],
   editor: concurrent fn(Str) -> u8 = fake_editor,
   scene: fn(),
@@ -49,31 +49,31 @@ fn with_tool(
 }
 
 // Waits for the editor to open, and returns the name of its file.
-fn editor_file() -> Text {
+pub fn editor_file() -> Text {
   expect becomes_true(10s, () => read_file("editor.file") is not none)
   read_file("editor.file") else panic("it's there")
 }
 
-fn editor_text() -> Text { read_file(editor_file()) else panic("the editor has a file") }
+pub fn editor_text() -> Text { read_file(editor_file()) else panic("the editor has a file") }
 
-fn close_editor(text: Str, exit_code: u8 = 0) {
+pub fn close_editor(text: Str, exit_code: u8 = 0) {
   write_file(editor_file(), text)
   scenarios.remove_file("editor.file")
   write_file("editor.exit", [exit_code])
 }
 
-fn outcome(process: scenarios.HostProcess) -> CommandResult {
+pub fn outcome(process: scenarios.HostProcess) -> CommandResult {
   exit_code = process.wait_for_exit(10s) else panic("the command is still running")
   CommandResult { exit_code, stdout: process.stdout(), stderr: process.stderr() }
 }
 
-fn start_edit() -> scenarios.HostProcess { start_command("edit panel.bin -d panel.dict") }
+pub fn start_edit() -> scenarios.HostProcess { start_command("edit panel.bin -d panel.dict") }
 
-fn table_is(bytes: [u8]) -> Bool {
+pub fn table_is(bytes: [u8]) -> Bool {
   read_file_bytes("panel.bin") is some(saved) and saved == bytes
 }
 
-fn not_saved(reason: Str) -> CommandResult {
+pub fn not_saved(reason: Str) -> CommandResult {
   CommandResult { exit_code: 1, stderr: "init-table: not saved: {reason}\n" }
 }
 
@@ -82,7 +82,7 @@ fn refusal(message: Str) -> CommandResult {
 }
 
 // Checks that the command gave up for this reason, and returns the name of its draft.
-fn draft_name(process: scenarios.HostProcess, reason: Str) -> Text {
+pub fn draft_name(process: scenarios.HostProcess, reason: Str) -> Text {
   ended = outcome(process)
   expect ended.exit_code == 1 and ended.stdout == ""
   (message, draft) = cut_at_draft(ended)
@@ -90,7 +90,7 @@ fn draft_name(process: scenarios.HostProcess, reason: Str) -> Text {
   draft else panic("the text was kept")
 }
 
-fn draft_text(process: scenarios.HostProcess, reason: Str) -> Text? {
+pub fn draft_text(process: scenarios.HostProcess, reason: Str) -> Text? {
   read_file(draft_name(process, reason))
 }
 
@@ -268,43 +268,6 @@ test "closing the editor without touching the errors gives up" with scenarios {
   })
 }
 
-const merge_line =
-  "!! The table changed while you were editing it. Merge that change, and then delete this line.\n"
-
-fn changed_meanwhile(table_file: Str) -> Text { "{table_file} changed while you were editing it" }
-
-test "a change made while the editor is open isn't overwritten" with scenarios {
-  with_tool(() => {
-    tool = start_edit()
-    _ = editor_file()
-    write_file("panel.bin", [0xfe, 0x02])
-    close_editor("DISPON\n")
-    expect draft_text(tool, changed_meanwhile("panel.bin")) == "{merge_line}DISPON\n"
-    expect table_is([0xfe, 0x02])
-  })
-}
-
-test "a table that changed while the editor was open isn't called unchanged" with scenarios {
-  with_tool(() => {
-    tool = start_command("edit panel.bin -c panel.txt")
-    commented = "{editor_text()}# checked on the bench\n"
-    write_file("panel.bin", [0xfe, 0x02])
-    close_editor(commented)
-    expect draft_text(tool, changed_meanwhile("panel.bin")) == merge_line + commented
-    expect table_is([0xfe, 0x02]) and read_file("panel.txt") is none
-  })
-}
-
-test "a table that was removed while the editor was open isn't called unchanged" with scenarios {
-  with_tool(() => {
-    tool = start_edit()
-    text = editor_text()
-    scenarios.remove_file("panel.bin")
-    close_editor(text)
-    expect outcome(tool) == not_saved(changed_meanwhile("panel.bin"))
-  })
-}
-
 test "new creates a table once its text is valid, and never replaces one" with scenarios {
   with_tool(() => {
     tool = start_command("new other.bin")
@@ -404,7 +367,7 @@ test "typed text is kept when the editor fails, in that round or a later one" wi
 }
 
 // An editor that needs no help from the test. It adds a command, unless an earlier run has.
-fn appending_editor(_program: Str) -> u8 {
+pub fn appending_editor(_program: Str) -> u8 {
   file = Env.get("APP_FILE") else panic("`user` passes the file in this variable")
   {
     text = io.read_text("{file}")
@@ -422,7 +385,7 @@ test "whatever fails, the table is the old one or the new one" with scenarios {
   )
 }
 
-const typed_line = "0x13  # typed\n"
+pub const typed_line = "0x13  # typed\n"
 
 // Adds a line, and says so if it could.
 fn typing_editor(_program: Str) -> u8 {
@@ -512,15 +475,6 @@ test "an editor that fails as it writes doesn't cost the text of the round befor
     named = cut_at_draft(ended).1 else ""
     expect read_file(named.cut_text(", and the version before it in ").0) == written
     expect table_is(example_table)
-  })
-}
-
-test "two commands at once act as if one ran after the other" with scenarios {
-  second = each("edit panel.bin", "show panel.bin")
-  with_tool(editor: appending_editor, () => {
-    scenarios.check_concurrent("edit panel.bin", second, reads: ["show panel.bin"], busy: [
-      "changed while",
-    ])
   })
 }
 
@@ -691,10 +645,10 @@ test "a comments file that doesn't match the table loses nothing" (lines: List<K
 const first_text = "SLPOUT\ndelay 120 ms\nCOLMOD 55\n"
 const later_text = "SLPOUT\ndelay 120 ms\n\n# porch\n0xb2 0c ff\nCOLMOD 66 # more color\n"
 
-fn run_with_dictionary(command: Str) -> CommandResult { run_command("{command} -d panel.dict") }
+pub fn run_with_dictionary(command: Str) -> CommandResult { run_command("{command} -d panel.dict") }
 
 // Every file on the machine, so that a test can see that none was changed or made.
-fn all_files() -> Map<Text, List<u8>> {
+pub fn all_files() -> Map<Text, List<u8>> {
   var files = Map<Text, List<u8>>()
   scenarios.main_host().edit_disk((edit disk) => files = copy disk.files)
   files
@@ -854,19 +808,6 @@ test "whatever fails as a draft is saved, the table is the old one or the new on
   with_tool(() => {
     write_file("draft.txt", "0x13\n")
     scenarios.check_all_or_nothing("edit panel.bin --from draft.txt", reads: ["show panel.bin"])
-  })
-}
-
-test "two drafts at once act as if one was saved after the other" with scenarios {
-  with_tool(() => {
-    write_file("one.txt", "0x13\n")
-    write_file("two.txt", "0x29\n")
-    scenarios.check_concurrent(
-      "edit panel.bin --from one.txt",
-      "edit panel.bin --from two.txt",
-      reads: ["show panel.bin"],
-      busy: ["changed while"],
-    )
   })
 }
 
@@ -1213,88 +1154,6 @@ test "fields with no hex behind them aren't saved" with scenarios {
     close_editor(editor_text().replace(line, "COLMOD [pixel=?]"))
     expect outcome(tool) == CommandResult { stdout: "saved panel.bin\n" }
     expect run_with_dictionary("show panel.bin").stdout.ends_with("DISPON\nCOLMOD  [pixel=?]\n")
-  })
-}
-
-// ## A table that changes meanwhile
-
-test "resuming a draft doesn't undo the change that it was refused for" with scenarios {
-  with_tool(() => {
-    tool = start_edit()
-    mine = "{editor_text()}NORON\n"
-    write_file("theirs.txt", "{editor_text()}0x21\n")
-    expect run_with_dictionary("edit panel.bin --from theirs.txt").exit_code == 0
-    close_editor(mine)
-
-    draft = draft_name(tool, changed_meanwhile("panel.bin"))
-    expect run_with_dictionary("edit panel.bin --from {draft}").exit_code == 1
-    expect run_command("show panel.bin").stdout.ends_with("0x29\n0x21\n")
-  })
-}
-
-// What someone else does to work/t.bin while the editor is open.
-type Meanwhile = created | rewritten | removed | removed_with_folder | replaced_by_folder
-
-fn do_meanwhile(event: Meanwhile) {
-  scenarios.remove_file("work/t.bin")
-  match event {
-    :created | :rewritten => write_file("work/t.bin", init_table.encode([:command(0x21, [])]))
-    :removed => {}
-    :removed_with_folder =>
-      scenarios.main_host().edit_disk((edit disk) => { _ = disk.folders.swap_remove("work") })
-    :replaced_by_folder => write_file("work/t.bin/inner", "")
-  }
-}
-
-test "however the table changes meanwhile, the draft has the whole text, and has to be merged" (
-  added: List<init_table.Entry>,
-  had_errors: Bool,
-) with scenarios {
-  event = each(Meanwhile.all)
-  listed = disassembler.disassemble([:command(0x11, [])] + added, Dictionary.new())
-  mine = "{disassembler.header}{listed}# mine\n"
-  with_tool(() => {
-    write_file("work/t.bin", init_table.encode([:command(0x11, [])]))
-    if event is :created { scenarios.remove_file("work/t.bin") }
-    tool = start_command("{if event is :created { "new" } else { "edit" }} work/t.bin -c t.txt")
-    if had_errors { close_editor("OOPS\n") }
-    _ = editor_file()
-    do_meanwhile(event)
-    close_editor(mine)
-
-    draft = draft_name(tool, changed_meanwhile("work/t.bin"))
-    (first_line, rest) = (read_file(draft) else "").cut('\n')
-    expect rest == mine
-    expect first_line.starts_with("!! The table changed")
-      and first_line.contains("Merge")
-      and first_line.contains("delete this line")
-
-    before = all_files()
-    refused = run_command("{each("edit panel.bin", "new other.bin")} --from {draft}")
-    expect refused.exit_code == 1 and refused.stderr.starts_with("{draft}:1: {first_line}\n")
-    expect all_files() == before
-
-    write_file(draft, mine)
-    expect run_command("edit panel.bin --from {draft}").stdout == "saved panel.bin\n"
-  })
-}
-
-test "a new table's missing folder isn't taken for a change" with scenarios {
-  with_tool(() => {
-    tool = start_command("new none/t.bin")
-    close_editor("0x11\n")
-    expect draft_text(tool, "none/t.bin: no such file or folder") == "0x11\n"
-  })
-}
-
-test "a refused text that has to be printed has the same first line as its draft" with scenarios {
-  with_tool(() => {
-    tool = start_edit()
-    _ = editor_file()
-    write_file("panel.bin", [0xfe, 0x02])
-    close_editor(typed_line)
-    scenarios.main_host().edit_disk((edit disk) => disk.free_bytes = 0)
-    expect outcome(tool).stderr.contains("so here it is:\n{merge_line}{typed_line}")
   })
 }
 
