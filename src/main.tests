@@ -6,7 +6,7 @@ import server/scenarios {
 import ./codec/init_table
 import ./listing/disassembler
 
-const example_table: [u8] = embed "../example/panel.bin"
+pub const example_table: [u8] = embed "../example/panel.bin"
 const example_dictionary: [u8] = embed "../example/panel.dict"
 
 // The editor notes the name of its file, and waits for the test to edit it and choose an exit code.
@@ -95,7 +95,7 @@ pub fn draft_text(process: scenarios.HostProcess, reason: Str) -> Text? {
 }
 
 // Returns why the command gave up, and where it says that the text is.
-fn cut_at_draft(ended: CommandResult) -> (Str, Str?) {
+pub fn cut_at_draft(ended: CommandResult) -> (Str, Str?) {
   ended.stderr.trim().cut_text(". Your text is in ")
 }
 
@@ -130,6 +130,12 @@ test "a missing or damaged file is refused" with scenarios {
     expect run_command("show bad.bin") == refusal(
       "bad.bin isn't a valid table: at offset 1, the checksum is 03, but the bytes call for 02"
     )
+  })
+}
+
+test "edit needs an editor" with scenarios {
+  scenarios.run(main, autostart: false, files: [("panel.bin", example_table)], () => {
+    expect run_command("edit panel.bin") == not_saved("no editor is set in VISUAL or EDITOR")
   })
 }
 
@@ -199,38 +205,6 @@ test "however an editor saves its lines, the text, dictionary and comments mean 
   })
 }
 
-test "errors reopen the editor, and nothing is saved until they're fixed" with scenarios {
-  with_tool(() => {
-    tool = start_edit()
-    close_editor("SLEEP  # wake\nDISPON\nCOLMOD 5\n")
-    expect editor_text() == """
-      !! Nothing is saved yet. Fix the 2 errors below.
-      SLEEP  # wake
-      !! error: `SLEEP` isn't a name in the dictionary, a code from 0x00 to 0xff, or `delay`
-      DISPON
-      COLMOD 5
-      !! error: `5` isn't a byte: write two hex digits, as in 0f
-
-      """
-    expect table_is(example_table)
-
-    close_editor(editor_text().replace("SLEEP ", "SLPOUT "))
-    expect editor_text() == """
-      !! Nothing is saved yet. Fix the 1 error below.
-      SLPOUT  # wake
-      DISPON
-      COLMOD 5
-      !! error: `5` isn't a byte: write two hex digits, as in 0f
-
-      """
-    expect table_is(example_table)
-
-    close_editor(editor_text().replace("COLMOD 5", "COLMOD 05"))
-    expect outcome(tool) == CommandResult { stdout: "saved panel.bin\n" }
-    expect table_is([0x11, 0, 0x29, 0, 0x3a, 1, 0x05, 0xfe, 0x88])
-  })
-}
-
 test "an edit to a field is refused until the hex agrees" with scenarios {
   with_tool(() => {
     tool = start_edit()
@@ -242,29 +216,6 @@ test "an edit to a field is refused until the hex agrees" with scenarios {
     expect outcome(tool) == CommandResult { stdout: "saved panel.bin\n" }
     shown = run_command("show panel.bin -d panel.dict").stdout
     expect shown.contains("66  [pixel=18-bit]") and shown.contains("00 ef  [start=0 end=239]")
-  })
-}
-
-test "emptying the text, or quitting with a failure, leaves the table alone" with scenarios {
-  with_tool(() => {
-    emptied = start_edit()
-    close_editor(" \n")
-    expect outcome(emptied) == not_saved("the text was emptied")
-
-    failed = start_edit()
-    close_editor(editor_text(), exit_code: 3)
-    expect outcome(failed) == not_saved("the editor exited with 3")
-    expect table_is(example_table)
-  })
-}
-
-test "closing the editor without touching the errors gives up" with scenarios {
-  with_tool(() => {
-    tool = start_edit()
-    close_editor("SLEEP\n")
-    close_editor(editor_text())
-    expect draft_text(tool, "the editor closed with the errors untouched") == "SLEEP\n"
-    expect table_is(example_table)
   })
 }
 
@@ -346,26 +297,6 @@ test "comments that can't be saved are kept in a draft" with scenarios {
   })
 }
 
-test "edit needs an editor" with scenarios {
-  scenarios.run(main, autostart: false, files: [("panel.bin", example_table)], () => {
-    expect run_command("edit panel.bin") == not_saved("no editor is set in VISUAL or EDITOR")
-  })
-}
-
-test "typed text is kept when the editor fails, in that round or a later one" with scenarios {
-  with_tool(() => {
-    first = start_edit()
-    close_editor("DISPON\n", exit_code: 1)
-    expect draft_text(first, "the editor exited with 1") == "DISPON\n"
-
-    second = start_edit()
-    close_editor("SLEEP\n")
-    close_editor(editor_text(), exit_code: 1)
-    expect draft_text(second, "the editor exited with 1") == "SLEEP\n"
-    expect table_is(example_table)
-  })
-}
-
 // An editor that needs no help from the test. It adds a command, unless an earlier run has.
 pub fn appending_editor(_program: Str) -> u8 {
   file = Env.get("APP_FILE") else panic("`user` passes the file in this variable")
@@ -378,194 +309,7 @@ pub fn appending_editor(_program: Str) -> u8 {
   }
 }
 
-test "whatever fails, the table is the old one or the new one" with scenarios {
-  with_tool(
-    editor: appending_editor,
-    () => scenarios.check_all_or_nothing("edit panel.bin", reads: ["show panel.bin"]),
-  )
-}
-
 pub const typed_line = "0x13  # typed\n"
-
-// Adds a line, and says so if it could.
-fn typing_editor(_program: Str) -> u8 {
-  file = Env.get("APP_FILE") else panic("`user` passes the file in this variable")
-  io.save("{file}", "{io.read_text("{file}")}{typed_line}", durable: false) catch _ { return 1 }
-  io.print_error("the editor saved")
-  0
-}
-
-// True if the message has the typed line, or names a file that does.
-fn leads_to_typed_line(message: Str) -> Bool {
-  message.contains(typed_line) or message.words().any(word => {
-    word.contains("drafts/")
-      and read_file(word.trim_suffix(":")) is some(draft)
-      and draft.ends_with(typed_line)
-  })
-}
-
-const most_disk_calls = 130
-
-fn fail_disk_calls(gaps: [Int]) {
-  scenarios.main_host().edit_disk((edit disk) => disk.failing_calls = gaps)
-}
-
-test "wherever the disk fails, typed text is saved or the engineer is told where it is"
-    with scenarios {
-  command = each("edit panel.bin", "new other.bin")
-  working_calls = each(0..=most_disk_calls)
-  later_failures = each(0, most_disk_calls)  // The disk fails once, or from then on.
-  with_tool(editor: typing_editor, () => {
-    // `simulate` would also break standard error, and then the text has nowhere left to go.
-    fail_disk_calls([working_calls] + List.filled(later_failures, 0))
-    ended = run_command("{command} -c panel.txt")
-    fail_disk_calls([])
-
-    if working_calls == most_disk_calls { expect ended.exit_code == 0 }  // So no call was left out.
-    if ended.exit_code == 0 {
-      expect run_command("show {command.cut(' ').1 else ""} -c panel.txt").stdout
-        .ends_with(typed_line)
-    } else if ended.stderr.contains("the editor saved") {
-      expect ended.exit_code == 1 and leads_to_typed_line(ended.stderr)
-    } else {
-      expect table_is(example_table) and read_file_bytes("other.bin") is none
-    }
-  })
-}
-
-test "typed text is printed if the disk has no room for it either" with scenarios {
-  with_tool(() => {
-    tool = start_edit()
-    close_editor("DISPON  # typed\n")
-    scenarios.set_disk_fault(:full)
-    ended = outcome(tool)
-    expect ended.exit_code == 1 and ended.stderr.contains("so here it is:\nDISPON  # typed\n")
-    expect table_is(example_table)
-  })
-}
-
-test "a draft outlasts a power cut" with scenarios {
-  with_tool(() => {
-    tool = start_edit()
-    close_editor("SLEEP\n")
-    close_editor(editor_text())
-    draft = draft_name(tool, "the editor closed with the errors untouched")
-    scenarios.power_loss()
-    expect read_file(draft) == "SLEEP\n"
-  })
-}
-
-test "emptying the text in a later round keeps what was typed before" with scenarios {
-  with_tool(() => {
-    tool = start_edit()
-    close_editor("SLEEP\n")
-    close_editor(editor_text().replace("\nSLEEP\n", "\n"))  // Only the marks are left.
-    expect draft_text(tool, "the text was emptied") == "SLEEP\n"
-  })
-}
-
-test "an editor that fails as it writes doesn't cost the text of the round before" with scenarios {
-  written = each("", "SLE")
-  with_tool(() => {
-    tool = start_edit()
-    close_editor("SLEEP\n{typed_line}")
-    close_editor(written, exit_code: 1)
-    ended = outcome(tool)
-    expect ended.exit_code == 1 and leads_to_typed_line(ended.stderr)
-    named = cut_at_draft(ended).1 else ""
-    expect read_file(named.cut_text(", and the version before it in ").0) == written
-    expect table_is(example_table)
-  })
-}
-
-test "an entry that's joined onto an error's line isn't dropped with it" with scenarios {
-  with_tool(() => {
-    tool = start_edit()
-    close_editor(editor_text().replace("SLPOUT", "SLPOUTX"))
-    close_editor(editor_text().replace("\nSLPOUTX", "\nSLPOUT").replace("`\ndelay", "` delay"))
-    expect tool.wait_for_exit(5s) is none and table_is(example_table)
-    expect editor_text().contains("""
-      SLPOUT
-      !! error: `SLPOUTX` isn't a name in the dictionary, a code from 0x00 to 0xff, or `delay` delay     120 ms
-      !! error: this `!!` line was changed, or isn't from this run: move any entry off it, and delete it
-      COLMOD
-      """)
-
-    close_editor(editor_text().replace("` delay", "`\ndelay"))
-    expect outcome(tool) == CommandResult { stdout: "panel.bin is unchanged\n" }
-  })
-}
-
-// What an engineer might do to a line that starts with `!!`.
-type Slip =
-  | left
-  | spaces_added
-  | doubled
-  | indented
-  | joined(init_table.Entry)
-  | cut(u8)
-  | mistyped(u8)
-
-fn lines_after(slip: Slip, line: Str) -> List<Text> {
-  match slip {
-    :left => [line]
-    :spaces_added => ["{line}  "]
-    :doubled => [line, line]
-    :indented => [" {line}"]
-    :joined(entry) => ["{line} {disassembler.disassemble([entry], Dictionary.new()).trim()}"]
-    :cut(size) => [line.first_bytes(2 + Int(size) % (line.size - 2))]
-    :mistyped(n) => {
-      at = 2 + Int(n) % (line.size - 2)
-      ["{line[..at]}~{line[at + 1..]}"]
-    }
-  }
-}
-
-test "every line is kept with its error, unless the program wrote it so in this run" (
-  rounds: [[Slip; 3]; 2],
-) with scenarios {
-  with_tool(() => {
-    tool = start_edit()
-    close_editor("SLEEP\nCOLMOD 5\n")
-    var written = Set<Text>(), typed: List<Text> = ["SLEEP", "COLMOD 5"]
-    first_marks = editor_text().lines().filter(line => line.starts_with("!!")).map(line => "{line}")
-    for round, slips in rounds {
-      for line in editor_text().lines() {
-        if not typed.has(line) { written.add(line) }
-      }
-
-      // The first round's lines are pasted back in a later one too, as an editor's undo might.
-      var saved = typed + ["OOPS{round}"]
-      for at, slip in slips { saved.append(lines_after(slip, first_marks[at])) }
-      close_editor(saved.join("\n"))
-
-      typed = saved.filter(line => not written.has(line.trim_end()))
-      for line in typed { expect editor_text().contains("\n{line}\n!! error: ") }
-    }
-
-    close_editor(editor_text())
-    expect draft_text(tool, "the editor closed with the errors untouched") == "{typed.join("\n")}\n"
-    expect table_is(example_table)
-  })
-}
-
-test "a mark from another run is an error, even if this run goes on to write the same"
-    with scenarios {
-  stale = "!! Nothing is saved yet. Fix the 1 error below.\n"
-  with_tool(() => {
-    left = start_edit()
-    close_editor("{stale}DISPON\n")
-    expect editor_text().starts_with("{stale}{stale}!! error: ")
-    close_editor(editor_text())
-    expect draft_text(left, "the editor closed with the errors untouched") == "{stale}DISPON\n"
-    expect table_is(example_table)
-
-    deleted = start_edit()
-    close_editor("{stale}DISPON\n")
-    close_editor(editor_text().trim_prefix(stale))
-    expect outcome(deleted) == CommandResult { stdout: "saved panel.bin\n" }
-  })
-}
 
 test "a draft that's given to -c isn't overwritten by an edit that changes nothing" with scenarios {
   draft = "SLPOUT\ndelay 120 ms\n\n# porch\n0xb2 0c ff\nCOLMOD 66 # more color\n"
@@ -801,13 +545,6 @@ test "show doesn't take --from" with scenarios {
     refused = run_with_dictionary("show panel.bin --from first.txt")
     expect refused.exit_code == 2 and refused.stdout == ""
     expect refused.stderr.contains("--from is only for edit and new")
-  })
-}
-
-test "whatever fails as a draft is saved, the table is the old one or the new one" with scenarios {
-  with_tool(() => {
-    write_file("draft.txt", "0x13\n")
-    scenarios.check_all_or_nothing("edit panel.bin --from draft.txt", reads: ["show panel.bin"])
   })
 }
 
