@@ -170,7 +170,7 @@ test "an editor that ends its lines with CR doesn't empty the table" with scenar
 }
 
 // The ways in which editors save the same lines.
-fn as_saved(text: Str, ending: Str, has_byte_mark: Bool, has_last_ending: Bool) -> Text {
+pub fn as_saved(text: Str, ending: Str, has_byte_mark: Bool, has_last_ending: Bool) -> Text {
   start = if has_byte_mark { "\u{feff}" } else { "" }
   end = if has_last_ending { ending } else { "" }
   "{start}{text.lines().join(ending)}{end}"
@@ -258,9 +258,6 @@ pub const typed_line = "0x13  # typed\n"
 
 // ## Resuming a draft
 
-const first_text = "SLPOUT\ndelay 120 ms\nCOLMOD 55\n"
-const later_text = "SLPOUT\ndelay 120 ms\n\n# porch\n0xb2 0c ff\nCOLMOD 66 # more color\n"
-
 pub fn run_with_dictionary(command: Str) -> CommandResult { run_command("{command} -d panel.dict") }
 
 // Every file on the machine, so that a test can see that none was changed or made.
@@ -268,368 +265,6 @@ pub fn all_files() -> Map<Text, List<u8>> {
   var files = Map<Text, List<u8>>()
   scenarios.main_host().edit_disk((edit disk) => files = copy disk.files)
   files
-}
-
-test "a draft is saved or found unchanged, and its comments are kept" with scenarios {
-  with_tool(() => {
-    write_file("first.txt", first_text)
-    write_file("draft.txt", later_text)
-    expect run_with_dictionary("new t.bin --from first.txt")
-      == CommandResult { stdout: "saved t.bin\n" }
-    expect run_with_dictionary("show t.bin -c draft.txt").stdout == """
-      SLPOUT
-      delay     120 ms
-      COLMOD    55  [pixel=16-bit]
-
-      # These comments were written for an earlier version of the table:
-      # SLPOUT
-      # delay     120 ms
-      # porch
-      # 0xb2      0c ff
-      # COLMOD    66  [pixel=18-bit]  # more color
-
-      """
-
-    expect run_with_dictionary("edit t.bin --from draft.txt -c notes.txt")
-      == CommandResult { stdout: "saved t.bin\n" }
-    expect run_with_dictionary("show t.bin -c notes.txt").stdout == """
-      SLPOUT
-      delay     120 ms
-
-      # porch
-      0xb2      0c ff
-      COLMOD    66  [pixel=18-bit]  # more color
-
-      """
-    expect run_with_dictionary("edit t.bin --from draft.txt")
-      == CommandResult { stdout: "t.bin is unchanged\n" }
-    expect read_file("draft.txt") == later_text and read_file("editor.file") is none
-  })
-}
-
-test "a draft saves what the same text would in the editor" (
-  entries: List<init_table.Entry>,
-  comment: List<u8>,
-  has_byte_mark: Bool,
-) with scenarios {
-  ending = each("\n", "\r\n", "\r")
-  listed = disassembler.disassemble(entries, Dictionary.new())
-  text = "{disassembler.header}{listed}COLMOD 66  [pixel=16-bit]  # "
-  saved = concat([
-    as_saved(text, ending, has_byte_mark, false),
-    comment.filter(byte => byte is not '\n' | '\r'),
-  ])
-  with_tool(() => {
-    write_file("other.bin", example_table)
-    write_file("draft.txt", saved)
-    expect run_with_dictionary("edit other.bin --from draft.txt -c other.txt").exit_code == 0
-
-    tool = start_command("edit panel.bin -d panel.dict -c panel.txt")
-    write_file(editor_file(), saved)
-    write_file("editor.exit", [0])
-    expect outcome(tool).exit_code == 0
-    expect table_is(init_table.encode(entries + [:command(0x3a, [0x66])]))
-    expect read_file_bytes("other.bin") == read_file_bytes("panel.bin")
-    expect read_file("other.txt") == read_file("panel.txt")
-  })
-}
-
-test "a draft's wrong lines are shown with their numbers, and nothing is written" with scenarios {
-  command = each("edit panel.bin", "new other.bin")
-  with_tool(() => {
-    write_file(
-      "draft.txt",
-      """
-        SLPOUT
-        !! error: `SLPOUTX` isn't a name in the dictionary, a code from 0x00 to 0xff, or `delay` delay 120 ms
-
-        SLEEP 5  # wake
-        !! Nothing is saved yet. Fix the 1 error below.
-        COLMOD 55
-        """,
-    )
-    before = all_files()
-    expect run_with_dictionary("{command} --from draft.txt -c panel.txt") == CommandResult {
-      exit_code: 1,
-      stderr: """
-        draft.txt:2: !! error: `SLPOUTX` isn't a name in the dictionary, a code from 0x00 to 0xff, or `delay` delay 120 ms
-          error: this `!!` line was changed, or isn't from this run: move any entry off it, and delete it
-        draft.txt:4: SLEEP 5  # wake
-          error: `SLEEP` isn't a name in the dictionary, a code from 0x00 to 0xff, or `delay`
-          error: `5` isn't a byte: write two hex digits, as in 0f
-        draft.txt:5: !! Nothing is saved yet. Fix the 1 error below.
-          error: this `!!` line was changed, or isn't from this run: move any entry off it, and delete it
-        init-table: not saved: draft.txt has 4 errors
-
-        """,
-    }
-
-    expect all_files() == before
-  })
-}
-
-test "a draft with no entries gives up, and no draft is made of it" with scenarios {
-  command = each("edit panel.bin", "new other.bin")
-  text = each("# every entry is gone\n\n", "")
-  with_tool(() => {
-    write_file("empty.txt", text)
-    before = all_files()
-    expect run_with_dictionary("{command} --from empty.txt -c panel.txt")
-      == not_saved("the text has no entries")
-    expect all_files() == before
-  })
-}
-
-test "--from is refused if it can't be read, or if something would be lost" with scenarios {
-  mismatch = "draft.txt doesn't match the table, and would be overwritten"
-  (command, message) = each(
-    ("edit panel.bin --from none.txt", "none.txt: no such file or folder"),
-    ("edit panel.bin --from panel.bin", "panel.bin can't be both the draft and the table"),
-    (
-      "edit panel.bin --from first.txt -c ./first.txt",
-      "first.txt can't be both the draft and the comments file",
-    ),
-    (
-      "edit panel.bin --from first.txt -c draft.txt",
-      "{mismatch}. {would_lose("porch", "draft.txt", "first.txt")}",
-    ),
-    (
-      "new other.bin --from first.txt -c draft.txt",
-      "{mismatch}. {would_lose("porch", "draft.txt", "first.txt")}",
-    ),
-    ("edit panel.bin --from copy.txt -c draft.txt", mismatch),
-    ("new other.bin --from copy.txt -c draft.txt", mismatch),
-    ("new panel.bin --from first.txt", "panel.bin already exists"),
-  )
-  with_tool(() => {
-    write_file("first.txt", first_text)
-    write_file("draft.txt", later_text)
-    write_file("copy.txt", later_text)
-    before = all_files()
-    expect run_with_dictionary(command) == refusal(message)
-    expect all_files() == before
-  })
-}
-
-test "show doesn't take --from" with scenarios {
-  with_tool(() => {
-    write_file("first.txt", first_text)
-    refused = run_with_dictionary("show panel.bin --from first.txt")
-    expect refused.exit_code == 2 and refused.stdout == ""
-    expect refused.stderr.contains("--from is only for edit and new")
-  })
-}
-
-// ## Other loaders
-
-const framed_loader = "marker 0x7e\nend 0x7c\nescape 0x7d\nescape_by xor 0x20\n"
-
-test "a table is made, shown and edited with its loader's bytes" with scenarios {
-  with_tool(() => {
-    write_file("rom.loader", framed_loader)
-    write_file("draft.txt", "0x51 7e ff\n")
-    expect run_command("new t.bin --from draft.txt -l rom.loader").stdout == "saved t.bin\n"
-    expect read_file_bytes("t.bin") == [0x51, 0x02, 0x7d, 0x5e, 0xff, 0x7c, 0x57]
-    expect run_command("show t.bin --loader rom.loader").stdout == "0x51      7e ff\n"
-    expect run_command("show t.bin") == refusal(
-      "t.bin isn't a valid table: at offset 7, the table stops before its end byte and checksum"
-    )
-
-    tool = start_command("edit t.bin -l rom.loader")
-    close_editor("delay 5\n")
-    expect outcome(tool) == CommandResult { stdout: "saved t.bin\n" }
-    expect read_file_bytes("t.bin") == [0x7e, 0x00, 0x05, 0x7c, 0x01]
-  })
-}
-
-test "a bad description is refused, with nothing written and no editor opened" with scenarios {
-  command = each("show panel.bin", "edit panel.bin", "new n.bin", "new n.bin --from one.txt")
-  (file, message) = each(
-    ("none.loader", "none.loader: no such file or folder"),
-    ("typo.loader", "typo.loader:2: `makrer` isn't a setting"),
-    (
-      "clash.loader",
-      "clash.loader: by `escape_by`, the escaped form of `end` would end in the `marker` byte",
-    ),
-  )
-  with_tool(() => {
-    write_file("one.txt", "0x11\n")
-    write_file("typo.loader", "# mine\nmakrer 0x7e\n")
-    write_file("clash.loader", "marker 0xde\n")
-    before = all_files()
-    expect run_command("{command} -l {file} -c panel.txt") == refusal(message)
-    expect all_files() == before
-  })
-}
-
-const small_loader =
-  "marker 0x5a\nend 0x5b\nescape 0x5c\ndelay_bytes 1\ndelay_unit 5\nchecksum xor\n"
-
-test "a table is shown in milliseconds, unless it breaks the description" with scenarios {
-  with_tool(() => {
-    write_file("small.loader", small_loader)
-    write_file("strict.loader", "{small_loader}max_delay 445\n")
-    write_file("t.bin", "\u{11}\u{0}Z\\:\\;\u{2}\\<BZ\u{18})\u{0}[\\:")
-    expect run_command("show t.bin --loader small.loader") == CommandResult {
-      stdout: "0x11\ndelay     450 ms\n0x5b      5c 42\ndelay     120 ms\n0x29\n",
-    }
-
-    expect run_command("{each("show", "edit")} t.bin -l strict.loader") == refusal(
-      "t.bin isn't a valid table: at offset 2, a delay is 450 ms, and the loader's maximum is 445"
-    )
-  })
-}
-
-test "a line that breaks the loader's limits reopens the editor" with scenarios {
-  with_tool(() => {
-    write_file("small.loader", "{small_loader}max_payload 1\n")
-    tool = start_command("new t.bin -l small.loader")
-    close_editor("delay 1280\n0x2a 00 01\n")
-    expect editor_text() == """
-      !! Nothing is saved yet. Fix the 2 errors below.
-      delay 1280
-      !! error: a delay is a multiple of 5 ms from 5 to 1275, as in `delay 120 ms`
-      0x2a 00 01
-      !! error: the payload has 2 bytes, and at most 1 fit
-
-      """
-    expect read_file_bytes("t.bin") is none
-
-    close_editor(editor_text().replace("1280", "1275").replace("00 01", "01"))
-    expect outcome(tool) == CommandResult { stdout: "saved t.bin\n" }
-    expect read_file_bytes("t.bin") == [0x5a, 0xff, 0x2a, 0x01, 0x01, 0x5b, 0xd4]
-  })
-}
-
-// ## Slots
-
-const rom_loader = """
-  # The boot ROM's loader.
-  marker 0x7e
-  end 0x7c
-  escape 0x7d
-  escape_by xor 0x20
-
-  delay_bytes 2 little
-  delay_unit 10   # one tick
-  max_delay 5000
-  max_payload 4
-  checksum crc8
-  slot 24 pad 0x7e
-
-  """
-
-const rom_dictionary = """
-  command 0x11 SLPOUT
-  command 0x29 DISPON
-  command 0x3a COLMOD
-    field pixel byte 0 bits 2-0  5=16-bit 6=18-bit
-  """
-
-const rom_table = "\u{11}\u{0}~}^\u{0}:\u{1}UQ\u{2}}^\u{1}|\u{7f}~~~~~~~~"
-const fitting_text = "SLPOUT\ndelay 5000 ms\nCOLMOD 66\n0xb1 7e ff fe 7d\ndelay 10 ms\n0x51 01\n"
-const one_over = "with its escapes, end byte and checksum, the table is 1 byte over its slot of 24"
-
-const rom_files: List<(Str, Str)> = [
-  ("rom.loader", rom_loader),
-  ("panel.bin", rom_table),
-  ("panel.dict", rom_dictionary),
-]
-
-fn run_for_rom(command: Str) -> CommandResult { run_with_dictionary("{command} -l rom.loader") }
-
-test "a padded table is shown, and keeps its bytes if its text is left alone" with scenarios {
-  with_tool(rom_files, () => {
-    expect run_for_rom("show panel.bin") == CommandResult {
-      stdout: "SLPOUT\ndelay     1260 ms\nCOLMOD    55  [pixel=16-bit]\n0x51      7e 01\n",
-    }
-
-    tool = start_command("edit panel.bin -l rom.loader")
-    close_editor(editor_text())
-    expect outcome(tool) == CommandResult { stdout: "panel.bin is unchanged\n" }
-    expect table_is(rom_table)
-  })
-}
-
-test "a draft is never rounded or cut to fit" with scenarios {
-  (text, listed) = each(
-    (
-      "SLPOUT\ndelay 125 ms\n",
-      "2: delay 125 ms\n  error: a delay is a multiple of 10 ms from 10 to 5000, as in `delay 120 ms`",
-    ),
-    (fitting_text.replace("0x51 01", "0x51 7c"), "6: 0x51 7c\n  error: {one_over}"),
-  )
-  with_tool(rom_files, () => {
-    write_file("draft.txt", text)
-    before = all_files()
-    expect run_for_rom("edit panel.bin --from draft.txt") == CommandResult {
-      exit_code: 1,
-      stderr: "draft.txt:{listed}\ninit-table: not saved: draft.txt has 1 error\n",
-    }
-
-    expect all_files() == before
-  })
-}
-
-test "an exact fit is saved, and comments that break the limits just don't match it"
-    with scenarios {
-  with_tool(rom_files, () => {
-    write_file("fits.txt", fitting_text)
-    write_file("old.txt", "SLPOUT # wake up\ndelay 6005 ms # for the old loader\n")
-    write_file("long.txt", "0xb2{" 00".repeat(30)}\n")
-    expect run_for_rom("edit panel.bin --from fits.txt")
-      == CommandResult { stdout: "saved panel.bin\n" }
-    expect run_for_rom("show panel.bin -c old.txt").stdout == """
-      SLPOUT
-      delay     5000 ms
-      COLMOD    66  [pixel=18-bit]
-      0xb1      7e ff fe 7d
-      delay     10 ms
-      0x51      01
-
-      # These comments were written for an earlier version of the table:
-      # SLPOUT  # wake up
-      # delay     6005 ms  # for the old loader
-
-      """
-
-    tool =
-      start_command("edit panel.bin -d panel.dict -l rom.loader -c {each("old.txt", "long.txt")}")
-    close_editor(editor_text())
-    expect outcome(tool) == CommandResult { stdout: "panel.bin is unchanged\n" }
-  })
-}
-
-test "the slot's error reopens the editor, under the last entry" with scenarios {
-  with_tool(rom_files, () => {
-    tool = start_command("edit panel.bin -d panel.dict -l rom.loader")
-    close_editor("{fitting_text.replace("0x51 01", "0x51 7c")}# done\n")
-    expect editor_text().ends_with("0x51 7c\n!! error: {one_over}\n# done\n")
-    expect table_is(rom_table)
-
-    close_editor(editor_text().replace("0x51 7c", "0x51 01"))
-    expect outcome(tool) == CommandResult { stdout: "saved panel.bin\n" }
-    expect read_file_bytes("panel.bin")?.size == 24
-  })
-}
-
-test "a slot that's too small for even an empty table doesn't stop the editor" with scenarios {
-  with_tool(() => {
-    write_file("tiny.loader", "checksum xor\nslot 2 pad 0\n")  // Its checksum would be escaped.
-    tool = start_command("new t.bin -l tiny.loader")
-    close_editor(editor_text())
-    expect outcome(tool) == not_saved("the text has no entries")
-  })
-}
-
-test "a table moves to another loader by show and new --from" with scenarios {
-  with_tool(rom_files, () => {
-    write_file("small.loader", small_loader)
-    shown = run_for_rom("show panel.bin").stdout
-    write_file("moved.txt", shown)
-    expect run_with_dictionary("new moved.bin --from moved.txt -l small.loader").exit_code == 0
-    expect run_with_dictionary("show moved.bin -l small.loader").stdout == shown
-  })
 }
 
 // ## Settings
