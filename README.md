@@ -217,7 +217,7 @@ the table. If it didn't, the command would crash there, with nothing written. It
 check isn't skipped.
 
 Where the proofs stop:
-- The loader is a model of the format above, in src/codec/loader.stet. What a line means, and which
+- The loader is a model of the format above, in src/codec/device_model.stet. What a line means, and which
   lines are valid, is defined in src/listing/grammar.stet, and what one setting means is defined in
   src/dictionary/.
 - A valid line may have left-over `[fields]`, so it isn't proved that they match your hex.
