@@ -257,7 +257,7 @@ Each layer is a folder in src/, and imports only those above it here.
 
 | Folder | What it has |
 |-|-|
-| codec | a loader's settings, and entries to bytes and back |
+| codec | a loader's description, and entries to bytes and back |
 | dictionary | names, fields and settings for them |
 | listing | entries to text and back, error marks and comments |
 | command | the files, including a loader's description, and the editor |

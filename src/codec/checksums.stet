@@ -2,7 +2,7 @@
 
 must not panic
 
-import ./description { Checksum }
+import ./loader { Checksum }
 
 const crc_polynomial: u8 = 0x07
 

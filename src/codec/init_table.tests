@@ -1,4 +1,4 @@
-import ./description { Settings, Slot }
+import ./loader as description { Description, Slot, SlotSize }
 
 // The proofs show that the code follows `table_bytes`. These show that it's the right format.
 test "the format, worked by hand" {
@@ -51,21 +51,22 @@ test "a table with any one byte changed, or cut short, is refused" {
 
 // ## Other loaders
 
-const framed: Loader = Settings { marker: 0x7e, end: 0x7c, escape: 0x7d, escape_by: :xor(0x20) }
+const framed: Loader = Description { marker: 0x7e, end: 0x7c, escape: 0x7d, escape_by: :xor(0x20) }
 
 test "just a loader's own reserved bytes are escaped, in its own way" {
   expect encode([:command(0x7c, [0x7d, 0x7e, 0xff]), :delay(0x7e)], framed)
     == [0x7d, 0x5c, 0x03, 0x7d, 0x5d, 0x7d, 0x5e, 0xff, 0x7e, 0x00, 0x7d, 0x5e, 0x7c, 0x9b]
 
   // The subtraction wraps, and even a length of 0 is escaped.
-  expect encode([:command(0x11, [])], Settings { marker: 0x00 }) == [0x11, 0xfd, 0xe0, 0xfe, 0x14]
+  expect encode([:command(0x11, [])], Description { marker: 0x00 })
+    == [0x11, 0xfd, 0xe0, 0xfe, 0x14]
 }
 
 test "a checksum covers the stored bytes and the end byte, and is escaped like any value" {
-  by_xor: Loader = Settings { ..framed, checksum: :xor }
+  by_xor: Loader = Description { ..framed, checksum: :xor }
   expect encode([:command(0x7e, [])], by_xor) == [0x7d, 0x5e, 0x00, 0x7c, 0x5f]
   expect encode([:command(0x02, [])], by_xor) == [0x02, 0x00, 0x7c, 0x7d, 0x5e]
-  expect encode([], Settings { end: 0x01, checksum: :crc8 }) == [0x01, 0x07]
+  expect encode([], Description { end: 0x01, checksum: :crc8 }) == [0x01, 0x07]
   expect damage_in([0x7c, 0x84], by_xor)
     == "at offset 1, the checksum is 84, but the bytes call for 7c"
 }
@@ -76,21 +77,22 @@ test "damage is judged by the loader's own bytes" {
 }
 
 test "a delay is stored as a count of units, in the loader's bytes" {
-  expect encode([:delay(3000)], Settings { delay_unit: 10 }).starts_with([0xff, 0x01, 0x2c, 0xfe])
-  expect encode([:delay(511)], Settings { delay_bytes: :two_little })
+  expect encode([:delay(3000)], Description { delay_unit: 10 })
+    .starts_with([0xff, 0x01, 0x2c, 0xfe])
+  expect encode([:delay(511)], Description { delay_bytes: :two_little })
     .starts_with([0xff, 0xfd, 0xdf, 0x01, 0xfe])
-  expect encode([:delay(120)], Settings { delay_bytes: :one, delay_unit: 5 })
+  expect encode([:delay(120)], Description { delay_bytes: :one, delay_unit: 5 })
     .starts_with([0xff, 24, 0xfe])
 }
 
 test "a stored delay or payload that's over its limit is damage" {
   stored = encode([:command(0x11, []), :delay(66), :command(0x2a, [1, 2])])
-  expect damage_in(stored, Settings { max_delay: 66, max_payload: 2 }) == "none"
-  expect damage_in(stored, Settings { max_delay: 65 })
+  expect damage_in(stored, Description { max_delay: 66, max_payload: 2 }) == "none"
+  expect damage_in(stored, Description { max_delay: 65 })
     == "at offset 2, a delay is 66 ms, and the loader's maximum is 65"
-  expect damage_in(stored, Settings { delay_unit: 1000 })
+  expect damage_in(stored, Description { delay_unit: 1000 })
     == "at offset 2, a delay is 66000 ms, and the loader's maximum is 65535"
-  expect damage_in(stored, Settings { max_payload: 1 })
+  expect damage_in(stored, Description { max_payload: 1 })
     == "at offset 5, a payload's length is 2, and the loader's maximum is 1"
 }
 
@@ -109,16 +111,16 @@ test "a table reads back under any loader" (
   spare: u8?,
   pad: u8,
 ) {
-  var loader: Loader = Settings { ..any_loader, slot: none }
+  var loader: Loader = Description { ..any_loader, slot: none }
   entries = drawn.map(entry => within_limits(entry, loader))
   if spare is some(room) {
-    loader = Settings { ..loader, slot: Slot { size: encode(entries, loader).size + room, pad } }
+    loader = Description { ..loader, slot: Slot { size: encode(entries, loader).size + room, pad } }
   }
 
   expect decode(encode(entries, loader), loader) == entries
 }
 
-fn with_slot(size: description.SlotSize) -> Loader { Settings { slot: Slot { size, pad: 0xff } } }
+fn with_slot(size: SlotSize) -> Loader { Description { slot: Slot { size, pad: 0xff } } }
 
 test "a slot is filled after the checksum, even with the marker" {
   expect encode([:command(0x11, [])], with_slot(6)) == [0x11, 0x00, 0xfe, 0xf1, 0xff, 0xff]

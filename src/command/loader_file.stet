@@ -1,17 +1,17 @@
-// The engineer's description of their loader, with one setting to a line.
+// The engineer's description of their loader, with a keyword and its values on each line.
 //
 //   marker 0x7e  # a comment
 //   escape_by xor 0x20
-import /src/codec/description {
-  Checksum, Clash, DelayMs, DelayUnit, Loader, Settings, Slot, SlotSize,
+import /src/codec/loader {
+  Checksum, Clash, DelayMs, DelayUnit, Loader, Description, Slot, SlotSize,
 }
 import /src/dictionary/line_endings { with_line_feeds }
 import /src/dictionary/words
 
-// Settings that clash have no one line.
+// A clash is between lines, so it has no line number.
 pub data BadDescription { line_number: Int?, message: Text }
 
-table Setting | form: Str {
+table Keyword | form: Str {
   marker      | "`marker B`, with B from 0 to 255"
   end         | "`end B`, with B from 0 to 255"
   escape      | "`escape B`, with B from 0 to 255"
@@ -25,33 +25,33 @@ table Setting | form: Str {
 }
 
 pub fn parse(text: Str) -> Loader fails BadDescription {
-  var settings = Settings {}, set_on = Map<Setting, Int>()
+  var description = Description {}, set_on = Map<Keyword, Int>()
   for index, line in with_line_feeds(text).lines() {
     line_number = index + 1
     line_words = line.cut('#').0.words().list()
     name = line_words.first() else continue
-    setting = Setting.from_name(name)
+    keyword = Keyword.from_name(name)
       else fail BadDescription { line_number, message: "`{name}` isn't a setting" }
-    if set_on.get(setting) is some(earlier) {
+    if set_on.get(keyword) is some(earlier) {
       fail BadDescription { line_number, message: "`{name}` is already set on line {earlier}" }
     }
 
-    set_on[setting] = line_number
-    settings = with_setting(settings, setting, line_words[1..])
-      else fail BadDescription { line_number, message: "expected {setting.form}" }
+    set_on[keyword] = line_number
+    description = with_values(description, keyword, line_words[1..])
+      else fail BadDescription { line_number, message: "expected {keyword.form}" }
   }
 
-  if settings.clash() is some(clash) {
-    fail BadDescription { line_number: none, message: explain(clash, settings) }
+  if description.clash() is some(clash) {
+    fail BadDescription { line_number: none, message: explain(clash, description) }
   }
 
-  settings
+  description
 }
 
 // Returns none if the values are malformed or out of range.
-fn with_setting(settings: Settings, setting: Setting, values: [Str]) -> Settings? {
-  var changed = settings
-  match (setting, values) {
+fn with_values(description: Description, keyword: Keyword, values: [Str]) -> Description? {
+  var changed = description
+  match (keyword, values) {
     (:marker, [word]) => changed.marker = try byte(word)
     (:end, [word]) => changed.end = try byte(word)
     (:escape, [word]) => changed.escape = try byte(word)
@@ -78,12 +78,12 @@ fn number(word: Str) -> Int? { Int.of(try words.parse_number(word)) }
 
 fn byte(word: Str) -> u8? { u8.of(try number(word)) }
 
-fn explain(clash: Clash, settings: Settings) -> Text {
+fn explain(clash: Clash, description: Description) -> Text {
   match clash {
     :same_byte(one, other) => "`{one.name}` and `{other.name}` are the same byte"
     :escapes_to_reserved(escaped, follower) =>
       "by `escape_by`, the escaped form of `{escaped.name}` would end in the `{follower.name}` byte"
     :max_delay_out_of_range => "with this `delay_unit` and `delay_bytes`, `max_delay` is from "
-      + "{settings.delay_unit} to {settings.longest_storable_delay()}"
+      + "{description.delay_unit} to {description.longest_storable_delay()}"
   }
 }

@@ -1,4 +1,4 @@
-import /src/codec/description { standard_loader }
+import /src/codec/loader { standard_loader }
 
 fn mistake_in(text: Str) -> Text {
   _ = parse(text) catch e {
@@ -14,11 +14,11 @@ test "order, spacing, comments, line endings and a number's base are free" {
   ending = each("\n", "\r\n", "\r")
   text = "\u{feff}escape_by\txor 32 # as in HDLC\n\n  end 0X7C#\nescape 125\nmarker 0x7e"
   expect parse(text.replace("\n", ending))
-    == Settings { marker: 0x7e, end: 0x7c, escape: 0x7d, escape_by: :xor(0x20) }
+    == Description { marker: 0x7e, end: 0x7c, escape: 0x7d, escape_by: :xor(0x20) }
 }
 
 test "reserved bytes only clash once every line has been read" {
-  expect parse("marker 0xfe\nend 0xff") == Settings { marker: 0xfe, end: 0xff }
+  expect parse("marker 0xfe\nend 0xff") == Description { marker: 0xfe, end: 0xff }
 }
 
 test "an unknown or repeated setting is refused" {
@@ -37,9 +37,9 @@ expect mistake_in("escape_by plus 1").starts_with("1: expected `escape_by minus 
 test "the settings for delays and payloads are read, up to the ends of their ranges" {
   expect parse("delay_bytes 0x2 big\ndelay_unit 1\nmax_payload 255") == standard_loader
   expect parse("delay_bytes 1\ndelay_unit 1000\nmax_payload 0")
-    == Settings { delay_bytes: :one, delay_unit: 1000, max_payload: 0 }
+    == Description { delay_bytes: :one, delay_unit: 1000, max_payload: 0 }
   expect parse("delay_bytes 2 little\nmax_delay 0xffff")
-    == Settings { delay_bytes: :two_little, max_delay: 65_535 }
+    == Description { delay_bytes: :two_little, max_delay: 65_535 }
 
   (name, value) = each(
     ("delay_bytes", each("0", "2", "1 big", "3 big", "2 middle")),

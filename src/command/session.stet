@@ -6,7 +6,7 @@ pub module
 import exec
 import io
 import user
-import /src/codec/description { Loader }
+import /src/codec/loader as description { Loader }
 import /src/codec/init_table { Entry }
 import /src/dictionary/dictionary { Dictionary }
 import /src/listing/assembler

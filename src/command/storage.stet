@@ -5,7 +5,7 @@ pub module
 import codec
 import file_changes
 import io
-import /src/codec/description { Loader, standard_loader }
+import /src/codec/loader as description { Loader, standard_loader }
 import /src/codec/init_table { Entry }
 import /src/dictionary/dictionary { Dictionary }
 import /src/dictionary/line_endings { with_line_feeds }

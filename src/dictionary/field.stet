@@ -6,7 +6,7 @@
 
 pub module
 
-import /src/codec/description { max_payload_size }
+import /src/codec/loader { max_payload_size }
 import /src/codec/init_table { Payload }
 import ./word_lists { is_space, is_word }
 import ./words { Mistake }

@@ -2,7 +2,7 @@
 
 pub module
 
-import /src/codec/description { DelayMs, Loader, standard_loader }
+import /src/codec/loader as description { DelayMs, Loader, standard_loader }
 import /src/codec/init_table { Entry, Payload, are_allowed, can_store, is_allowed }
 import /src/dictionary/dictionary { Dictionary }
 import /src/dictionary/field { Setting }

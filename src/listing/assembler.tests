@@ -1,4 +1,4 @@
-import /src/codec/description { Settings, Slot }
+import /src/codec/loader as description { Description, Slot }
 import ./disassembler
 
 const panel_file: [u8] = embed "../../example/panel.dict"
@@ -136,13 +136,13 @@ test "only a ? by itself is no value, even where it's a label" {
 
 // ## Other loaders
 
-const ticking: Loader = Settings { delay_unit: 10, max_delay: 5005, max_payload: 2 }
+const ticking: Loader = Description { delay_unit: 10, max_delay: 5005, max_payload: 2 }
 
 test "a delay that's too long, or isn't whole units, is an error that states the limit" {
   expect assemble("delay 10\ndelay 5000", panel(), [], ticking) == [:delay(10), :delay(5000)]
   expect errors_in("delay {each(0, 5, 125, 5005, 5010, 70_000)}", [], ticking)
     == ["0: a delay is a multiple of 10 ms from 10 to 5005, as in `delay 120 ms`"]
-  expect errors_in("delay 120", [], Settings { max_delay: 100 })
+  expect errors_in("delay 120", [], Description { max_delay: 100 })
     == ["0: a delay is a whole number of milliseconds from 1 to 100, as in `delay 1 ms`"]
 }
 
@@ -154,7 +154,7 @@ test "a payload's limit counts bytes before they're escaped, and its error state
 }
 
 test "a table that's too long for its slot gets one error, once every line is valid" {
-  slotted: Loader = Settings { slot: Slot { size: 6, pad: 0 } }
+  slotted: Loader = Description { slot: Slot { size: 6, pad: 0 } }
   expect errors_in("0x11\n0x29\n", [], slotted).is_empty()
   expect errors_in("0x11\n\n0x51 ff  # last\n# 0x29\n\n", [], slotted)
     == ["2: with its escapes, end byte and checksum, the table is 2 bytes over its slot of 6"]
@@ -210,6 +210,6 @@ test "a setting can't grow a payload past the loader's limit, or a table past it
   expect errors_in("CASET end=1", [], ticking) == ["0: `end=1` needs 4 bytes, and at most 2 fit"]
   expect errors_in("CASET 00 00 00 start=1", [], ticking)
     == ["0: the payload has 3 bytes, and at most 2 fit"]
-  expect errors_in("CASET end=255", [], Settings { slot: Slot { size: 8, pad: 0 } })
+  expect errors_in("CASET end=255", [], Description { slot: Slot { size: 8, pad: 0 } })
     == ["0: with its escapes, end byte and checksum, the table is 1 byte over its slot of 8"]
 }

@@ -7,7 +7,7 @@
 pub module
 
 import codec
-import /src/codec/description { DelayMs }
+import /src/codec/loader { DelayMs }
 import /src/codec/init_table { Entry, Payload }
 import /src/dictionary/dictionary { Dictionary }
 import /src/dictionary/word_lists { is_plain, is_word }

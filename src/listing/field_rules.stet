@@ -1,5 +1,5 @@
 // What holds of the [fields] in any text that assembles, whatever counts as left over.
-import /src/codec/description { Loader }
+import /src/codec/loader as description { Loader }
 import /src/codec/init_table { Entry }
 import /src/dictionary/dictionary { Dictionary }
 import ./assembler { assemble }

@@ -3,7 +3,7 @@
 
 pub module
 
-import /src/codec/description { Loader }
+import /src/codec/loader as description { Loader }
 import /src/codec/init_table { Entry, Payload, is_allowed }
 import /src/dictionary/dictionary { Dictionary }
 import /src/dictionary/field { Setting, is_bit_set }

@@ -1,5 +1,5 @@
 // Whatever the table, the dictionary and the loader, a table's text assembles to that table.
-import /src/codec/description { Loader }
+import /src/codec/loader as description { Loader }
 import /src/codec/init_table { Entry, can_store, is_allowed }
 import /src/dictionary/dictionary { Dictionary }
 import ./assembler { assemble }

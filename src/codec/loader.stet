@@ -27,7 +27,8 @@ pub type SlotSize = Int where 2 <= it <= 16_777_216
 // The file is exactly this size, and is filled with `pad` after the checksum.
 pub data Slot { size: SlotSize, pad: u8 }
 
-pub data Settings {
+// A loader as it's described, before any check that its parts agree.
+pub data Description {
   marker: u8 = 0xff,
   end: u8 = 0xfe,
   escape: u8 = 0xfd,
@@ -40,10 +41,10 @@ pub data Settings {
   slot: Slot? = none,
 }
 
-// Settings under which a table can be read in only one way, and every allowed delay can be stored.
-pub type Loader = Settings where it.clash() is none
+// A description under which a table reads in only one way, and every allowed delay can be stored.
+pub type Loader = Description where it.clash() is none
 
-pub const standard_loader: Loader = Settings {}
+pub const standard_loader: Loader = Description {}
 
 pub type Role = marker | end | escape
 
@@ -52,7 +53,7 @@ pub type Clash =
   | escapes_to_reserved(escaped: Role, follower: Role)
   | max_delay_out_of_range
 
-pub fn Settings.clash(self) -> Clash? {
+pub fn Description.clash(self) -> Clash? {
   if @marker == @end { return :same_byte(:marker, :end) }
   if @marker == @escape { return :same_byte(:marker, :escape) }
   if @end == @escape { return :same_byte(:end, :escape) }
@@ -66,19 +67,19 @@ pub fn Settings.clash(self) -> Clash? {
   none
 }
 
-fn Settings.role_of(self, byte: u8) -> Role? {
+fn Description.role_of(self, byte: u8) -> Role? {
   if byte == @marker { return :marker }
   if byte == @end { return :end }
   if byte == @escape { return :escape }
   none
 }
 
-pub fn Settings.is_reserved(self, byte: u8) -> Bool {
+pub fn Description.is_reserved(self, byte: u8) -> Bool {
   byte == @marker or byte == @end or byte == @escape
 }
 
 // Returns what follows the escape byte, to stand for `value`.
-pub fn Settings.follower(self, value: u8) -> u8 {
+pub fn Description.follower(self, value: u8) -> u8 {
   match @escape_by {
     :minus(offset) => value -% offset
     :xor(mask) => value ^ mask
@@ -86,19 +87,19 @@ pub fn Settings.follower(self, value: u8) -> u8 {
 }
 
 // Undoes `follower`.
-pub fn Settings.escaped_value(self, follower: u8) -> u8 {
+pub fn Description.escaped_value(self, follower: u8) -> u8 {
   match @escape_by {
     :minus(offset) => follower +% offset
     :xor(mask) => follower ^ mask
   }
 }
 
-pub fn Settings.allows_delay(self, ms: DelayMs) -> Bool {
+pub fn Description.allows_delay(self, ms: DelayMs) -> Bool {
   ms <= @longest_delay() and ms % @delay_unit == 0
 }
 
-pub fn Settings.longest_delay(self) -> Int { @max_delay else @longest_storable_delay() }
+pub fn Description.longest_delay(self) -> Int { @max_delay else @longest_storable_delay() }
 
-pub fn Settings.longest_storable_delay(self) -> Int {
+pub fn Description.longest_storable_delay(self) -> Int {
   min(@delay_bytes.max_count * @delay_unit, max_delay_ms)
 }
