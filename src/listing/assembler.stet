@@ -4,7 +4,7 @@ pub module
 
 import /src/codec/loader as description { DelayMs, Loader, standard_loader }
 import /src/codec/init_table { Entry, Payload, are_allowed, can_store, is_allowed }
-import /src/dictionary/dictionary { Dictionary }
+import /src/dictionary/dictionary { Dictionary, parse_code }
 import /src/dictionary/field { Setting }
 import ./grammar { has_valid_fields, is_blank_or_comment, is_valid, spells }
 import ./setting_rules
@@ -52,12 +52,12 @@ pub spec fn are_in_order(errors: [LineError], line_count: Int) -> Bool {
 pub spec fn are_errors_of(
   lines: [Str],
   errors: [LineError],
-  names: Dictionary,
+  dictionary: Dictionary,
   original: [Entry],
   loader: Loader,
 ) -> Bool {
   are_in_order(errors, lines.size) and every at, line in lines {
-    is_valid(line, names, original, loader) != errors.any(error => error.line_index == at)
+    is_valid(line, dictionary, original, loader) != errors.any(error => error.line_index == at)
   }
 }
 
@@ -305,14 +305,14 @@ fn delay_rule(loader: Loader) -> Text {
 fn read_command(
   name: Str,
   words: [Str],
-  names: Dictionary,
+  dictionary: Dictionary,
   loader: Loader,
   edit errors: List<Text>,
 ) -> Entry? {
   claim if result is some(entry) {
     entry is :command(code, payload)
-      and grammar.spells_code(name, code, names)
-      and grammar.spells_payload(words, payload, code, names)
+      and grammar.spells_code(name, code, dictionary)
+      and grammar.spells_payload(words, payload, code, dictionary)
       and is_allowed(entry, loader)
       and errors.size == old errors.size
   } else {
@@ -321,14 +321,14 @@ fn read_command(
 
   claim every meant: Entry {
     if meant is :command(code, payload)
-        and grammar.spells_code(name, code, names)
-        and grammar.spells_payload(words, payload, code, names)
+        and grammar.spells_code(name, code, dictionary)
+        and grammar.spells_payload(words, payload, code, dictionary)
         and is_allowed(meant, loader) {
       result == meant
     }
   }
 
-  code = names.code_of(name) else dictionary.parse_code(name)
+  code = dictionary.code_of(name) else parse_code(name)
   if code is none {
     // The rest of such a line is prose, and an error for each word would bury this one.
     if name.starts_with("!!") {
@@ -341,7 +341,7 @@ fn read_command(
     errors.push("`{name}` isn't a name in the dictionary, a code from 0x00 to 0xff, or `delay`")
   }
 
-  payload = read_payload(words, code, names, loader.max_payload, edit errors)
+  payload = read_payload(words, code, dictionary, loader.max_payload, edit errors)
   :command(try code, try payload)
 }
 
@@ -349,14 +349,14 @@ fn read_command(
 fn read_payload(
   words: [Str],
   code: u8?,
-  names: Dictionary,
+  dictionary: Dictionary,
   max_size: u8,
   edit errors: List<Text>,
 ) -> Payload? {
   claim errors.size >= old errors.size
   claim if code is some(known) {
     if result is some(payload) {
-      grammar.spells_payload(words, payload, known, names)
+      grammar.spells_payload(words, payload, known, dictionary)
         and payload.size <= max_size
         and errors.size == old errors.size
     } else {
@@ -366,7 +366,7 @@ fn read_payload(
 
   claim every meant: Payload {
     if code is some(known)
-        and grammar.spells_payload(words, meant, known, names)
+        and grammar.spells_payload(words, meant, known, dictionary)
         and meant.size <= max_size {
       result == meant
     }
@@ -376,18 +376,18 @@ fn read_payload(
   hex_count = words.find_where(word => word.size > 2 and word.has('=')) else words.size
   hex = read_hex(words[..hex_count], max_size, edit errors)
   known = try code
-  settings = read_settings(words[hex_count..], known, names, max_size, edit errors)
+  settings = read_settings(words[hex_count..], known, dictionary, max_size, edit errors)
   prove every bytes: Payload, meant: List<Setting> {
-    if grammar.spells_parts(words, bytes, meant, known, names) { bytes.size == hex_count }
+    if grammar.spells_parts(words, bytes, meant, known, dictionary) { bytes.size == hex_count }
   } by {
-    setting_rules.hex_ends_at_first_setting(words, bytes, meant, known, names)
+    setting_rules.hex_ends_at_first_setting(words, bytes, meant, known, dictionary)
   }
 
   payload = with_settings(try hex, try settings)
   prove every meant: Payload {
-    if grammar.spells_payload(words, meant, known, names) { meant == payload }
+    if grammar.spells_payload(words, meant, known, dictionary) { meant == payload }
   } by {
-    setting_rules.spell_one_payload(words, meant, payload, known, names)
+    setting_rules.spell_one_payload(words, meant, payload, known, dictionary)
   }
 
   payload
@@ -439,12 +439,12 @@ fn read_hex(words: [Str], max_size: u8, edit errors: List<Text>) -> Payload? {
 fn read_settings(
   words: [Str],
   code: u8,
-  names: Dictionary,
+  dictionary: Dictionary,
   max_size: u8,
   edit errors: List<Text>,
 ) -> List<Setting>? {
   claim if result is some(settings) {
-    grammar.spells_settings(words, settings, code, names)
+    grammar.spells_settings(words, settings, code, dictionary)
       and (every setting in settings { setting.payload_size() <= max_size })
       and errors.size == old errors.size
   } else {
@@ -452,7 +452,7 @@ fn read_settings(
   }
 
   claim every meant: List<Setting> {
-    if grammar.spells_settings(words, meant, code, names)
+    if grammar.spells_settings(words, meant, code, dictionary)
         and every setting in meant { setting.payload_size() <= max_size } {
       result == meant
     }
@@ -460,7 +460,7 @@ fn read_settings(
 
   var settings = List<Setting>()
   for word in words {
-    setting = names.read_setting(code, word) catch mistake {
+    setting = dictionary.read_setting(code, word) catch mistake {
       errors.push(mistake.message)
       continue
     }
@@ -484,13 +484,13 @@ proof fn one_more_line(
   at: Int,
   errors: [LineError],
   found: [LineError],
-  names: Dictionary,
+  dictionary: Dictionary,
   original: [Entry],
   loader: Loader,
 ) {
-  require 0 <= at < lines.size and are_errors_of(lines[..at], errors, names, original, loader)
+  require 0 <= at < lines.size and are_errors_of(lines[..at], errors, dictionary, original, loader)
   require every error in found { error.line_index == at }
-  require found.is_empty() == is_valid(lines[at], names, original, loader)
+  require found.is_empty() == is_valid(lines[at], dictionary, original, loader)
 
-  claim are_errors_of(lines[..at + 1], errors + found, names, original, loader)
+  claim are_errors_of(lines[..at + 1], errors + found, dictionary, original, loader)
 }

@@ -15,8 +15,8 @@ fn errors_in(text: Str, original: [Entry] = [], loader: Loader = standard_loader
   []
 }
 
-fn round_trips(entries: [Entry], names: Dictionary) -> Bool {
-  assemble(disassembler.disassemble(entries, names), names) == entries
+fn round_trips(entries: [Entry], dictionary: Dictionary) -> Bool {
+  assemble(disassembler.disassemble(entries, dictionary), dictionary) == entries
 }
 
 test "assembling undoes disassembling" (entries: List<Entry>) {
@@ -35,8 +35,9 @@ test "every code, byte, length and delay survives the text" {
 }
 
 test "a name that looks like a byte or a delay is still a name" {
-  names = dictionary.parse("command 0x01 ab\ncommand 0x02 delay5\ncommand 0x03 a_rather_long_name")
-  expect round_trips([:command(1, [0xab]), :command(2, [0x12]), :command(3, [0x00])], names)
+  dictionary =
+    dictionary.parse("command 0x01 ab\ncommand 0x02 delay5\ncommand 0x03 a_rather_long_name")
+  expect round_trips([:command(1, [0xab]), :command(2, [0x12]), :command(3, [0x00])], dictionary)
 }
 
 test "spacing, case, comments and line endings are free" {
@@ -128,10 +129,10 @@ test "fields are only left over if the resulting payload reaches each that has a
 }
 
 test "only a ? by itself is no value, even where it's a label" {
-  names = dictionary.parse("command 0x01 A\nfield a byte 0\nfield b byte 1 1=? 2=b=? 3=??")
+  dictionary = dictionary.parse("command 0x01 A\nfield a byte 0\nfield b byte 1 1=? 2=b=? 3=??")
   original: List<Entry> = [:command(1, [0, 1]), :command(1, [0, 2]), :command(1, [0, 3])]
-  expect assemble("A 07 [a=0 b=?]", names, original) == [:command(1, [7])]
-  expect assemble("A 07 [a=0 b={each("b=?", "??")}]", names, original) fails InvalidText { .. }
+  expect assemble("A 07 [a=0 b=?]", dictionary, original) == [:command(1, [7])]
+  expect assemble("A 07 [a=0 b={each("b=?", "??")}]", dictionary, original) fails InvalidText { .. }
 }
 
 // ## Other loaders

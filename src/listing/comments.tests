@@ -4,8 +4,8 @@ fn panel() -> Dictionary {
   dictionary.parse("command 0x51 LIGHT\nfield level byte 0") catch e { panic("{e.message}") }
 }
 
-fn restore(kept: Str, entries: [Entry], names: Dictionary) -> Text {
-  read(kept, names).restore(entries, names)
+fn restore(kept: Str, entries: [Entry], dictionary: Dictionary) -> Text {
+  read(kept, dictionary).restore(entries, dictionary)
 }
 
 const edited = "# Dim it\nLIGHT 0A [level=1] # not too far\n\n  # LIGHT 00\ndelay 5ms\n"

@@ -44,10 +44,10 @@ table Line | text: Str             | is_wrong: Bool {
 }
 
 test "real errors are under just the wrong lines, and all come out again" (lines: List<Line>) {
-  names = dictionary.parse("command 0x51 LIGHT\nfield level byte 0")
+  dictionary = dictionary.parse("command 0x51 LIGHT\nfield level byte 0")
   ending = each("\n", "\r\n")
   text = lines.map(line => "{line.text}{ending}").join("")
-  _ = assembler.assemble(text, names) catch invalid {
+  _ = assembler.assemble(text, dictionary) catch invalid {
     var marks = Marks()
     marked = add(text, invalid.errors, edit marks)
     var seen = List<(Str, Bool)>()

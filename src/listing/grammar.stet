@@ -24,14 +24,14 @@ pub spec fn entry_lines(lines: [[u8]]) -> [[u8]] {
 }
 
 // True if `entry` is what the line says, before any fields and comment.
-pub spec fn spells(line: [u8], entry: Entry, names: Dictionary) -> Bool {
+pub spec fn spells(line: [u8], entry: Entry, dictionary: Dictionary) -> Bool {
   words = line.cut('#').0.cut('[').0.word_list()
   if words.size == 0 { return false }
   match entry {
     :delay(ms) => words[0] == "delay" and spells_wait(words[1..], ms)
     :command(code, payload) => words[0] != "delay"
-      and spells_code(words[0], code, names)
-      and spells_payload(words[1..], payload, code, names)
+      and spells_code(words[0], code, dictionary)
+      and spells_payload(words[1..], payload, code, dictionary)
   }
 }
 
@@ -44,8 +44,8 @@ pub spec fn spells_wait(words: [[u8]], ms: Int) -> Bool {
 }
 
 // A name from the dictionary, or a code such as `0x3a`.
-pub spec fn spells_code(word: [u8], code: u8, names: Dictionary) -> Bool {
-  if names.name_of(code) is some(name) and name == word { return true }
+pub spec fn spells_code(word: [u8], code: u8, dictionary: Dictionary) -> Bool {
+  if dictionary.name_of(code) is some(name) and name == word { return true }
   (word.starts_with("0x") or word.starts_with("0X")) and word[2..].parse_digits(16) == Int(code)
 }
 
@@ -57,11 +57,11 @@ pub spec fn spells_bytes(words: [[u8]], bytes: [u8]) -> Bool {
 }
 
 // The hex, if there is any, and then any settings.
-pub spec fn spells_payload(words: [[u8]], payload: [u8], code: u8, names: Dictionary) -> Bool {
+pub spec fn spells_payload(words: [[u8]], payload: [u8], code: u8, dictionary: Dictionary) -> Bool {
   opaque
 
   any hex: Payload, settings: List<Setting> {
-    spells_parts(words, hex, settings, code, names) and are_applied(settings, hex, payload)
+    spells_parts(words, hex, settings, code, dictionary) and are_applied(settings, hex, payload)
   }
 }
 
@@ -70,21 +70,21 @@ pub spec fn spells_parts(
   hex: [u8],
   settings: [Setting],
   code: u8,
-  names: Dictionary,
+  dictionary: Dictionary,
 ) -> Bool {
   hex.size <= words.size
     and spells_bytes(words[..hex.size], hex)
-    and spells_settings(words[hex.size..], settings, code, names)
+    and spells_settings(words[hex.size..], settings, code, dictionary)
 }
 
 pub spec fn spells_settings(
   words: [[u8]],
   settings: [Setting],
   code: u8,
-  names: Dictionary,
+  dictionary: Dictionary,
 ) -> Bool {
   words.size == settings.size
-    and every i in 0..words.size { names.spells_setting(code, words[i], settings[i]) }
+    and every i in 0..words.size { dictionary.spells_setting(code, words[i], settings[i]) }
 }
 
 // True if `payload` is what the settings make of `hex`.
@@ -113,13 +113,18 @@ pub spec fn is_set_after(settings: [Setting], hex: [u8], at: Int, bit: Int) -> B
 // ## Which lines are errors
 
 // `original` has the entries that the text was disassembled from.
-pub spec fn is_valid(line: [u8], names: Dictionary, original: [Entry], loader: Loader) -> Bool {
+pub spec fn is_valid(
+  line: [u8],
+  dictionary: Dictionary,
+  original: [Entry],
+  loader: Loader,
+) -> Bool {
   opaque
 
   is_blank_or_comment(line) or any entry: Entry {
-    spells(line, entry, names)
+    spells(line, entry, dictionary)
       and is_allowed(entry, loader)
-      and has_valid_fields(line, entry, names, original)
+      and has_valid_fields(line, entry, dictionary, original)
   }
 }
 
@@ -127,12 +132,12 @@ pub spec fn is_valid(line: [u8], names: Dictionary, original: [Entry], loader: L
 pub spec fn has_valid_fields(
   line: [u8],
   entry: Entry,
-  names: Dictionary,
+  dictionary: Dictionary,
   original: [Entry],
 ) -> Bool {
   bracketed = line.cut('#').0.cut('[').1 else return true
   (fields, some(after)) = bracketed.cut(']') else return false
-  is_blank(after) and are_fields_of(fields.word_list().join(" "), entry, names, original)
+  is_blank(after) and are_fields_of(fields.word_list().join(" "), entry, dictionary, original)
 }
 
 pub spec fn is_blank(text: [u8]) -> Bool {
@@ -143,25 +148,32 @@ pub spec fn is_blank(text: [u8]) -> Bool {
 pub spec fn are_fields_of(
   fields: [u8],
   entry: Entry,
-  names: Dictionary,
+  dictionary: Dictionary,
   original: [Entry],
 ) -> Bool {
-  fields_shown(entry, names) == fields
+  fields_shown(entry, dictionary) == fields
     or (entry is :command(code, payload)
-      and were_shown_for(code, fields, original, names)
+      and were_shown_for(code, fields, original, dictionary)
       and not original.has(entry)
-      and names.are_values_in_hex(code, payload, fields))
+      and dictionary.are_values_in_hex(code, payload, fields))
 }
 
-pub spec fn were_shown_for(code: u8, fields: [u8], entries: [Entry], names: Dictionary) -> Bool {
+pub spec fn were_shown_for(
+  code: u8,
+  fields: [u8],
+  entries: [Entry],
+  dictionary: Dictionary,
+) -> Bool {
   any entry in entries {
-    entry is :command(shown_code, _) and shown_code == code and fields_shown(entry, names) == fields
+    entry is :command(shown_code, _)
+      and shown_code == code
+      and fields_shown(entry, dictionary) == fields
   }
 }
 
-pub spec fn fields_shown(entry: Entry, names: Dictionary) -> [u8] {
+pub spec fn fields_shown(entry: Entry, dictionary: Dictionary) -> [u8] {
   match entry {
-    :command(code, payload) => names.decoded_fields(code, payload)
+    :command(code, payload) => dictionary.decoded_fields(code, payload)
     :delay(_) => ""
   }
 }

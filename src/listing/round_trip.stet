@@ -12,21 +12,21 @@ import ./setting_rules
 pub proof fn unchanged_text_gives_the_same_entries(
   text: Str,
   entries: [Entry],
-  names: Dictionary,
+  dictionary: Dictionary,
   loader: Loader,
 ) {
   require can_store(entries, loader)
 
-  claim if disassemble(entries, names) returns listed and text == header + listed {
-    assemble(error_marks.remove(text, Marks()), names, entries, loader) == entries
+  claim if disassemble(entries, dictionary) returns listed and text == header + listed {
+    assemble(error_marks.remove(text, Marks()), dictionary, entries, loader) == entries
   }
 
-  if disassemble(entries, names) returns listed and text == header + listed {
+  if disassemble(entries, dictionary) returns listed and text == header + listed {
     help = header.line_list()
     lines = help + listed.line_list()
     header_is_comments()
     nothing_is_removed(text, lines)
-    lines_assemble(text, help, listed.line_list(), entries, names, loader)
+    lines_assemble(text, help, listed.line_list(), entries, dictionary, loader)
   }
 }
 
@@ -51,28 +51,28 @@ proof fn lines_assemble(
   help: [[u8]],
   listed: [[u8]],
   entries: [Entry],
-  names: Dictionary,
+  dictionary: Dictionary,
   loader: Loader,
 ) {
   require can_store(entries, loader)
   require text.lines() == help + listed and listed.size == entries.size
   require every line in help { line.first() == '#' }
-  require every at, line in listed { is_line_for(line, entries[at], names) }
+  require every at, line in listed { is_line_for(line, entries[at], dictionary) }
 
-  claim assemble(text, names, entries, loader) == entries
+  claim assemble(text, dictionary, entries, loader) == entries
 
   prove every line in help { is_blank_or_comment(line) }
   prove every at, line in listed {
-    not is_blank_or_comment(line) and is_valid(line, names, entries, loader)
+    not is_blank_or_comment(line) and is_valid(line, dictionary, entries, loader)
   } by {
-    line_is_valid(line, entries[at], names, entries, loader)
+    line_is_valid(line, entries[at], dictionary, entries, loader)
   }
 
   prove entry_lines(help + listed) == listed
 
-  if assembler.assemble_lines(text, names, entries, loader) returns found {
+  if assembler.assemble_lines(text, dictionary, entries, loader) returns found {
     prove every at, line in listed { found[at] == entries[at] } by {
-      line_spells_one_entry(line, found[at], entries[at], names)
+      line_spells_one_entry(line, found[at], entries[at], dictionary)
     }
   }
 }
@@ -80,24 +80,24 @@ proof fn lines_assemble(
 proof fn line_is_valid(
   line: [u8],
   entry: Entry,
-  names: Dictionary,
+  dictionary: Dictionary,
   original: [Entry],
   loader: Loader,
 ) {
-  require is_line_for(line, entry, names) and is_allowed(entry, loader)
+  require is_line_for(line, entry, dictionary) and is_allowed(entry, loader)
 
-  claim is_valid(line, names, original, loader) and not is_blank_or_comment(line)
+  claim is_valid(line, dictionary, original, loader) and not is_blank_or_comment(line)
 }
 
 // No line can be read in two ways.
-pub proof fn line_spells_one_entry(line: [u8], one: Entry, other: Entry, names: Dictionary) {
-  require spells(line, one, names) and spells(line, other, names)
+pub proof fn line_spells_one_entry(line: [u8], one: Entry, other: Entry, dictionary: Dictionary) {
+  require spells(line, one, dictionary) and spells(line, other, dictionary)
 
   claim one == other
 
   if one is :command(code, payload) and other is :command(other_code, other_payload) {
     prove code == other_code
     words = line.cut('#').0.cut('[').0.word_list()
-    setting_rules.spell_one_payload(words[1..], payload, other_payload, code, names)
+    setting_rules.spell_one_payload(words[1..], payload, other_payload, code, dictionary)
   }
 }

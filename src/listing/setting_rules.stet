@@ -6,18 +6,24 @@ import /src/dictionary/field { Field, Setting, is_bit_set }
 import ./grammar { are_applied, is_set_after, spells_bytes, spells_parts, spells_payload }
 
 // A line without settings means just its hex.
-pub proof fn no_setting_means_hex(words: [[u8]], payload: Payload, code: u8, names: Dictionary) {
+pub proof fn no_setting_means_hex(
+  words: [[u8]],
+  payload: Payload,
+  code: u8,
+  dictionary: Dictionary,
+) {
   require every word in words { not word.has('=') }
 
-  claim spells_payload(words, payload, code, names) == spells_bytes(words, payload)
+  claim spells_payload(words, payload, code, dictionary) == spells_bytes(words, payload)
 
-  if spells_bytes(words, payload) { hex_spells_payload(words, payload, code, names) }
+  if spells_bytes(words, payload) { hex_spells_payload(words, payload, code, dictionary) }
   prove every hex: Payload, settings: List<Setting> {
-    if spells_parts(words, hex, settings, code, names) and are_applied(settings, hex, payload) {
+    if spells_parts(words, hex, settings, code, dictionary)
+        and are_applied(settings, hex, payload) {
       hex == payload and settings.size == 0
     }
   } by {
-    hex_ends_at_first_setting(words, hex, settings, code, names)
+    hex_ends_at_first_setting(words, hex, settings, code, dictionary)
     have_one_result(settings, hex, hex, payload)
   }
 }
@@ -72,12 +78,12 @@ proof fn later_ones_keep_bit(settings: [Setting], count: Int, hex: [u8], at: Int
   }
 }
 
-pub proof fn hex_spells_payload(words: [[u8]], payload: Payload, code: u8, names: Dictionary) {
+pub proof fn hex_spells_payload(words: [[u8]], payload: Payload, code: u8, dictionary: Dictionary) {
   require spells_bytes(words, payload)
 
-  claim spells_payload(words, payload, code, names)
+  claim spells_payload(words, payload, code, dictionary)
 
-  parts_spell_payload(words, payload, [], payload, code, names)
+  parts_spell_payload(words, payload, [], payload, code, dictionary)
 }
 
 proof fn parts_spell_payload(
@@ -86,11 +92,12 @@ proof fn parts_spell_payload(
   settings: List<Setting>,
   payload: [u8],
   code: u8,
-  names: Dictionary,
+  dictionary: Dictionary,
 ) {
-  require spells_parts(words, hex, settings, code, names) and are_applied(settings, hex, payload)
+  require spells_parts(words, hex, settings, code, dictionary)
+    and are_applied(settings, hex, payload)
 
-  claim spells_payload(words, payload, code, names)
+  claim spells_payload(words, payload, code, dictionary)
 }
 
 pub proof fn hex_ends_at_first_setting(
@@ -98,9 +105,9 @@ pub proof fn hex_ends_at_first_setting(
   hex: [u8],
   settings: [Setting],
   code: u8,
-  names: Dictionary,
+  dictionary: Dictionary,
 ) {
-  require spells_parts(words, hex, settings, code, names)
+  require spells_parts(words, hex, settings, code, dictionary)
 
   claim every at, word in words { (word.size > 2 and word.has('=')) == (at >= hex.size) }
 }
@@ -111,21 +118,28 @@ pub proof fn have_one_result(settings: [Setting], hex: [u8], one: [u8], other: [
   claim one == other
 }
 
-pub proof fn spell_one_payload(words: [[u8]], one: [u8], other: [u8], code: u8, names: Dictionary) {
-  require spells_payload(words, one, code, names) and spells_payload(words, other, code, names)
+pub proof fn spell_one_payload(
+  words: [[u8]],
+  one: [u8],
+  other: [u8],
+  code: u8,
+  dictionary: Dictionary,
+) {
+  require spells_payload(words, one, code, dictionary)
+    and spells_payload(words, other, code, dictionary)
 
   claim one == other
 
   prove every hex: Payload, settings: List<Setting>, other_hex: Payload, others: List<Setting> {
-    if spells_parts(words, hex, settings, code, names)
+    if spells_parts(words, hex, settings, code, dictionary)
         and are_applied(settings, hex, one)
-        and spells_parts(words, other_hex, others, code, names)
+        and spells_parts(words, other_hex, others, code, dictionary)
         and are_applied(others, other_hex, other) {
       one == other
     }
   } by {
-    hex_ends_at_first_setting(words, hex, settings, code, names)
-    hex_ends_at_first_setting(words, other_hex, others, code, names)
+    hex_ends_at_first_setting(words, hex, settings, code, dictionary)
+    hex_ends_at_first_setting(words, other_hex, others, code, dictionary)
     prove hex.size == other_hex.size
     prove hex == other_hex
     prove settings == others

@@ -95,11 +95,14 @@ fn kept_and_quoted(line: KeptLine, at: Int) -> (Text, Text) {
     :help => (disassembler.header, disassembler.header)
     :comment => ("  # note {at}\n", "  # note {at}\n")
     :entry(entry, has_comment) => {
-      names = dictionary.parse(example_dictionary.utf8_lossy()) catch e { panic("{e.message}") }
+      dictionary = dictionary.parse(example_dictionary.utf8_lossy()) catch e {
+        panic("{e.message}")
+      }
+
       ending = if has_comment { "  # note {at}\n" } else { "\n" }
       (
         disassembler.disassemble([entry], Dictionary.new()).replace("\n", ending),
-        "# {disassembler.disassemble([entry], names).replace("\n", ending)}",
+        "# {disassembler.disassemble([entry], dictionary).replace("\n", ending)}",
       )
     }
   }

@@ -125,8 +125,8 @@ test "however an editor saves its lines, the text, dictionary and comments mean 
   has_last_ending: Bool,
 ) with scenarios {
   ending = each("\n", "\r\n", "\r")
-  names = dictionary.parse(example_dictionary.utf8_lossy())
-  listed = disassembler.disassemble([:command(0x11, [])] + entries, names)
+  dictionary = dictionary.parse(example_dictionary.utf8_lossy())
+  listed = disassembler.disassemble([:command(0x11, [])] + entries, dictionary)
   wanted = "# mine\n{listed.replace("\n", "  # note\n")}"
   with_tool(() => {
     write_file(
