@@ -257,6 +257,7 @@ Each layer is a folder in src/, and imports only those above it here.
 
 | Folder | What it has |
 |-|-|
+| text | line endings, words and numbers, which every kind of text file has |
 | codec | a loader's description, and entries to bytes and back |
 | dictionary | names, fields and settings for them |
 | listing | entries to text and back, error marks and comments |

@@ -1,11 +1,11 @@
 // What a device's loader makes of any table that `encode` writes for it. This model of the loader
 // shares only its description with the codec, so a slip there breaks a proof here.
 import ./checksums { checksum_of }
-import ./loader as description { Loader }
 import ./init_table {
   Entry, are_allowed, can_store, count_bytes, encode, entries_bytes, entry_bytes, escaped,
   is_allowed, payload_bytes,
 }
+import ./loader { Loader }
 
 // ## The loader
 

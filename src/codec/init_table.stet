@@ -13,7 +13,7 @@ pub module
 must not panic
 
 import ./checksums { checksum, checksum_of }
-import ./loader as description { DelayMs, Loader, max_payload_size, standard_loader }
+import ./loader { DelayMs, Loader, max_payload_size, standard_loader }
 
 pub type Payload = List<u8> where it.size <= max_payload_size
 pub type Entry = command(code: u8, payload: Payload) | delay(DelayMs)

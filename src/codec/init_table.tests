@@ -1,4 +1,4 @@
-import ./loader as description { Description, Slot, SlotSize }
+import ./loader { Description, Slot, SlotSize }
 
 // The proofs show that the code follows `table_bytes`. These show that it's the right format.
 test "the format, worked by hand" {

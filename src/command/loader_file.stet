@@ -3,10 +3,10 @@
 //   marker 0x7e  # a comment
 //   escape_by xor 0x20
 import /src/codec/loader {
-  Checksum, Clash, DelayMs, DelayUnit, Loader, Description, Slot, SlotSize,
+  Checksum, Clash, DelayMs, DelayUnit, Description, Loader, Slot, SlotSize,
 }
-import /src/dictionary/line_endings { with_line_feeds }
-import /src/dictionary/words
+import /src/text/line_endings { with_line_feeds }
+import /src/text/numbers
 
 // A clash is between lines, so it has no line number.
 pub data BadDescription { line_number: Int?, message: Text }
@@ -74,7 +74,7 @@ fn with_values(description: Description, keyword: Keyword, values: [Str]) -> Des
   changed
 }
 
-fn number(word: Str) -> Int? { Int.of(try words.parse_number(word)) }
+fn number(word: Str) -> Int? { Int.of(try numbers.parse_number(word)) }
 
 fn byte(word: Str) -> u8? { u8.of(try number(word)) }
 

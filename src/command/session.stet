@@ -6,8 +6,8 @@ pub module
 import exec
 import io
 import user
-import /src/codec/loader as description { Loader }
 import /src/codec/init_table { Entry }
+import /src/codec/loader { Loader }
 import /src/dictionary/dictionary { Dictionary }
 import /src/listing/assembler
 import /src/listing/comments

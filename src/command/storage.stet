@@ -5,11 +5,11 @@ pub module
 import codec
 import file_changes
 import io
-import /src/codec/loader as description { Loader, standard_loader }
 import /src/codec/init_table { Entry }
+import /src/codec/loader { Loader, standard_loader }
 import /src/dictionary/dictionary { Dictionary }
-import /src/dictionary/line_endings { with_line_feeds }
 import /src/listing/comments
+import /src/text/line_endings { with_line_feeds }
 import ./loader_file
 
 const new_file_mode = 0o666  // The umask applies, as it does to any file that an editor creates.

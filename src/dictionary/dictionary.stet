@@ -5,9 +5,10 @@
 
 pub module
 
+import /src/text/line_endings { with_line_feeds }
+import /src/text/numbers
+import /src/text/word_lists
 import ./field { Field, Setting }
-import ./line_endings { with_line_feeds }
-import ./word_lists
 import ./words { Mistake }
 
 data Command { name: Text, fields: List<Field> = [] }
@@ -108,7 +109,7 @@ pub spec fn Dictionary.are_values_in_hex(self, code: u8, payload: [u8], fields: 
 }
 
 // Reads a command's code, such as 0x3a.
-pub fn parse_code(word: Str) -> u8? { u8.of(try words.parse_hex(word)) }
+pub fn parse_code(word: Str) -> u8? { u8.of(try numbers.parse_hex(word)) }
 
 pub fn parse(text: Str) -> Dictionary fails InvalidLine {
   var dictionary = Dictionary.new(), latest_code: u8? = none

@@ -6,9 +6,10 @@
 
 pub module
 
-import /src/codec/loader { max_payload_size }
 import /src/codec/init_table { Payload }
-import ./word_lists { is_space, is_word }
+import /src/codec/loader { max_payload_size }
+import /src/text/numbers
+import /src/text/word_lists { is_space, is_word }
 import ./words { Mistake }
 
 const max_bytes = 8  // A field's bytes are read into a u64.
@@ -60,7 +61,7 @@ pub fn Field.describe(self, payload: [u8]) -> Text {
 
 // A setting takes a label before a number, so this is written as no label is.
 fn Field.number_for(self, value: u64) -> Text {
-  claim is_word(result) and words.spells_number(result, value) and not @used_labels.has(result)
+  claim is_word(result) and numbers.spells_number(result, value) and not @used_labels.has(result)
 
   in_decimal = "{value}"
   if not @used_labels.has(in_decimal) { return in_decimal }
@@ -120,7 +121,7 @@ pub fn Field.setting_to(self, word: Str) -> Setting fails Mistake {
     fail Mistake { message: "`{@name}={word}` could mean several values: write a number instead" }
   }
 
-  number = labeled.first() else words.parse_number(word)
+  number = labeled.first() else numbers.parse_number(word)
   largest = largest_value(@bits)
   if number is not some(value) or value > largest {
     fail Mistake {
@@ -217,7 +218,7 @@ fn parse_labels(label_words: [Str], largest: u64) -> Map<u64, Text> fails Mistak
   for word in label_words {
     (digits, after) = word.cut('=')
     label = after else ""
-    number = words.parse_number(digits)
+    number = numbers.parse_number(digits)
     if number is not some(value) or label.is_empty() {
       fail Mistake { message: "expected VALUE=LABEL, but found `{word}`" }
     }
@@ -245,7 +246,7 @@ pub spec fn Field.spells_setting(self, word: [u8], setting: Setting) -> Bool {
       @labels.has(setting.value)
         and every value, label in @labels { (label == word) == (value == setting.value) }
     } else {
-      words.spells_number(word, setting.value)
+      numbers.spells_number(word, setting.value)
     }
 }
 

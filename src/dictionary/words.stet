@@ -1,30 +1,9 @@
-// The kinds of word in a dictionary. A loader's description has the same numbers.
+// What commands and fields share: the rule for their names, and how a mistake in one is reported.
 
 pub module
 
 // What's wrong with a line.
 pub data Mistake { message: Text }
-
-// Reads a number that starts with 0x.
-pub fn parse_hex(word: Str) -> u64? {
-  digits = try (word.strip_prefix("0x") else word.strip_prefix("0X"))
-  digits.parse_digits_u64(16)
-}
-
-// Reads a number that's decimal, or starts with 0x.
-pub fn parse_number(word: Str) -> u64? {
-  claim every number: u64 { (result == number) == spells_number(word, number) }
-
-  parse_hex(word) else word.to_u64()
-}
-
-pub spec fn spells_number(word: [u8], number: Int) -> Bool {
-  is_hex = word.starts_with("0x") or word.starts_with("0X")
-  (digits, radix) = if is_hex { (word[2..], 16) } else { (word, 10) }
-  digits.size > 0
-    and (every digit in digits { digit_of(digit) < radix })
-    and value_of_digits(digits, radix) == number
-}
 
 // A name has to be one word in a table's text, and can't look like a code.
 pub spec fn is_name(word: [u8]) -> Bool {

@@ -2,8 +2,8 @@
 
 pub module
 
-import /src/codec/loader as description { DelayMs, Loader, standard_loader }
 import /src/codec/init_table { Entry, Payload, are_allowed, can_store, is_allowed }
+import /src/codec/loader { DelayMs, Loader, standard_loader }
 import /src/dictionary/dictionary { Dictionary, parse_code }
 import /src/dictionary/field { Setting }
 import ./grammar { has_valid_fields, is_blank_or_comment, is_valid, spells }

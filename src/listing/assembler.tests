@@ -1,4 +1,4 @@
-import /src/codec/loader as description { Description, Slot }
+import /src/codec/loader { Description, Slot }
 import ./disassembler
 
 const panel_file: [u8] = embed "../../example/panel.dict"

@@ -7,10 +7,10 @@
 pub module
 
 import codec
-import /src/codec/loader { DelayMs }
 import /src/codec/init_table { Entry, Payload }
+import /src/codec/loader { DelayMs }
 import /src/dictionary/dictionary { Dictionary }
-import /src/dictionary/word_lists { is_plain, is_word }
+import /src/text/word_lists { is_plain, is_word }
 import ./grammar
 import ./setting_rules
 

@@ -3,7 +3,7 @@
 
 pub module
 
-import /src/dictionary/line_endings { with_line_feeds }
+import /src/text/line_endings { with_line_feeds }
 import ./assembler { LineError }
 import ./grammar { as_text }
 

@@ -1,6 +1,6 @@
 // What holds of the [fields] in any text that assembles, whatever counts as left over.
-import /src/codec/loader as description { Loader }
 import /src/codec/init_table { Entry }
+import /src/codec/loader { Loader }
 import /src/dictionary/dictionary { Dictionary }
 import ./assembler { assemble }
 import ./grammar { entry_lines, has_valid_fields, is_valid, spells }

@@ -3,8 +3,8 @@
 
 pub module
 
-import /src/codec/loader as description { Loader }
 import /src/codec/init_table { Entry, Payload, is_allowed }
+import /src/codec/loader { Loader }
 import /src/dictionary/dictionary { Dictionary }
 import /src/dictionary/field { Setting, is_bit_set }
 

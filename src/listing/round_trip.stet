@@ -1,6 +1,6 @@
 // Whatever the table, the dictionary and the loader, a table's text assembles to that table.
-import /src/codec/loader as description { Loader }
 import /src/codec/init_table { Entry, can_store, is_allowed }
+import /src/codec/loader { Loader }
 import /src/dictionary/dictionary { Dictionary }
 import ./assembler { assemble }
 import ./disassembler { disassemble, header, is_line_for, is_whole_line }
