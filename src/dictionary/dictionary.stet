@@ -114,36 +114,39 @@ pub fn parse_code(word: Str) -> u8? { u8.of(try numbers.parse_hex(word)) }
 pub fn parse(text: Str) -> Dictionary fails InvalidLine {
   var dictionary = Dictionary.new(), latest_code: u8? = none
   for index, line in with_line_feeds(text).lines() {
-    (content, comment) = line.cut('#')
-    line_words = content.words().list()
-    proof word_lists.words_lack(content, '#')
-    {
-      match line_words {
-        [] => {}
-        ["command", code, name] => latest_code = dictionary.add_command(code, name)
-        ["field", ..] => {
-          code = latest_code else fail Mistake { message: "a field has to follow its command" }
-          added = field.parse(line_words[1..])
-
-          // Labels end the line, and a # that touches one may be meant as part of it.
-          last_word = line_words[line_words.size - 1]
-          if added.has_labels() and comment is not none and content.ends_with(last_word) {
-            fail Mistake {
-              message: "`{last_word}#`: a label can't have #, "
-                + "and a comment after one needs a space before it",
-            }
-          }
-
-          dictionary.add_field(code, added)
-        }
-        else => fail Mistake { message: "expected `command CODE NAME` or `field NAME byte N`" }
-      }
-    } catch mistake {
+    dictionary.add_line(line, edit latest_code) catch mistake {
       fail InvalidLine { line_number: index + 1, message: mistake.message }
     }
   }
 
   dictionary
+}
+
+// A field belongs to the latest command.
+fn Dictionary.add_line(edit self, line: Str, edit latest_code: u8?) fails Mistake {
+  content = line.cut('#').0
+  line_words = content.words().list()
+  proof word_lists.words_lack(content, '#')
+  match line_words {
+    [] => {}
+    ["command", code, name] => latest_code = @add_command(code, name)
+    ["field", ..] => {
+      code = latest_code else fail Mistake { message: "a field has to follow its command" }
+      added = field.parse(line_words[1..])
+      if added.has_labels() { check_last_label(line_words[line_words.size - 1], line) }
+      @add_field(code, added)
+    }
+    else => fail Mistake { message: "expected `command CODE NAME` or `field NAME byte N`" }
+  }
+}
+
+// Labels end a field's line, and a # that touches the last one may be meant as part of it.
+fn check_last_label(word: Str, line: Str) fails Mistake {
+  if line.cut('#') is (content, some(_)) and content.ends_with(word) {
+    fail Mistake {
+      message: "`{word}#`: a label can't have #, and a comment after one needs a space before it",
+    }
+  }
 }
 
 // Returns the command's code.
