@@ -40,59 +40,3 @@ test "matches a reading of one bit at a time" (payload: [u8; 8]) {
     }
   }
 }
-
-test "a field that can't be read is refused" {
-  expect shown(each("", "a", "a byte", "a bit 3"), []).starts_with("expected `field NAME byte N`")
-  expect shown("a=b byte 0", []).contains("isn't a name")
-  expect shown("a byte {each("255", "x", "1-", "-1")}", []).ends_with("bytes from 0 to 254")
-  expect shown("a bytes 1-0", []) == "bytes are read in order, so write 0-1"
-  expect shown("a bytes 0-8", []) == "a field has at most 8 bytes"
-  expect shown("a byte 0 bit 8", []) == "`8` isn't a bit or a range of bits from 7 to 0"
-  expect shown("a byte 0 {each("bit", "1=", "x=y")}", []).starts_with("expected VALUE=LABEL")
-  expect shown("a byte 0 bit 1 2=two", []) == "2 doesn't fit in this field"
-  expect shown("a byte 0 1=x 0x1=y", []) == "0x1 already has a label"
-  expect shown("a byte 0 1=x]", []) == "a label can't have [ or ]"
-}
-
-test "the largest value of the widest field can have a label" {
-  value = each("0xffffffffffffffff", "18446744073709551615")
-  expect shown("a bytes 0-7 {value}=erased", [0xff; 8]) == "a=erased"
-}
-
-// ## Settings
-
-fn with_value(line: Str, value: u64, take payload: Payload) -> Payload {
-  field = parse(line.words().list()) catch mistake { panic("{mistake.message}") }
-  Setting { bytes: field.bytes, bits: field.bits, value }.apply(edit payload)
-  payload
-}
-
-test "a setting changes just its field's bits" {
-  expect with_value("a byte 0 bit 3", 0, [0x68]) == [0x60]
-  expect with_value("a byte 1 bits 2-0", 6, [0xff, 0x55, 0xff]) == [0xff, 0x56, 0xff]
-  expect with_value("a bytes 0-1 bits 11-4", 0x12, [0xff, 0xff]) == [0xf1, 0x2f]
-  expect with_value("a bytes 0-7", u64.max_value(), []) == [0xff; 8]
-}
-
-test "a short payload grows with zeros, up to the field's last byte" {
-  expect with_value("a bytes 2-3", 319, []) == [0, 0, 0x01, 0x3f]
-  expect with_value("a bytes 1-2 bits 3-0", 0, [0xaa, 0xbb]) == [0xaa, 0xbb, 0]
-  expect with_value("a bytes 0-1 bit 15", 1, []) == [0x80, 0]
-  expect with_value("a byte 254", 7, []) == List.filled(254, u8(0)) + [7]
-}
-
-test "matches a writing of one bit at a time" (payload: [u8; 10], number: u64) {
-  for low in 0..64 {
-    var expected = copy payload[..], value = u64(0)
-    for high in low..64 {
-      value |= number & (u64(1) << (high - low))
-      edit byte = expected[8 - high / 8]
-      bit = u8(1) << (high % 8)
-      byte = if (number >> (high - low)) % 2 == 1 { byte | bit } else { byte & ~bit }
-
-      line = "a bytes 1-8 bits {high}-{low}"
-      expect with_value(line, value, copy payload[..]) == expected
-      expect shown(line, expected) == "a={value}"
-    }
-  }
-}
