@@ -12,6 +12,7 @@ import /src/dictionary/dictionary { Dictionary }
 import /src/listing/assembler
 import /src/listing/comments
 import /src/listing/disassembler
+import /src/listing/editor_help { help }
 import /src/listing/error_marks { Marks }
 import /src/listing/grammar
 import ./storage { BadInput, NotSaved, OpenComments, OpenTable }
@@ -186,10 +187,10 @@ fn opening_text(opened: OpenTable, kept: OpenComments?, dictionary: Dictionary) 
     opened.loader,
   ) == opened.entries
   claim if kept is none {
-    result == disassembler.header + disassembler.disassemble(opened.entries, dictionary)
+    result == help + disassembler.disassemble(opened.entries, dictionary)
   }
 
-  text = disassembler.header + text_of(opened, kept, dictionary)
+  text = help + text_of(opened, kept, dictionary)
   unedited = error_marks.remove(text, Marks())
   reassembled = assembler.assemble(unedited, dictionary, opened.entries, opened.loader) catch _ {
     panic("a table's own text has errors")

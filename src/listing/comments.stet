@@ -6,6 +6,7 @@ import /src/codec/init_table { Entry }
 import /src/dictionary/dictionary { Dictionary }
 import ./assembler { InvalidText, has_entry }
 import ./disassembler
+import ./editor_help { help }
 import ./grammar { as_text, comment_of, entry_lines, has_comment }
 
 // A comments file, and the entries that its comments were written for.
@@ -42,7 +43,7 @@ pub spec fn Kept.are_all_in(self, lines: [[u8]]) -> Bool { has_comments_of(lines
 spec fn has_comments_of(lines: [[u8]], earlier: [[u8]]) -> Bool {
   every line in earlier {
     comment_of(line).size == 0
-      or has_comment(disassembler.header.lines(), comment_of(line))
+      or has_comment(help.lines(), comment_of(line))
       or has_comment(lines, comment_of(line))
   }
 }
@@ -51,11 +52,11 @@ spec fn has_comments_of(lines: [[u8]], earlier: [[u8]]) -> Bool {
 pub fn Kept.first_missing_from(self, text: Str) -> Text? {
   claim (result is none) == @are_all_in(text.lines())
 
-  help = comments_in(disassembler.header)
+  in_help = comments_in(help)
   present = comments_in(text)
   for line in @text.lines() {
     comment = comment_on(line)
-    if not (comment.is_empty() or help.has(comment) or present.has(comment)) { return comment }
+    if not (comment.is_empty() or in_help.has(comment) or present.has(comment)) { return comment }
   }
 
   none
@@ -108,7 +109,7 @@ fn relist(text: Str, entries: [Entry], dictionary: Dictionary, keeps_help: Bool)
   proved require entry_lines(text.lines()).size == entries.size
   claim has_comments_of(result.line_list(), text.lines())
 
-  help_lines = disassembler.header.lines()
+  help_lines = help.lines()
   var relisted = "", next = 0
   spec var written: [[u8]] = []
   lines = text.lines()

@@ -12,7 +12,7 @@ const edited = "# Dim it\nLIGHT 0A [level=1] # not too far\n\n  # LIGHT 00\ndela
 
 test "comments and blank lines come back in place, with the fields decoded afresh" {
   entries: List<Entry> = [:command(0x51, [0x0a]), :delay(5)]
-  kept = to_keep(disassembler.header + edited, entries)
+  kept = to_keep(help + edited, entries)
   expect kept == "# Dim it\n0x51      0a  # not too far\n\n  # LIGHT 00\ndelay     5 ms\n"
   expect restore(kept, entries, panel())
     == "# Dim it\nLIGHT     0a  [level=10]  # not too far\n\n  # LIGHT 00\ndelay     5 ms\n"
@@ -86,7 +86,7 @@ test "no comment, however odd, changes the table that the editor opens on" (
 
   earlier = assembler.assemble(text, panel())
   entries = later else earlier
-  opening = disassembler.header + restore(to_keep(text, earlier), entries, panel())
+  opening = help + restore(to_keep(text, earlier), entries, panel())
   unedited = error_marks.remove(opening, Marks())
   expect assembler.assemble(unedited, panel(), entries) == entries
   for note in notes { expect unedited.count(note) == 1 }
@@ -100,7 +100,6 @@ test "the help shows a setting, and isn't kept even from a draft that's older th
     # A table has no room for your comments, so they're only kept if you run with --comments FILE.
 
     """
-  expect disassembler.header.contains("MADCTL 68 order=RGB")
-  expect to_keep("{each(older_help, disassembler.header)}delay 5\n", [:delay(5)])
-    == "delay     5 ms\n"
+  expect help.contains("MADCTL 68 order=RGB")
+  expect to_keep("{each(older_help, help)}delay 5\n", [:delay(5)]) == "delay     5 ms\n"
 }

@@ -3,7 +3,8 @@ import /src/codec/init_table { Entry, can_store, is_allowed }
 import /src/codec/loader { Loader }
 import /src/dictionary/dictionary { Dictionary }
 import ./assembler { assemble }
-import ./disassembler { disassemble, header, is_line_for, is_whole_line }
+import ./disassembler { disassemble, is_line_for, is_whole_line }
+import ./editor_help { help }
 import ./error_marks { Marks }
 import ./grammar { as_text, entry_lines, is_blank_or_comment, is_valid, spells }
 import ./setting_rules
@@ -17,24 +18,24 @@ pub proof fn unchanged_text_gives_the_same_entries(
 ) {
   require can_store(entries, loader)
 
-  claim if disassemble(entries, dictionary) returns listed and text == header + listed {
+  claim if disassemble(entries, dictionary) returns listed and text == help + listed {
     assemble(error_marks.remove(text, Marks()), dictionary, entries, loader) == entries
   }
 
-  if disassemble(entries, dictionary) returns listed and text == header + listed {
-    help = header.line_list()
-    lines = help + listed.line_list()
-    header_is_comments()
+  if disassemble(entries, dictionary) returns listed and text == help + listed {
+    help_lines = help.line_list()
+    lines = help_lines + listed.line_list()
+    help_is_comments()
     nothing_is_removed(text, lines)
-    lines_assemble(text, help, listed.line_list(), entries, dictionary, loader)
+    lines_assemble(text, help_lines, listed.line_list(), entries, dictionary, loader)
   }
 }
 
-proof fn header_is_comments() {
-  claim header == as_text(header.line_list())
-  claim every line in header.line_list() { is_whole_line(line) and line[0] == '#' }
+proof fn help_is_comments() {
+  claim help == as_text(help.line_list())
+  claim every line in help.line_list() { is_whole_line(line) and line[0] == '#' }
 
-  prove header.lines() == header.line_list()
+  prove help.lines() == help.line_list()
 }
 
 proof fn nothing_is_removed(text: Str, lines: [[u8]]) {
@@ -48,27 +49,27 @@ proof fn nothing_is_removed(text: Str, lines: [[u8]]) {
 
 proof fn lines_assemble(
   text: Str,
-  help: [[u8]],
+  help_lines: [[u8]],
   listed: [[u8]],
   entries: [Entry],
   dictionary: Dictionary,
   loader: Loader,
 ) {
   require can_store(entries, loader)
-  require text.lines() == help + listed and listed.size == entries.size
-  require every line in help { line.first() == '#' }
+  require text.lines() == help_lines + listed and listed.size == entries.size
+  require every line in help_lines { line.first() == '#' }
   require every at, line in listed { is_line_for(line, entries[at], dictionary) }
 
   claim assemble(text, dictionary, entries, loader) == entries
 
-  prove every line in help { is_blank_or_comment(line) }
+  prove every line in help_lines { is_blank_or_comment(line) }
   prove every at, line in listed {
     not is_blank_or_comment(line) and is_valid(line, dictionary, entries, loader)
   } by {
     line_is_valid(line, entries[at], dictionary, entries, loader)
   }
 
-  prove entry_lines(help + listed) == listed
+  prove entry_lines(help_lines + listed) == listed
 
   if assembler.assemble_lines(text, dictionary, entries, loader) returns found {
     prove every at, line in listed { found[at] == entries[at] } by {

@@ -3,6 +3,7 @@ import server/scenarios { read_file, run_command, start_command, write_file }
 import /src/codec/init_table
 import /src/dictionary/dictionary { Dictionary }
 import /src/listing/disassembler
+import /src/listing/editor_help { help }
 import /src/main {
   all_files, appending_editor, close_editor, draft_name, draft_text, editor_file, editor_text,
   not_saved, outcome, run_with_dictionary, start_edit, table_is, typed_line, with_tool,
@@ -91,7 +92,7 @@ test "however the table changes meanwhile, the draft has the whole text, and has
 ) with scenarios {
   event = each(Meanwhile.all)
   listed = disassembler.disassemble([:command(0x11, [])] + added, Dictionary.new())
-  mine = "{disassembler.header}{listed}# mine\n"
+  mine = "{help}{listed}# mine\n"
   with_tool(() => {
     write_file("work/t.bin", init_table.encode([:command(0x11, [])]))
     if event is :created { scenarios.remove_file("work/t.bin") }

@@ -3,6 +3,7 @@ import server/scenarios { CommandResult, read_file, run_command, start_command, 
 import /src/codec/init_table
 import /src/dictionary/dictionary { Dictionary }
 import /src/listing/disassembler
+import /src/listing/editor_help { help }
 import /src/main {
   all_files, close_editor, create_table, draft_text, editor_file, editor_text, example_dictionary,
   example_table, outcome, plain_text, refusal, run_with_dictionary, table_is, with_tool, would_lose,
@@ -92,7 +93,7 @@ type KeptLine = blank | help | comment | entry(init_table.Entry, has_comment: Bo
 fn kept_and_quoted(line: KeptLine, at: Int) -> (Text, Text) {
   match line {
     :blank => (" \t\n", "")
-    :help => (disassembler.header, disassembler.header)
+    :help => (help, help)
     :comment => ("  # note {at}\n", "  # note {at}\n")
     :entry(entry, has_comment) => {
       dictionary = dictionary.parse(example_dictionary.utf8_lossy()) catch e {
@@ -126,7 +127,7 @@ test "a comments file that doesn't match the table loses nothing" (lines: List<K
       == "{listed}\n# These comments were written for an earlier version of the table:\n{block}"
 
     tool = start_command("edit panel.bin -d panel.dict -c other.txt")
-    expect editor_text() == disassembler.header + shown
+    expect editor_text() == help + shown
     close_editor((editor_text() + added).replace("\n", each("\n", "\r\n")))
     expect outcome(tool).exit_code == 0
     if added.is_empty() {
@@ -134,7 +135,7 @@ test "a comments file that doesn't match the table loses nothing" (lines: List<K
     } else {
       // The editor's help is never kept, since every edit starts with it.
       expect run_command("show panel.bin -d panel.dict -c other.txt").stdout
-        == shown.replace(disassembler.header, "") + added
+        == shown.replace(help, "") + added
     }
   })
 }
@@ -173,7 +174,7 @@ test "a draft's own comments don't make up for one that it lacks" with scenarios
 
 test "a comment that would be lost is reported before a draft's other faults" with scenarios {
   with_tool(() => {
-    write_file("c.txt", "{disassembler.header}# why\n")
+    write_file("c.txt", "{help}# why\n")
     write_file("d.txt", each("", "OOPS\n", "why\n"))
     expect run_command("new n.bin --from d.txt -c c.txt") == refusal(would_lose("why"))
   })

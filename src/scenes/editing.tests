@@ -5,6 +5,7 @@ import server/scenarios {
 import /src/codec/init_table
 import /src/dictionary/dictionary { Dictionary }
 import /src/listing/disassembler
+import /src/listing/editor_help { help }
 import /src/main {
   as_saved, close_editor, draft_text, editor_text, example_dictionary, example_table, not_saved,
   outcome, refusal, start_edit, table_is, with_tool,
@@ -62,7 +63,7 @@ test "a table whose text isn't changed keeps its bytes" (entries: List<init_tabl
 test "entries can be added, removed and reordered" with scenarios {
   with_tool(() => {
     tool = start_edit()
-    expect editor_text() == disassembler.header + run_command("show panel.bin -d panel.dict").stdout
+    expect editor_text() == help + run_command("show panel.bin -d panel.dict").stdout
     close_editor("DISPON\n# SWRESET\n0xb2 ff 01\ndelay 20 ms\nSLPOUT\n")
     expect outcome(tool) == CommandResult { stdout: "saved panel.bin\n" }
     expect table_is([0x29, 0, 0xb2, 2, 0xfd, 0xdf, 0x01, 0xff, 0, 20, 0x11, 0, 0xfe, 0x24])
@@ -87,8 +88,8 @@ test "new creates a table once its text is valid, and never replaces one" with s
 test "a text with no entries gives up" with scenarios {
   with_tool(() => {
     erased = start_command("edit panel.bin -c panel.txt")
-    close_editor("{disassembler.header}# start again\n")
-    expect draft_text(erased, "the text has no entries") == "{disassembler.header}# start again\n"
+    close_editor("{help}# start again\n")
+    expect draft_text(erased, "the text has no entries") == "{help}# start again\n"
     expect table_is(example_table)
 
     untouched = start_command("new other.bin -c panel.txt")

@@ -3,6 +3,7 @@ import server/scenarios { CommandResult, read_file, read_file_bytes, start_comma
 import /src/codec/init_table
 import /src/dictionary/dictionary { Dictionary }
 import /src/listing/disassembler
+import /src/listing/editor_help { help }
 import /src/main {
   all_files, as_saved, editor_file, example_table, not_saved, outcome, refusal, run_with_dictionary,
   table_is, with_tool, would_lose,
@@ -57,7 +58,7 @@ test "a draft saves what the same text would in the editor" (
 ) with scenarios {
   ending = each("\n", "\r\n", "\r")
   listed = disassembler.disassemble(entries, Dictionary.new())
-  text = "{disassembler.header}{listed}COLMOD 66  [pixel=16-bit]  # "
+  text = "{help}{listed}COLMOD 66  [pixel=16-bit]  # "
   saved = concat([
     as_saved(text, ending, has_byte_mark, false),
     comment.filter(byte => byte is not '\n' | '\r'),
