@@ -17,10 +17,9 @@ pub type Kept { pub readonly text: Text, pub readonly entries: List<Entry> }
 // it can still be read after the dictionary changes.
 pub fn to_keep(text: Str, entries: [Entry]) -> Text {
   require text.lines().count(has_entry) == entries.size
-  proved require entry_lines(text.lines()).size == entries.size
   claim has_comments_of(result.line_list(), text.lines())
 
-  relist(text, entries, Dictionary.new(), keeps_help: false)
+  relist(lines_without_help(text), entries, Dictionary.new())
 }
 
 // The usual loader has the widest limits, so a file that breaks another's is still read.
@@ -52,7 +51,7 @@ spec fn has_comments_of(lines: [[u8]], earlier: [[u8]]) -> Bool {
 pub fn Kept.first_missing_from(self, text: Str) -> Text? {
   claim (result is none) == @are_all_in(text.lines())
 
-  in_help = comments_in(help)
+  in_help = comments_like_help()
   present = comments_in(text)
   for line in @text.lines() {
     comment = comment_on(line)
@@ -85,15 +84,16 @@ fn comment_on(line: Str) -> Str {
 // Returns the text of `entries`, with these comments.
 pub fn Kept.restore(self, entries: [Entry], dictionary: Dictionary) -> Text {
   if @entries == entries {
-    return relist(@text, @entries, dictionary, keeps_help: false)
+    return relist(lines_without_help(@text), @entries, dictionary)
   }
 
   var text = disassembler.disassemble(entries, dictionary)
   if not @is_mismatched(entries) { return text }
 
-  // A guess could put a comment beside the wrong entry, so the whole file goes at the end.
+  // A guess could put a comment beside the wrong entry, so the whole file goes at the end, with
+  // any help that it has.
   text.add("\n# These comments were written for an earlier version of the table:\n")
-  for line in relist(@text, @entries, dictionary, keeps_help: true).lines() {
+  for line in relist(@text.lines(), @entries, dictionary).lines() {
     if has_entry(line) {
       text.add("# {line}\n")
     } else if not line.is_blank() {
@@ -105,20 +105,18 @@ pub fn Kept.restore(self, entries: [Entry], dictionary: Dictionary) -> Text {
 }
 
 // Writes each entry afresh, and keeps the comments and blank lines.
-fn relist(text: Str, entries: [Entry], dictionary: Dictionary, keeps_help: Bool) -> Text {
-  proved require entry_lines(text.lines()).size == entries.size
-  claim has_comments_of(result.line_list(), text.lines())
+fn relist(lines: [Str], entries: [Entry], dictionary: Dictionary) -> Text {
+  proved require entry_lines(lines).size <= entries.size
+  proved require every line in lines { not line.has('\n') }
+  claim has_comments_of(result.line_list(), lines)
 
-  help_lines = help.lines()
   var relisted = "", next = 0
   spec var written: [[u8]] = []
-  lines = text.lines()
   for at, line in lines {
     invariant 0 <= next <= entry_lines(lines[..at]).size
     invariant relisted == as_text(written) and every done in written { not done.has('\n') }
     invariant has_comments_of(written, lines[..at])
 
-    if not keeps_help and help_lines.has(line) { continue }
     if not has_entry(line) {
       relisted.add(line)
       spec written = written + [line.bytes]
@@ -144,6 +142,27 @@ fn with_comment_of(line: Str, take fresh: Text) -> Text {
 
   fresh
 }
+
+// ## Two ways to know the editor's help
+
+// Every edit starts with the help, so it isn't kept. Dropping a line can't be undone, so this takes
+// only a line that's exactly the help's. One that's indented, or follows an entry, is the
+// engineer's own.
+fn lines_without_help(text: Str) -> List<Str> {
+  claim entry_lines(result).size <= entry_lines(text.lines()).size
+  claim every line in result { not line.has('\n') }
+  claim has_comments_of(result, text.lines())
+
+  help_lines = help.lines()
+  var lines = text.lines()
+  lines.retain(line => not help_lines.has(line))
+  lines
+}
+
+// The check for lost comments lets a comment move and change its spacing, so it lets off whatever
+// reads like the help, wherever that stands. It couldn't promise to keep such a comment, since the
+// draft's copy may be a whole line of the help, which is then dropped.
+fn comments_like_help() -> Set<Text> { comments_in(help) }
 
 // ## Lemmas
 
