@@ -54,15 +54,9 @@ pub fn Dictionary.decoded_fields(self, code: u8, payload: [u8]) -> Text {
   described.join(" ")
 }
 
-// True if the payload reaches every field that's given a value in `written`, as in "start=0 end=?".
-pub fn Dictionary.has_hex_for(self, code: u8, payload: [u8], written: Str) -> Bool {
-  claim result == @are_values_in_hex(code, payload, written)
-
-  command = @commands.get(code) else return true
-  given = written.words().list()
-  command.fields.all(known => {
-    known.value_in(payload) is not none or not given.any(word => known.is_given_by(word))
-  })
+pub fn Dictionary.fields_of(self, code: u8) -> [Field] {
+  command = @commands.get(code) else return []
+  command.fields
 }
 
 // Reads NAME=VALUE, for a field of the command that has this code.

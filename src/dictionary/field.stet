@@ -72,11 +72,6 @@ fn Field.number_for(self, value: u64) -> Text {
   "0x{digits}"
 }
 
-// True if the word is this field's NAME=VALUE, with a value other than ?.
-pub fn Field.is_given_by(self, word: Str) -> Bool {
-  word.cut('=') is (name, some(value)) and name == @name and value != "?"
-}
-
 pub fn Field.value_in(self, payload: [u8]) -> u64? {
   claim (result is not none) == (@bytes.high < payload.size)
   claim if result is some(value) {

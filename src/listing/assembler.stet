@@ -7,6 +7,7 @@ import /src/codec/loader { DelayMs, Loader, standard_loader }
 import /src/dictionary/dictionary { Dictionary, parse_code }
 import /src/dictionary/field { Setting }
 import ./grammar { has_valid_fields, is_blank_or_comment, is_valid, spells }
+import ./left_over { Original }
 import ./setting_rules
 
 // `line_index` counts from 0.
@@ -14,32 +15,6 @@ pub data LineError { line_index: Int, message: Text }
 
 // Every error in a text, in the order of their lines.
 pub data InvalidText { errors: List<LineError> }
-
-// The entries that the text had before it was edited, and the fields shown for each command's code.
-type Original { entries: Set<Entry>, fields: Set<(u8, Text)>, listed: ProofOnly<List<Entry>> }
-  claim every entry: Entry { @entries.has(entry) == @listed.has(entry) }
-
-fn Original.new(entries: [Entry], dictionary: Dictionary) -> Original {
-  claim result.listed == entries and result.was_shown_by(dictionary)
-
-  var fields = Set<(u8, Text)>()
-  for at, entry in entries {
-    invariant every code: u8, written: Text {
-      fields.has((code, written))
-        == grammar.were_shown_for(code, written, entries[..at], dictionary)
-    }
-
-    if entry is :command(code, _) { fields.add((code, fields_of(entry, dictionary))) }
-  }
-
-  Original { entries: Set.of(entries), fields, listed: proof_only(entries) }
-}
-
-spec fn Original.was_shown_by(self, dictionary: Dictionary) -> Bool {
-  every code: u8, written: Text {
-    @fields.has((code, written)) == grammar.were_shown_for(code, written, @listed, dictionary)
-  }
-}
 
 pub spec fn are_in_order(errors: [LineError], line_count: Int) -> Bool {
   every j, error in errors {
@@ -205,7 +180,7 @@ fn read_line(
     if words.is_empty() { errors.push("these fields have no command before them") }
     fields = read_fields(rest, edit errors)
     if entry is some(found) and fields is some(written) {
-      check_fields(found, written, dictionary, original, edit errors)
+      original.check_fields(found, written, dictionary, edit errors)
     }
   }
 
@@ -229,42 +204,6 @@ fn read_fields(rest: Str, edit errors: List<Text>) -> Text? {
 
   if not after.is_blank() { errors.push("only a comment can follow the ]") }
   fields.words().list().join(" ")
-}
-
-// The fields set nothing, so an edit to them alone would be lost without a word. Fields that were
-// left as they were while the payload was edited do no harm, so long as it still reaches them.
-fn check_fields(
-  entry: Entry,
-  written: Str,
-  dictionary: Dictionary,
-  original: Original,
-  edit errors: List<Text>,
-) {
-  proved require original.was_shown_by(dictionary)
-  claim errors.size
-    == old errors.size + Int(not grammar.are_fields_of(written, entry, dictionary, original.listed))
-
-  decoded = fields_of(entry, dictionary)
-  if written == decoded { return }
-
-  is_left_over = entry is :command(code, payload)
-    and original.fields.has((code, written))
-    and not original.entries.has(entry)
-    and dictionary.has_hex_for(code, payload, written)
-  if not is_left_over {
-    errors.push(
-      "this entry decodes to [{decoded}]: edit the hex, or delete the fields if it's right"
-    )
-  }
-}
-
-fn fields_of(entry: Entry, dictionary: Dictionary) -> Text {
-  claim result == grammar.fields_shown(entry, dictionary)
-
-  match entry {
-    :command(code, payload) => dictionary.decoded_fields(code, payload)
-    :delay(_) => ""
-  }
 }
 
 fn read_delay(words: [Str], loader: Loader, edit errors: List<Text>) -> Entry? {
