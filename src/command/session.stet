@@ -13,16 +13,12 @@ import /src/listing/assembler
 import /src/listing/comments
 import /src/listing/disassembler
 import /src/listing/editor_help { help }
-import /src/listing/error_marks { Marks }
+import /src/listing/error_marks { Marks, merge_line }
 import /src/listing/grammar
 import ./storage { BadInput, NotSaved, OpenComments, OpenTable }
 
 const no_entries = "the text has no entries"
 const errors_untouched = "the editor closed with the errors untouched"
-
-// Starts a draft that would undo someone's change. Like any `!!` line, it's an error.
-const merge_line =
-  "!! The table changed while you were editing it. Merge that change, and then delete this line.\n"
 
 pub type Outcome = saved | unchanged
 

@@ -7,20 +7,8 @@ import /src/codec/loader { Loader, standard_loader }
 import /src/dictionary/dictionary { Dictionary }
 import ./grammar { is_blank_or_comment, is_valid, spells }
 import ./left_over { Original }
+import ./line_errors { InvalidText, LineError, are_in_order }
 import ./line_reader { read_line }
-
-// `line_index` counts from 0.
-pub data LineError { line_index: Int, message: Text }
-
-// Every error in a text, in the order of their lines.
-pub data InvalidText { errors: List<LineError> }
-
-pub spec fn are_in_order(errors: [LineError], line_count: Int) -> Bool {
-  every j, error in errors {
-    0 <= error.line_index < line_count
-      and every i in 0..j { errors[i].line_index <= error.line_index }
-  }
-}
 
 // The lines that have errors are just those that aren't valid.
 pub spec fn are_errors_of(

@@ -1,13 +1,24 @@
-// Writes errors into the text for the editor, and takes them out again afterward. With no editor,
-// it lists them.
+// The `!!` lines, which are the program's own in a table's text. It writes errors on them for the
+// editor, and takes those out again afterward. With no editor, it lists the errors.
 
 pub module
 
 import /src/text/line_endings { with_line_feeds }
-import ./assembler { LineError }
 import ./grammar { as_text }
+import ./line_errors { LineError, are_in_order }
 
 const mark = "!!"
+
+// Starts a draft that would undo someone's change. It's never taken out, so it's an error until the
+// engineer deletes it.
+pub const merge_line: Text = "{mark} The table changed while you were editing it. "
+  + "Merge that change, and then delete this line.\n"
+
+// The error for a marked line that's still there when the text is assembled.
+pub const stray_mark_error =
+  "this `{mark}` line was changed, or isn't from this run: move any entry off it, and delete it"
+
+pub fn is_marked(first_word: Str) -> Bool { first_word.starts_with(mark) }
 
 // The lines that `add` has written. A line that only looks like one may have an entry on it.
 pub type Marks { pub readonly written: Set<Text> = Set() }
@@ -42,7 +53,7 @@ spec fn Marks.has_only_gained(self, before: Marks, errors: [LineError]) -> Bool 
 
 // Puts each error under its line, and their number at the top, where the editor opens.
 pub fn add(text: Str, errors: [LineError], edit marks: Marks) -> Text {
-  proved require assembler.are_in_order(errors, text.lines().size)
+  proved require are_in_order(errors, text.lines().size)
   claim result == heading(errors.size) + "\n" + as_text(with_errors(text.lines(), errors))
   claim marks.has_only_gained(old marks, errors)
 
@@ -94,7 +105,7 @@ pub fn remove(text: Str, marks: Marks) -> Text {
 
 // Lists each wrong line of a file with its number, and its errors under it.
 pub fn report(file_name: Str, text: Str, errors: [LineError]) -> Text {
-  proved require assembler.are_in_order(errors, text.lines().size)
+  proved require are_in_order(errors, text.lines().size)
 
   lines = text.lines()
   var listed = List<Text>()

@@ -1,4 +1,5 @@
 import /src/dictionary/dictionary
+import ./assembler
 
 test "each error goes under its line" {
   errors = [

@@ -5,6 +5,7 @@
 import /src/codec/init_table { Entry, is_allowed }
 import /src/codec/loader { DelayMs, Loader }
 import /src/dictionary/dictionary { Dictionary, parse_code }
+import ./error_marks
 import ./grammar { has_valid_fields, is_blank_or_comment, is_valid, spells }
 import ./left_over { Original }
 import ./payload_reader { read_payload }
@@ -141,10 +142,8 @@ fn read_command(
   code = dictionary.code_of(name) else parse_code(name)
   if code is none {
     // The rest of such a line is prose, and an error for each word would bury this one.
-    if name.starts_with("!!") {
-      errors.push(
-        "this `!!` line was changed, or isn't from this run: move any entry off it, and delete it"
-      )
+    if error_marks.is_marked(name) {
+      errors.push(error_marks.stray_mark_error)
       return none
     }
 
