@@ -10,7 +10,7 @@ import ./command/session
 import ./command/storage { BadInput, NotSaved, OpenComments, OpenTable }
 import ./dictionary/dictionary { Dictionary }
 import ./listing/assembler
-import ./listing/error_marks { Marks }
+import ./text/line_endings { with_even_endings }
 
 // The editor's latest text, or else the draft that the command line names, assembles to `entries`
 // without any error, by the dictionary that it names.
@@ -22,7 +22,7 @@ spec fn is_what_was_typed(opened: OpenTable, entries: [Entry]) -> Bool {
       last storage.read_draft(path) returned draft
         and path == named.path()
         and assembler.assemble(
-          error_marks.remove(draft, Marks()),
+          with_even_endings(draft),
           dictionary,
           opened.entries,
           opened.loader,

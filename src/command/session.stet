@@ -15,6 +15,7 @@ import /src/listing/disassembler
 import /src/listing/editor_help { help }
 import /src/listing/error_marks { Marks, merge_line }
 import /src/listing/grammar
+import /src/text/line_endings { with_even_endings }
 import ./storage { BadInput, NotSaved, OpenComments, OpenTable }
 
 const no_entries = "the text has no entries"
@@ -80,7 +81,7 @@ pub fn edit_table(opened: OpenTable, kept: OpenComments?, dictionary: Dictionary
     outcome = save_or_keep(opened, entries)
     if kept is some(file) {
       is_left_alone =
-        file.contents.is_mismatched(opened.entries) and text == error_marks.remove(opening, Marks())
+        file.contents.is_mismatched(opened.entries) and text == with_even_endings(opening)
       if not is_left_alone { file.save(comments.to_keep(text, entries)) }
     }
 
@@ -117,7 +118,7 @@ pub fn resume(
     OpenTable.save never called and OpenComments.save never called
   }
 
-  text = error_marks.remove(storage.read_draft(draft), Marks())
+  text = with_even_endings(storage.read_draft(draft))
   storage.check_apart(draft, opened.path, "the table")
   if kept is some(file) {
     storage.check_apart(draft, file.path, "the comments file")
@@ -176,18 +177,14 @@ fn rescue(text: Str) -> Path? {
 // A table's own text is proved to stand for it, but not once comments have been put back in. So the
 // text is checked before the engineer sees it, by the same steps that it takes when it comes back.
 fn opening_text(opened: OpenTable, kept: OpenComments?, dictionary: Dictionary) -> Text {
-  claim assembler.assemble(
-    error_marks.remove(result, Marks()),
-    dictionary,
-    opened.entries,
-    opened.loader,
-  ) == opened.entries
+  claim assembler.assemble(with_even_endings(result), dictionary, opened.entries, opened.loader)
+    == opened.entries
   claim if kept is none {
     result == help + disassembler.disassemble(opened.entries, dictionary)
   }
 
   text = help + text_of(opened, kept, dictionary)
-  unedited = error_marks.remove(text, Marks())
+  unedited = with_even_endings(text)
   reassembled = assembler.assemble(unedited, dictionary, opened.entries, opened.loader) catch _ {
     panic("a table's own text has errors")
   }
@@ -203,10 +200,10 @@ fn edit_until_valid(
   dictionary: Dictionary,
   loader: Loader,
 ) -> List<Entry> fails NotSaved {
-  proved require assembler.assemble(error_marks.remove(text, Marks()), dictionary, original, loader)
+  proved require assembler.assemble(with_even_endings(text), dictionary, original, loader)
     == original
   claim if succeeds {
-    was_text_changed() or (result == original and text == error_marks.remove(old text, Marks()))
+    was_text_changed() or (result == original and text == with_even_endings(old text))
   }
 
   claim if succeeds {

@@ -4,10 +4,11 @@ pub module
 
 import /src/codec/init_table { Entry }
 import /src/dictionary/dictionary { Dictionary }
+import /src/text/line_endings { as_text }
 import ./assembler { has_entry }
 import ./disassembler
 import ./editor_help { help }
-import ./grammar { as_text, comment_of, entry_lines, has_comment }
+import ./grammar { comment_of, entry_lines, has_comment }
 import ./line_errors { InvalidText }
 
 // A comments file, and the entries that its comments were written for.

@@ -1,4 +1,4 @@
-import ./error_marks { Marks }
+import /src/text/line_endings { with_even_endings }
 
 fn panel() -> Dictionary {
   dictionary.parse("command 0x51 LIGHT\nfield level byte 0") catch e { panic("{e.message}") }
@@ -87,7 +87,7 @@ test "no comment, however odd, changes the table that the editor opens on" (
   earlier = assembler.assemble(text, panel())
   entries = later else earlier
   opening = help + restore(to_keep(text, earlier), entries, panel())
-  unedited = error_marks.remove(opening, Marks())
+  unedited = with_even_endings(opening)
   expect assembler.assemble(unedited, panel(), entries) == entries
   for note in notes { expect unedited.count(note) == 1 }
 }

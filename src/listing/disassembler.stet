@@ -10,6 +10,7 @@ import codec
 import /src/codec/init_table { Entry, Payload }
 import /src/codec/loader { DelayMs }
 import /src/dictionary/dictionary { Dictionary }
+import /src/text/line_endings { as_text }
 import /src/text/word_lists { is_plain, is_word }
 import ./grammar
 import ./setting_rules
@@ -29,13 +30,13 @@ pub spec fn is_whole_line(line: [u8]) -> Bool {
 }
 
 pub fn disassemble(entries: [Entry], dictionary: Dictionary) -> Text {
-  claim result == grammar.as_text(result.line_list()) and result.line_list().size == entries.size
+  claim result == as_text(result.line_list()) and result.line_list().size == entries.size
   claim every at, line in result.line_list() { is_line_for(line, entries[at], dictionary) }
 
   var text = ""
   spec var lines: [[u8]] = []
   for done, entry in entries {
-    invariant text == grammar.as_text(lines) and lines.size == done
+    invariant text == as_text(lines) and lines.size == done
     invariant every at, line in lines { is_line_for(line, entries[at], dictionary) }
 
     line = entry_line(entry, dictionary)
@@ -123,7 +124,7 @@ fn hex(byte: u8) -> Text {
 internal proof fn lines_of_text(lines: [[u8]]) {
   require every line in lines { is_whole_line(line) }
 
-  claim grammar.as_text(lines).line_list() == lines
+  claim as_text(lines).line_list() == lines
 
   if lines.first() is some(line) {
     prove lines == [line] + lines[1..]

@@ -3,8 +3,7 @@
 
 pub module
 
-import /src/text/line_endings { with_line_feeds }
-import ./grammar { as_text }
+import /src/text/line_endings { as_text, with_even_endings, with_line_feeds }
 import ./line_errors { LineError, are_in_order }
 
 const mark = "!!"
@@ -89,11 +88,11 @@ pub fn add(text: Str, errors: [LineError], edit marks: Marks) -> Text {
   marked
 }
 
-// Drops the lines that `add` wrote, and no others. Every line of the result ends with LF, whatever
-// the editor ended it with.
+// Drops the lines that `add` wrote, and no others, and evens out the line endings.
 pub fn remove(text: Str, marks: Marks) -> Text {
   claim result
     == as_text(with_line_feeds(text).lines().filter(line => not marks.written.has(line.trim_end())))
+  claim if marks.written.is_empty() { result == with_even_endings(text) }
 
   var unmarked = ""
   for line in with_line_feeds(text).lines() {

@@ -8,8 +8,6 @@ import /src/codec/loader { Loader }
 import /src/dictionary/dictionary { Dictionary }
 import /src/dictionary/field { Setting, is_bit_set }
 
-pub spec fn as_text(lines: [[u8]]) -> [u8] { lines.flat_map(line => line + "\n") }
-
 pub spec fn is_blank_or_comment(line: [u8]) -> Bool { line.cut('#').0.word_list().size == 0 }
 
 // What follows the line's first #, without the spaces at its ends. It's empty if there's no #.

@@ -2,11 +2,11 @@
 import /src/codec/init_table { Entry, can_store, is_allowed }
 import /src/codec/loader { Loader }
 import /src/dictionary/dictionary { Dictionary }
+import /src/text/line_endings { as_text, with_even_endings }
 import ./assembler { assemble }
 import ./disassembler { disassemble, is_line_for, is_whole_line }
 import ./editor_help { help }
-import ./error_marks { Marks }
-import ./grammar { as_text, entry_lines, is_blank_or_comment, is_valid, spells }
+import ./grammar { entry_lines, is_blank_or_comment, is_valid, spells }
 import ./setting_rules
 
 // This is the path that the text takes through an editor that leaves it alone.
@@ -19,14 +19,14 @@ pub proof fn unchanged_text_gives_the_same_entries(
   require can_store(entries, loader)
 
   claim if disassemble(entries, dictionary) returns listed and text == help + listed {
-    assemble(error_marks.remove(text, Marks()), dictionary, entries, loader) == entries
+    assemble(with_even_endings(text), dictionary, entries, loader) == entries
   }
 
   if disassemble(entries, dictionary) returns listed and text == help + listed {
     help_lines = help.line_list()
     lines = help_lines + listed.line_list()
     help_is_comments()
-    nothing_is_removed(text, lines)
+    endings_are_even(text, lines)
     lines_assemble(text, help_lines, listed.line_list(), entries, dictionary, loader)
   }
 }
@@ -38,10 +38,10 @@ proof fn help_is_comments() {
   prove help.lines() == help.line_list()
 }
 
-proof fn nothing_is_removed(text: Str, lines: [[u8]]) {
+proof fn endings_are_even(text: Str, lines: [[u8]]) {
   require text == as_text(lines) and every line in lines { is_whole_line(line) }
 
-  claim text.lines() == lines and error_marks.remove(text, Marks()) == text
+  claim text.lines() == lines and with_even_endings(text) == text
 
   disassembler.lines_of_text(lines)
   prove text.is_empty() or text.has('\n')
