@@ -102,8 +102,8 @@ fn run(options: Options) {
 
   draft = options.draft?.path()
   match options.command {
-    :edit(file) => edit_table(storage.open_table(file.path(), loader), kept, dictionary, draft)
-    :new(file) => edit_table(storage.new_table(file.path(), loader), kept, dictionary, draft)
+    :edit(file) => edit_or_resume(storage.open_table(file.path(), loader), kept, dictionary, draft)
+    :new(file) => edit_or_resume(storage.new_table(file.path(), loader), kept, dictionary, draft)
     :show(file) => {
       text = session.text_of(storage.open_table(file.path(), loader), kept, dictionary)
       io.with_stdout(add => add(text))
@@ -111,7 +111,7 @@ fn run(options: Options) {
   }
 }
 
-fn edit_table(opened: OpenTable, kept: OpenComments?, dictionary: Dictionary, draft: Path?) {
+fn edit_or_resume(opened: OpenTable, kept: OpenComments?, dictionary: Dictionary, draft: Path?) {
   // The engineer is told what happened to the file, once it has happened.
   claim before Console.print(line) {
     (line == "saved {opened.path}" and storage.OpenTable.save(opened) returned _)
@@ -121,7 +121,7 @@ fn edit_table(opened: OpenTable, kept: OpenComments?, dictionary: Dictionary, dr
   outcome = if draft is some(path) {
     session.resume(path, opened, kept, dictionary)
   } else {
-    session.edit_table(opened, kept, dictionary)
+    session.edit_in_editor(opened, kept, dictionary)
   }
 
   match outcome {

@@ -29,7 +29,10 @@ pub fn text_of(opened: OpenTable, kept: OpenComments?, dictionary: Dictionary) -
   file.contents.restore(opened.entries, dictionary)
 }
 
-pub fn edit_table(opened: OpenTable, kept: OpenComments?, dictionary: Dictionary) -> Outcome
+// ## In the editor
+
+// Saves what the engineer makes of the table's text, or else keeps that text in a draft.
+pub fn edit_in_editor(opened: OpenTable, kept: OpenComments?, dictionary: Dictionary) -> Outcome
     fails NotSaved {
   // The editor first opens on a text that, if it's left alone, assembles to the table.
   claim before open_editor(shown, marks) {
@@ -78,99 +81,18 @@ pub fn edit_table(opened: OpenTable, kept: OpenComments?, dictionary: Dictionary
   var text = copy opening
   {
     entries = edit_until_valid(edit text, opened.entries, dictionary, opened.loader)
-    outcome = save_or_keep(opened, entries)
-    if kept is some(file) {
-      is_left_alone =
-        file.contents.is_mismatched(opened.entries) and text == with_even_endings(opening)
-      if not is_left_alone { file.save(comments.to_keep(text, entries)) }
-    }
 
-    outcome
+    // A comments file that doesn't match the table is left alone, if the text was.
+    is_mismatched = kept is some(file) and file.contents.is_mismatched(opened.entries)
+    if is_mismatched and text == with_even_endings(opening) {
+      save_table(opened, entries)
+    } else {
+      save_table_and_comments(opened, kept, entries, text)
+    }
   } catch stopped {
     if text == opening { fail stopped }
     drafted = if stopped.has_table_changed { merge_line + text } else { text }
     fail NotSaved { ..stopped, draft: rescue(drafted) }
-  }
-}
-
-// Takes the file `draft` for the text that an editor saved.
-pub fn resume(
-  draft: Path,
-  opened: OpenTable,
-  kept: OpenComments?,
-  dictionary: Dictionary,
-) -> Outcome fails BadInput | NotSaved {
-  // No editor is opened, and no draft is made.
-  claim never uses programs
-  claim never uses files except [files.read, OpenTable.save, OpenTable.keep, OpenComments.save]
-
-  // Nothing is saved over the draft, or over a comments file that has other entries.
-  claim before OpenTable.save(target, _) { io.is_same_file(draft, target.path) returned false }
-  claim before OpenComments.save(file, _) {
-    io.is_same_file(draft, file.path) returned false
-      and (file.contents.text.is_blank() or file.contents.entries == opened.entries)
-  }
-
-  // The comments file loses no comment.
-  claim before OpenComments.save(file, saved) { file.contents.are_all_in(saved.line_list()) }
-
-  claim if fails BadInput(_) {
-    OpenTable.save never called and OpenComments.save never called
-  }
-
-  text = with_even_endings(storage.read_draft(draft))
-  storage.check_apart(draft, opened.path, "the table")
-  if kept is some(file) {
-    storage.check_apart(draft, file.path, "the comments file")
-    check_nothing_is_lost(file, opened.entries, draft, text)
-  }
-
-  if text.is_blank() { fail NotSaved { reason: no_entries } }
-  entries = assembler.assemble(text, dictionary, opened.entries, opened.loader) catch invalid {
-    io.print_error(error_marks.report("{draft}", text, invalid.errors))
-    fail NotSaved { reason: "{draft} has {invalid.errors.size.with_noun("error", "errors")}" }
-  }
-
-  outcome = save_or_keep(opened, entries)
-  if kept is some(file) { file.save(comments.to_keep(text, entries)) }
-  outcome
-}
-
-// With no editor to show a comments file's lines in, they'd be lost unseen.
-fn check_nothing_is_lost(file: OpenComments, entries: [Entry], draft: Path, text: Str)
-    fails BadInput {
-  var reasons = List<Text>()
-  if file.contents.is_mismatched(entries) {
-    reasons.push("{file.path} doesn't match the table, and would be overwritten")
-  }
-
-  if file.contents.first_missing_from(text) is some(comment) {
-    reasons.push("{file.path} has a comment that isn't in {draft}, and would be lost: `{comment}`")
-  }
-
-  if not reasons.is_empty() { fail BadInput { message: reasons.join(". ") } }
-}
-
-fn save_or_keep(opened: OpenTable, entries: [Entry]) -> Outcome fails NotSaved {
-  proved require entries.is_empty() or init_table.can_store(entries, opened.loader)
-
-  if opened.holds(entries) {
-    opened.keep()
-    return :unchanged
-  }
-
-  if entries.is_empty() { fail NotSaved { reason: no_entries } }
-  opened.save(entries)
-  :saved
-}
-
-// Puts text that couldn't be used in a file, or prints it if even that fails.
-fn rescue(text: Str) -> Path? {
-  claim is_rescued(text, result)
-
-  storage.save_draft(text) catch e {
-    io.print_error("Your text couldn't be kept in a file ({e.unquoted()}), so here it is:\n{text}")
-    none
   }
 }
 
@@ -278,6 +200,106 @@ fn editor_failure(status: exec.ExitStatus) -> Text {
     :killed(signal) => "the editor was killed by signal {signal}"
     else => "the editor couldn't be run"
   }
+}
+
+// Puts text that couldn't be used in a file, or prints it if even that fails.
+fn rescue(text: Str) -> Path? {
+  claim is_rescued(text, result)
+
+  storage.save_draft(text) catch e {
+    io.print_error("Your text couldn't be kept in a file ({e.unquoted()}), so here it is:\n{text}")
+    none
+  }
+}
+
+// ## From a draft
+
+// Takes the file `draft` for the text that an editor saved.
+pub fn resume(
+  draft: Path,
+  opened: OpenTable,
+  kept: OpenComments?,
+  dictionary: Dictionary,
+) -> Outcome fails BadInput | NotSaved {
+  // No editor is opened, and no draft is made.
+  claim never uses programs
+  claim never uses files except [files.read, OpenTable.save, OpenTable.keep, OpenComments.save]
+
+  // Nothing is saved over the draft, or over a comments file that has other entries.
+  claim before OpenTable.save(target, _) { io.is_same_file(draft, target.path) returned false }
+  claim before OpenComments.save(file, _) {
+    io.is_same_file(draft, file.path) returned false
+      and (file.contents.text.is_blank() or file.contents.entries == opened.entries)
+  }
+
+  // The comments file loses no comment.
+  claim before OpenComments.save(file, saved) { file.contents.are_all_in(saved.line_list()) }
+
+  claim if fails BadInput(_) {
+    OpenTable.save never called and OpenComments.save never called
+  }
+
+  text = with_even_endings(storage.read_draft(draft))
+  storage.check_apart(draft, opened.path, "the table")
+  if kept is some(file) {
+    storage.check_apart(draft, file.path, "the comments file")
+    check_nothing_is_lost(file, opened.entries, draft, text)
+  }
+
+  if text.is_blank() { fail NotSaved { reason: no_entries } }
+  entries = assembler.assemble(text, dictionary, opened.entries, opened.loader) catch invalid {
+    io.print_error(error_marks.report("{draft}", text, invalid.errors))
+    fail NotSaved { reason: "{draft} has {invalid.errors.size.with_noun("error", "errors")}" }
+  }
+
+  save_table_and_comments(opened, kept, entries, text)
+}
+
+// With no editor to show a comments file's lines in, they'd be lost unseen.
+fn check_nothing_is_lost(file: OpenComments, entries: [Entry], draft: Path, text: Str)
+    fails BadInput {
+  var reasons = List<Text>()
+  if file.contents.is_mismatched(entries) {
+    reasons.push("{file.path} doesn't match the table, and would be overwritten")
+  }
+
+  if file.contents.first_missing_from(text) is some(comment) {
+    reasons.push("{file.path} has a comment that isn't in {draft}, and would be lost: `{comment}`")
+  }
+
+  if not reasons.is_empty() { fail BadInput { message: reasons.join(". ") } }
+}
+
+// ## Saving
+
+// `entries` are what `text` assembles to. The table goes first, so that comments are never kept for
+// entries that weren't saved.
+fn save_table_and_comments(
+  opened: OpenTable,
+  kept: OpenComments?,
+  entries: [Entry],
+  text: Str,
+) -> Outcome fails NotSaved {
+  proved require entries.is_empty() or init_table.can_store(entries, opened.loader)
+  proved require grammar.entry_lines(text.lines()).size == entries.size
+
+  outcome = save_table(opened, entries)
+  if kept is some(file) { file.save(comments.to_keep(text, entries)) }
+  outcome
+}
+
+// A table that already has these entries isn't rewritten.
+fn save_table(opened: OpenTable, entries: [Entry]) -> Outcome fails NotSaved {
+  proved require entries.is_empty() or init_table.can_store(entries, opened.loader)
+
+  if opened.holds(entries) {
+    opened.keep()
+    return :unchanged
+  }
+
+  if entries.is_empty() { fail NotSaved { reason: no_entries } }
+  opened.save(entries)
+  :saved
 }
 
 // ## Terms for the claims
