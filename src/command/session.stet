@@ -37,12 +37,9 @@ pub fn edit_in_editor(opened: OpenTable, kept: OpenComments?, dictionary: Dictio
   // The editor first opens on a text that, if it's left alone, assembles to the table.
   claim before open_editor(shown, marks) {
     open_editor called
-      or assembler.assemble(
-        error_marks.remove(shown, marks),
-        dictionary,
-        opened.entries,
-        opened.loader,
-      ) == opened.entries
+      or (marks.written.is_empty()
+        and assembler.assemble(with_even_endings(shown), dictionary, opened.entries, opened.loader)
+          == opened.entries)
   }
 
   // After that, it opens on the engineer's latest text with that text's errors written in.
@@ -99,8 +96,7 @@ pub fn edit_in_editor(opened: OpenTable, kept: OpenComments?, dictionary: Dictio
 // A table's own text is proved to stand for it, but not once comments have been put back in. So the
 // text is checked before the engineer sees it, by the same steps that it takes when it comes back.
 fn opening_text(opened: OpenTable, kept: OpenComments?, dictionary: Dictionary) -> Text {
-  claim assembler.assemble(with_even_endings(result), dictionary, opened.entries, opened.loader)
-    == opened.entries
+  claim is_text_of(result, opened.entries, dictionary, opened.loader)
   claim if kept is none {
     result == help + disassembler.disassemble(opened.entries, dictionary)
   }
@@ -122,8 +118,7 @@ fn edit_until_valid(
   dictionary: Dictionary,
   loader: Loader,
 ) -> List<Entry> fails NotSaved {
-  proved require assembler.assemble(with_even_endings(text), dictionary, original, loader)
-    == original
+  proved require is_text_of(text, original, dictionary, loader)
   claim if succeeds {
     was_text_changed() or (result == original and text == with_even_endings(old text))
   }
@@ -142,7 +137,12 @@ fn edit_until_valid(
 
   var shown = copy text, marks = Marks()
   loop {
+    // Only a text that the engineer changed can have errors, and so a second round.
+    invariant was_text_changed() or (shown == old text and marks.written.is_empty())
+
     edited = open_editor(shown, marks)
+    prove was_text_changed() or edited == with_even_endings(old text)
+    prove was_text_changed() or assembler.assemble(edited, dictionary, original, loader) == original
     if edited.is_blank() { fail NotSaved { reason: "the text was emptied" } }
     is_untouched = edited == text
     text = edited
@@ -169,6 +169,10 @@ fn open_editor(shown: Str, marks: Marks) -> Text fails NotSaved {
 
   claim if succeeds {
     was_text_changed() or result == error_marks.remove(shown, marks)
+  }
+
+  claim if succeeds and marks.written.is_empty() {
+    was_text_changed() or result == with_even_endings(shown)
   }
 
   claim if succeeds { user.any_editor never returned :draft_left(_, _) }
@@ -303,6 +307,13 @@ fn save_table(opened: OpenTable, entries: [Entry]) -> Outcome fails NotSaved {
 }
 
 // ## Terms for the claims
+
+// If the editor leaves this text alone, it assembles to `entries`.
+spec fn is_text_of(text: Str, entries: [Entry], dictionary: Dictionary, loader: Loader) -> Bool {
+  with_even_endings(text) returns _
+    and assembler.assemble(with_even_endings(text), dictionary, entries, loader) returns assembled
+    and assembled == entries
+}
 
 spec fn was_text_changed() -> Bool {
   any user.any_editor(shown, _, _) returned :saved(edited) { edited != shown }

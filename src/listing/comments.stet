@@ -21,6 +21,7 @@ pub fn to_keep(text: Str, entries: [Entry]) -> Text {
   require text.lines().count(has_entry) == entries.size
   claim has_comments_of(result.line_list(), text.lines())
 
+  prove text.lines().count(has_entry) == entry_lines(text.lines()).size
   relist(lines_without_help(text), entries, Dictionary.new())
 }
 
@@ -157,6 +158,7 @@ fn lines_without_help(text: Str) -> List<Str> {
 
   help_lines = help.lines()
   var lines = text.lines()
+  proof dropping_lines_adds_no_entry(lines, help_lines)
   lines.retain(line => not help_lines.has(line))
   lines
 }
@@ -167,6 +169,14 @@ fn lines_without_help(text: Str) -> List<Str> {
 fn comments_like_help() -> Set<Text> { comments_in(help) }
 
 // ## Lemmas
+
+proof fn dropping_lines_adds_no_entry(lines: [Str], dropped: [Str]) {
+  claim entry_lines(lines.filter(line => not dropped.has(line))).size <= entry_lines(lines).size
+
+  if lines.size > 0 {
+    dropping_lines_adds_no_entry(lines[..lines.size - 1], dropped)
+  }
+}
 
 // A line that ends with CR loses it when it's read back, but that's only a space to its comment.
 proof fn comments_read_back(lines: [[u8]]) {
