@@ -118,7 +118,7 @@ pub fn parse(text: Str) -> Dictionary fails InvalidLine {
 
 // A field belongs to the latest command.
 fn Dictionary.add_line(edit self, line: Str, edit latest_code: u8?) fails Mistake {
-  content = line.cut('#').0
+  (content, comment) = line.cut('#')
   line_words = content.words().list()
   proof word_lists.words_lack(content, '#')
   match line_words {
@@ -127,7 +127,10 @@ fn Dictionary.add_line(edit self, line: Str, edit latest_code: u8?) fails Mistak
     ["field", ..] => {
       code = latest_code else fail Mistake { message: "a field has to follow its command" }
       added = field.parse(line_words[1..])
-      if added.has_labels() { check_last_label(line_words[line_words.size - 1], line) }
+      if added.has_labels() and comment is not none {
+        check_space_after_label(line_words[line_words.size - 1], content)
+      }
+
       @add_field(code, added)
     }
     else => fail Mistake { message: "expected `command CODE NAME` or `field NAME byte N`" }
@@ -135,8 +138,8 @@ fn Dictionary.add_line(edit self, line: Str, edit latest_code: u8?) fails Mistak
 }
 
 // Labels end a field's line, and a # that touches the last one may be meant as part of it.
-fn check_last_label(word: Str, line: Str) fails Mistake {
-  if line.cut('#') is (content, some(_)) and content.ends_with(word) {
+fn check_space_after_label(word: Str, before_comment: Str) fails Mistake {
+  if before_comment.ends_with(word) {
     fail Mistake {
       message: "`{word}#`: a label can't have #, and a comment after one needs a space before it",
     }
