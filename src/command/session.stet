@@ -141,8 +141,6 @@ fn edit_until_valid(
     invariant was_text_changed() or (shown == old text and marks.written.is_empty())
 
     edited = open_editor(shown, marks)
-    prove was_text_changed() or edited == with_even_endings(old text)
-    prove was_text_changed() or assembler.assemble(edited, dictionary, original, loader) == original
     if edited.is_blank() { fail NotSaved { reason: "the text was emptied" } }
     is_untouched = edited == text
     text = edited

@@ -120,7 +120,7 @@ pub fn parse(text: Str) -> Dictionary fails InvalidLine {
 fn Dictionary.add_line(edit self, line: Str, edit latest_code: u8?) fails Mistake {
   (content, comment) = line.cut('#')
   line_words = content.words().list()
-  proof word_lists.words_lack(content, '#')
+  proof word_lists.words_lack(content, '#')  // So no label has a #, which would start a comment.
   match line_words {
     [] => {}
     ["command", code, name] => latest_code = @add_command(code, name)

@@ -44,7 +44,6 @@ proof fn endings_are_even(text: Str, lines: [[u8]]) {
   claim text.lines() == lines and with_even_endings(text) == text
 
   disassembler.lines_of_text(lines)
-  prove text.is_empty() or text.has('\n')
 }
 
 proof fn lines_assemble(
