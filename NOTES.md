@@ -37,14 +37,15 @@ These hold under every description that's accepted, with that loader's bytes and
   isn't needed, and padding where there's no slot.
 - A delay or a payload that's over its limit is reported at the start of its entry. A file that
   isn't its slot's size is reported before any other damage, at the end of the shorter of the two.
-- An edit is refused for a change made meanwhile even if it changed no entry itself, and its comments
-  aren't saved either. Removing the table's folder, or putting a folder in the table's place, counts
-  as a change.
+- An edit is refused for a change made meanwhile even if it changed no entry itself, and its
+  comments aren't saved either. Removing the table's folder, or putting a folder in the table's
+  place, counts as a change.
 
 ### The text
 - Lines end with LF or CR LF, in a text, a dictionary, a description or a comments file. In one that
   has no LF at all, they end with CR. Otherwise a lone CR is a space, and doesn't end a comment.
-- A text that was left as it opened gets no draft. A change of line endings alone is no change.
+- A text that differs from the opening one only in its line endings counts as left as it opened, and
+  one that was left so gets no draft.
 - Bytes that aren't UTF-8, from the editor or from `--from`, become U+FFFD, even in a comment.
 - A payload byte is exactly two hex digits, in either case. A delay's `ms` is optional.
 - `[fields]` can only be left over if some entry with the same code showed them in the table as it
@@ -60,15 +61,16 @@ These hold under every description that's accepted, with that loader's bytes and
 - A setting's name ends at its first `=`, so a label may have one. A number may start with `0X`.
 - A setting grows the payload to the last of the bytes that the dictionary gives its field, even if
   the field has no bit in that byte. It's an error if that's over the loader's `max_payload`.
-- Each wrong setting gets an error, even if a later one would overwrite it. The settings of a command
-  that isn't known aren't checked.
+- Each wrong setting gets an error, even if a later one would overwrite it. The settings of a
+  command that isn't known aren't checked.
 
 ### The comments file
 - A missing one counts as empty, and one that isn't a table's text is refused. So is one with a line
   that no loader could store, such as `delay 0`, `delay 70000` or a payload of 256 bytes, with or
   without `-l`. It may have settings, as a draft would.
 - A whole line of the editor's help is never saved to it, since every edit starts with the help. If
-  it has such lines, as a draft would, they're only shown in the block for a file that doesn't match.
+  it has such lines, as a draft would, they're only shown in the block for a file that doesn't
+  match.
 - With `--from`, a comment has to be the whole of one in the draft, and once is enough however often
   the comments file has it. One that reads like a line of the help counts as the help, wherever it
   stands. A missing comment is reported before the draft's errors, and after a mismatch, in the same
@@ -77,6 +79,6 @@ These hold under every description that's accepted, with that loader's bytes and
 
 ### The dictionary and the description
 - The first mistake in either stops the command, and the words of both are case-sensitive.
-- A name has letters, digits and `_`, and doesn't start with a digit. No two commands share a name or
-  a code, and none is named `delay`. Without a dictionary, every command is shown by its code.
+- A name has letters, digits and `_`, and doesn't start with a digit. No two commands share a name
+  or a code, and none is named `delay`. Without a dictionary, every command is shown by its code.
 - `max_delay` needn't be a whole number of units.
