@@ -1,28 +1,50 @@
 # init-table
 
-Opens a display panel's binary init table in your editor as annotated text, and reassembles it when
-the editor closes.
+A small display panel is started by an init table, a binary list of commands and delays that the
+device's loader replays at power-on. This program lets you edit such a table as text, in your own
+editor. It names the commands, decodes their fields, and works out the lengths, escapes and checksum
+when you save.
 
-    stet release -o out/init-table    # builds it
+## A first edit
 
-    cp example/panel.bin /tmp/panel.bin
-    out/init-table show /tmp/panel.bin -d example/panel.dict
-    out/init-table edit /tmp/panel.bin -d example/panel.dict -c /tmp/panel.txt
-    out/init-table new /tmp/other.bin -d example/panel.dict
+Build the program, and go to a scratch copy of the example:
 
-The editor is the one in `VISUAL`, or else `EDITOR`, and has to wait until you close the file, as
-`code --wait` does. `-d` names your dictionary. A table has no room for comments, so `-c` names a
-file that keeps them from one edit to the next. `-l` names a description of your loader.
+    stet release -o out/init-table
+    export PATH="$PWD/out:$PATH"
+    scratch=$(mktemp -d) && cp example/* "$scratch" && cd "$scratch"
 
-If the `-c` file isn't blank and its entries differ from the table's, every line of it that isn't
-blank is put at the end of the text, as a comment. The file is then only rewritten if you change the
-text.
+`show` prints a table as text. `-d` names your dictionary, which gives the commands their names and
+fields.
 
-The exit code is 0 if all went well, 1 if something wasn't saved or `show` couldn't print, and 2 if
-the command line or an input file is wrong. It's 141 if the output is a closed pipe, and 101 if an
-edit's last message can't be printed. In both cases the edit itself has been saved.
+    $ init-table show panel.bin -d panel.dict
+    SWRESET
+    delay     150 ms
+    SLPOUT
+    delay     120 ms
+    COLMOD    55  [pixel=16-bit]
+    MADCTL    08  [flip_y=0 flip_x=0 swap_xy=0 order=BGR]
+    CASET     00 00 01 3f  [start=0 end=319]
+    0xb1      01 2c 2d
+    WRDISBV   ff  [brightness=255]
+    DISPON
+
+`edit` opens that text in your editor, and saves the table when the editor closes. Here `sed` stands
+in for you, and changes COLMOD's payload from 55 to 56. To do it by hand, leave out `VISUAL=...`.
+
+    $ VISUAL="sed -i '/^COLMOD/s/55/56/'" init-table edit panel.bin -d panel.dict
+    saved panel.bin
+    $ init-table show panel.bin -d panel.dict | grep COLMOD
+    COLMOD    56  [pixel=18-bit]
+
+`new` is like `edit`, but starts a table from nothing. The editor is the one in `VISUAL`, or else
+`EDITOR`. It has to wait until you close the file, as `code --wait` does.
+
+For a real panel, you'll write a [dictionary](#the-dictionary), and
+[describe your loader](#describing-your-loader) unless it reads [the usual format](#the-table).
 
 ## The text
+
+Each entry has a line, and a `#` starts a comment.
 
     SLPOUT                            # a command from the dictionary
     delay     120 ms                  # from 1 to 65535, or as your loader allows
@@ -41,7 +63,8 @@ a line that starts with `!!`. You needn't delete those. But one that you've chan
 another run, is an error until you fix or delete it. To give up, delete every line, close the editor
 without touching the errors, or make it exit with a failure, as vim's `:cq` does. A text with no
 entries gives up too, unless the table is already empty. If text that you typed can't be saved, it's
-put in a temporary file, which is your draft, and you're told where.
+put in a temporary file, which is your draft, and you're told where. If that fails too, it's printed
+on standard error.
 
 ## Setting a field
 
@@ -69,13 +92,29 @@ or in hex if that would be one of the field's labels. With `0=1 1=2 2=4 3=8`, 2 
 A field that the payload doesn't reach is shown as `?`, which isn't an error. **A label may be `?`
 too, and then the two look alike.** As a setting, `?` stores that label's value.
 
-## Resuming a draft
+## Keeping comments
 
-Mend the draft in any editor, and give it to `edit` or `new` with `--from`:
+A table has no room for comments, so they're only kept if you name a file for them with `-c`, as in
+`-c panel.txt`. Give the same file to each `edit` or `show`, and they come back in their places.
 
-    out/init-table edit /tmp/panel.bin --from DRAFT -d example/panel.dict -c /tmp/panel.txt
+If the `-c` file isn't blank and its entries differ from the table's, every line of it that isn't
+blank is put at the end of the text, as a comment. The file is then only rewritten if you change the
+text.
 
-It's taken as the text that the editor saved, so no editor opens, and the draft is never changed. If
+## Drafts and scripts
+
+`edit` and `new` can take the text from a file, with `--from`. That's how you resume a draft once
+you've mended it, and how a script changes a table:
+
+    $ init-table show panel.bin -d panel.dict -c panel.txt > draft.txt
+    $ echo 'NORON  # normal mode' >> draft.txt
+    $ init-table edit panel.bin -d panel.dict -c panel.txt --from draft.txt
+    saved panel.bin
+
+**A script should use `--from`, and not pose as the editor.** An editor that keeps changing a text
+with errors is reopened forever, as `EDITOR='sed -i s/16-bit/18-bit/'` is on the original example.
+
+The file is taken as the text that the editor saved, so no editor opens, and it's never changed. If
 it has errors, nothing is saved, and each wrong line is printed with its number and its errors. Any
 `!!` line is one, so delete those. The command is refused if the draft is also the table or the `-c`
 file, or if the `-c` file isn't blank and its entries differ from the table's.
@@ -87,10 +126,13 @@ help don't count. To drop or reword a comment, use the editor, or change the `-c
 
 If your edit was refused because the table changed, appeared or was removed meanwhile, the draft
 starts with a `!!` line that says so. Merge that change into your text, and then delete the line.
-**`--from` replaces the whole table, and can't notice a change that was made after the draft was.**
-Compare an old draft with `show` first.
+A draft that was kept for any other reason gets no `!!` line at its top, even if the table had
+changed. **`--from` replaces the whole table, and can't notice such a change, or one that was made
+after the draft was.** So compare a draft with `show` first.
 
 ## The dictionary
+
+A dictionary lists the panel's commands, each with its fields under it.
 
     command 0x2a CASET
       field start bytes 0-1                    # up to 8 bytes, high byte first
@@ -120,10 +162,11 @@ bytes, up to and including `FE`, to a multiple of 256.
 
 ## Describing your loader
 
-`edit`, `new` and `show` take `-l FILE` or `--loader FILE`. It has one setting to a line, in any
-order, with blank lines and `#` comments. Numbers are decimal or `0x` hex.
+`edit`, `new` and `show` take `-l FILE` or `--loader FILE`, such as example/rom.loader. Each line
+has a keyword and its values, in any order of lines, and there may be blank lines and `#` comments.
+Numbers are decimal or `0x` hex.
 
-| Setting | Meaning | If left out |
+| Line | Meaning | If left out |
 |-|-|-|
 | `marker B`, `end B`, `escape B` | the three reserved bytes | `0xff`, `0xfe`, `0xfd` |
 | `escape_by minus B` or `escape_by xor B` | what follows the escape byte: the value less B (modulo 256), or xor B | `minus 0x20` |
@@ -139,8 +182,9 @@ including the end byte. `sum` is the one above, and `xor` is their exclusive or.
 polynomial 0x07, starts at 0, and has no reflection or final xor. The loader stops after the
 checksum, so padding is never escaped, and may be any byte.
 
-A description is refused, with exit code 2, if a setting is unknown, repeated, malformed or out of
-range, if two reserved bytes are equal, or if one's escaped form would end in a reserved byte.
+A description is refused, with exit code 2, if a keyword is unknown or repeated, if a value is
+malformed or out of range, if two reserved bytes are equal, or if one's escaped form would end in a
+reserved byte.
 
 Your text keeps its delays in milliseconds. It's an error if a delay is over `max_delay` or isn't a
 whole number of units, or if a payload is over `max_payload`. Once every line is valid, a table
@@ -148,22 +192,39 @@ that's too long for the slot gets an error under its last entry. Nothing is cut,
 fit. A stored table that breaks the description is refused as damaged, with the offset. A comments
 file that breaks its limits just doesn't match the table.
 
+**Forgetting `-l` can't always be noticed.** With `marker 0x7e`, a table may open under the usual
+loader too, and a payload's 7e is then saved unescaped, for your device to take as a delay. Your
+loader's limits go unchecked as well.
+
 **A wrong `delay_unit` or byte order can't always be noticed.** The table doesn't record them, and
 its checksum matches either way. So it may open without complaint, show the wrong delays, and store
 the ones that you type wrongly. Check a delay that you know with `show` before you edit.
 
 To move a table to another loader, print its text with the old description, and save that with the
-new one:
+new one. The example is for the usual loader, so its `show` needs no `-l`.
 
-    out/init-table show old.bin -l old.loader -d example/panel.dict > moved.txt
-    out/init-table new new.bin -l new.loader -d example/panel.dict --from moved.txt
+    $ init-table show panel.bin -d panel.dict > moved.txt
+    $ init-table new rom.bin -d panel.dict -l rom.loader --from moved.txt
+    saved rom.bin
 
-Whatever the new loader can't take is listed as an error, for you to mend in moved.txt. To bring your
-comments along, give `show` your `-c` file, and give `new` a fresh one.
+Whatever the new loader can't take is listed as an error, for you to mend in moved.txt. To bring
+your comments along, give `show` your `-c` file, and give `new` a fresh one.
+
+## Exit codes
+
+The exit code is 0 if all went well, 1 if something wasn't saved or `show` couldn't print, and 2 if
+the command line or an input file is wrong. It's 141 if the output is a closed pipe, and 101 if an
+edit's last message can't be printed. In both cases the edit itself has been saved.
 
 ## What's proved, and what's tested
 
-Proved of the bytes, for every table and every accepted description:
+Stet's compiler proves rules about the code for every input. In short, it's proved that an unchanged
+table keeps its bytes, that the loader never takes a payload for a delay, and that a table is only
+saved with what your text says. Reading your other files and most of the messages are only tested.
+
+### Proved
+
+These hold of the bytes, for every table and every accepted description:
 - Decoding a table and encoding its entries gives the same bytes. Any entries that are encoded
   decode to the same entries. No file that fits in memory can crash the decoder.
 - Only a table that's within the loader's limits and fits its slot is decoded or encoded.
@@ -174,7 +235,7 @@ Proved of the bytes, for every table and every accepted description:
 - With a slot, the file is exactly that size, and only padding follows the checksum. With none,
   nothing does.
 
-Proved of the text, for every dictionary and every accepted description:
+These hold of the text, for every dictionary and every accepted description:
 - A text is accepted just when all its lines are valid, and its entries, if it has any, fit the
   slot. Then each line that isn't blank or a comment gives one entry, in order, with the code,
   payload or delay that's written on it. A line that breaks the loader's limits isn't valid.
@@ -190,7 +251,7 @@ Proved of the text, for every dictionary and every accepted description:
 - Without `-c`, the text that the editor opens on assembles to the table that it came from.
 - A name leads to the code that it's shown for, and can't be taken for a code or a delay.
 
-Proved of an edit:
+These hold of an edit:
 - A table is only saved if your latest text, or the `--from` file, has no error. It then holds what
   that text assembles to, with your `-d` dictionary and your `-l` loader. The text is taken as it
   is, but for its line endings and the `!!` lines that this run wrote.
@@ -212,44 +273,42 @@ Proved of an edit:
   Nothing is added to the text, except the `!!` line if the table was found to have changed.
 - This project's code can't crash on an index out of range, or on converting a number.
 
-Checked on every edit, before the editor opens: the text, with any comments put back, assembles to
-the table. If it didn't, the command would crash there, with nothing written. It's proved that this
-check isn't skipped.
+One rule is checked on every edit instead, before the editor opens: the text, with any comments put
+back, assembles to the table. If it didn't, the command would crash there, with nothing written.
+It's proved that this check isn't skipped.
 
-Where the proofs stop:
-- The loader is a model of the format above, in src/codec/device_model.stet. What a line means, and which
-  lines are valid, is defined in src/listing/grammar.stet, and what one setting means is defined in
-  src/dictionary/.
+The proofs stop in three places:
+- The loader is a model of the format above, in src/codec/device_model.stet. What a line means, and
+  which lines are valid, is defined in src/listing/grammar.stet, and what one setting means is
+  defined in src/dictionary/.
 - A valid line may have left-over `[fields]`, so it isn't proved that they match your hex.
 - A kill, a power cut or running out of memory isn't covered. One of those between the editor's
   closing and the save loses your text. So does a failing disk, if standard error fails as well.
 
-Only tested:
-- That an edit doesn't give up without cause: a valid text is saved, and one with errors reopens the
-  editor. The same goes for `--from`. The proofs would also hold of a command that refused every
-  edit.
-- That lines which end with CR are read as lines.
-- Reading a description: what each setting sets, its default, and that just the bad ones are
-  refused, before anything is written or an editor opens.
-- That a comments file which breaks the loader's limits is still read.
-- What `show` prints.
-- The offset that's given for damage, and the limits and sizes that errors state.
-- Reading the dictionary's file, including which bytes, bits and labels it gives each field, and
-  refusing a `#` that follows a label.
-- Reading the comments file, and whether a field's value is shown by its label, in decimal or in
-  hex.
-- The wording of errors, including the word that a setting's error names, and that every `!!` line
-  that was added comes out again.
-- That the comments file has a setting's resulting hex, and not the setting.
-- That the wrong lines of a file for `--from` are printed, with their numbers and errors.
-- That `--from` writes nothing if a comment would be lost, and which one it quotes.
-- Keeping the editor's comments, and putting comments back in their places. That includes every line
-  of a comments file that doesn't match, and leaving that file alone if only the text's line endings
-  changed.
-- That the table and comments files are the ones on the command line, and that a failure's message
-  names the file with your text. That includes the editor's own file, if it can't be read back.
-- That a crash or a failing disk leaves the old table or the new one, and that a change made
-  meanwhile is found, and isn't overwritten by that edit or by its draft as it stands.
+### Only tested
+
+The proofs would also hold of a command that refused every edit. So it's only tested that a valid
+text is saved, from the editor or with `--from`, and that one with errors reopens the editor.
+
+The proofs take your dictionary, description and comments file as they were read. Reading them is
+only tested: what each line means, the defaults, lines that end with CR, and which files are refused
+before anything is written or an editor opens. So is using the very table and comments file that you
+named.
+
+What you're shown is mostly only tested. That's what `show` prints, whether a value appears as a
+label, in decimal or in hex, and what a message says, such as a wrong word or line, a limit, the
+offset of damage or the file that has your text. It's also only tested that every `!!` line that was
+added comes out again.
+
+It's only tested that your comments are kept from the editor, beside each setting's resulting hex,
+and come back in their places. The same goes for a comments file that doesn't match the table or
+breaks the loader's limits: all its lines are shown, and it's left alone if only the text's line
+endings changed. That `--from` writes nothing when it would lose a comment, and which one it quotes,
+is only tested too.
+
+Lastly, it's only tested that a crash or a failing disk leaves the old table or the new one, and
+that a change made meanwhile is found, and isn't overwritten by that edit or by its draft as it
+stands.
 
 ## The code
 
@@ -260,5 +319,9 @@ Each layer is a folder in src/, and imports only those above it here.
 | text | line endings, words and numbers, which every kind of text file has |
 | codec | a loader's description, and entries to bytes and back |
 | dictionary | names, fields and settings for them |
-| listing | entries to text and back, error marks and comments |
+| listing | entries to text and back, `!!` lines and comments |
 | command | the files, including a loader's description, and the editor |
+
+A module's tests are beside it. Those in src/scenes run the whole command on a simulated machine,
+with a file for each subject, and the scripts in test/ run the built program, as test/readme.py does
+for the examples above. `stet prove --thorough` and `stet test --thorough --scripts` check it all.
