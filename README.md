@@ -111,9 +111,6 @@ you've mended it, and how a script changes a table:
     $ init-table edit panel.bin -d panel.dict -c panel.txt --from draft.txt
     saved panel.bin
 
-**A script should use `--from`, and not pose as the editor.** An editor that keeps changing a text
-with errors is reopened forever, as `EDITOR='sed -i s/16-bit/18-bit/'` is on the original example.
-
 The file is taken as the text that the editor saved, so no editor opens, and it's never changed. If
 it has errors, nothing is saved, and each wrong line is printed with its number and its errors. Any
 `!!` line is one, so delete those. The command is refused if the draft is also the table or the `-c`
@@ -129,6 +126,9 @@ starts with a `!!` line that says so. Merge that change into your text, and then
 A draft that was kept for any other reason gets no `!!` line at its top, even if the table had
 changed. **`--from` replaces the whole table, and can't notice such a change, or one that was made
 after the draft was.** So compare a draft with `show` first.
+
+**A script should use `--from`, and not pose as the editor.** An editor that keeps changing a text
+with errors is reopened forever, as `EDITOR='sed -i s/16-bit/18-bit/'` is on the original example.
 
 ## The dictionary
 
